@@ -1,0 +1,62 @@
+// A bag of groceries. It keeps only the order and the columns that things were dropped in, and
+// their heights follow from that, so nothing can float or overlap.
+import ./groceries { Item, Kind }
+import ./stacking { Block }
+
+pub const columns = 3
+pub const rows = 3
+
+// Heights are counted in half rows, since a crushed thing is half as tall as it was.
+pub const levels_per_row = 2
+
+// A bag is known by its color.
+pub type Color = red | blue | green | yellow | purple | orange
+
+pub data Packed { item: Item, column: Int, is_crushed: Bool = false }
+
+pub data Bag { key color: Color, contents: List<Packed> = [] }
+
+fn Packed.dropped_on(self, pile: [Block]) -> Block {
+  kind = @item.kind
+  right = @column + kind.width
+  bottom = stacking.surface(pile, @column, right)
+  height = if @is_crushed { kind.height } else { kind.height * levels_per_row }
+  Block { left: @column, right, bottom, top: bottom + height, grams: kind.grams }
+}
+
+// Where each of the contents lies, in the same order.
+pub fn Bag.pile(self) -> List<Block> {
+  claim result.size == @contents.size
+
+  var pile = List<Block>()
+  for packed in @contents { pile.push(packed.dropped_on(pile)) }
+
+  pile
+}
+
+// The grams that rest on each of the contents, in the same order.
+pub fn Bag.loads(self) -> List<Int> {
+  pile = @pile()
+  List.filled_by(pile.size, index => stacking.load_on(pile, index))
+}
+
+pub fn Bag.items(self) -> List<Item> { @contents.map(packed => packed.item) }
+pub fn Bag.grams(self) -> Int { @contents.sum(packed => packed.item.kind.grams) }
+pub fn Bag.count(self, item: Item) -> Int { @contents.count(packed => packed.item == item) }
+
+// Where an item would land with its left edge in this column, or none if it would stick out.
+pub fn Bag.landing(self, item: Item, column: Int) -> Block? {
+  if not (0 <= column <= columns - item.kind.width) { return none }
+  block = Packed { item, column }.dropped_on(@pile())
+  if block.top <= rows * levels_per_row { block } else { none }
+}
+
+// Returns false if there's no room there.
+pub fn Bag.add(edit self, item: Item, column: Int) -> Bool {
+  if @landing(item, column) is none { return false }
+  @contents.push(Packed { item, column })
+  true
+}
+
+// Whatever was on the item falls into the gap.
+pub fn Bag.remove(edit self, item: Item) { @contents.retain(packed => packed.item != item) }
