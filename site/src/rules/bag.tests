@@ -1,5 +1,5 @@
 // Drops each kind into its column. The ids count up from 0.
-pub fn bag_of(drops: [(Kind, Int)]) -> Bag {
+fn bag_of(drops: [(Kind, Int)]) -> Bag {
   var bag = Bag { color: :red }
   for id, (kind, column) in drops { expect bag.add(Item { id, kind }, column) }
 
