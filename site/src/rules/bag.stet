@@ -12,7 +12,12 @@ pub const levels_per_row = 2
 // A bag is known by its color.
 pub type Color = red | blue | green | yellow | purple | orange
 
-pub data Packed { item: Item, column: Int, is_crushed: Bool = false }
+// A thing takes strain while it's overloaded, and is crushed once it has taken this much.
+pub const breaking_strain = 4
+
+pub data Packed { item: Item, column: Int, strain: Int = 0 }
+
+pub fn Packed.is_crushed(self) -> Bool { @strain >= breaking_strain }
 
 pub data Bag { key color: Color, contents: List<Packed> = [] }
 
@@ -20,7 +25,7 @@ fn Packed.dropped_on(self, pile: [Block]) -> Block {
   kind = @item.kind
   right = @column + kind.width
   bottom = stacking.surface(pile, @column, right)
-  height = if @is_crushed { kind.height } else { kind.height * levels_per_row }
+  height = if @is_crushed() { kind.height } else { kind.height * levels_per_row }
   Block { left: @column, right, bottom, top: bottom + height, grams: kind.grams }
 }
 

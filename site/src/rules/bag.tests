@@ -1,10 +1,4 @@
-// Drops each kind into its column. The ids count up from 0.
-fn bag_of(drops: [(Kind, Int)]) -> Bag {
-  var bag = Bag { color: :red }
-  for id, (kind, column) in drops { expect bag.add(Item { id, kind }, column) }
-
-  bag
-}
+import ./helpers { bag_of }
 
 test "a load is everything in the stack above, and nothing beside it" {
   expect bag_of([(:peach, 0), (:cheese, 0), (:can, 0), (:peach, 1)]).loads() == [1050, 800, 0, 0]

@@ -1,0 +1,55 @@
+// What happens inside a bag while it's carried.
+import ./bag { Bag, Packed, columns }
+import ./body { Side }
+import ./groceries { Item }
+import ./stacking
+
+// Adds strain to everything that has more resting on it than it can bear.
+pub fn squeeze(edit bag: Bag, strain: Size) {
+  claim bag.color == old bag.color and bag.items() == old bag.items()
+  claim every index, before in old bag.contents {
+    is_overloaded = before.item.kind.is_hurt_by(stacking.load_on(old bag.pile(), index))
+    bag.contents[index].strain == before.strain + (if is_overloaded { strain } else { 0 })
+  }
+
+  // However heavy the bag is, a thing with nothing lying on it comes to no harm.
+  claim every index, block in old bag.pile() {
+    bag.contents[index] == (old bag.contents)[index]
+      or (old bag.pile()).any(upper => upper.rests_on(block))
+  }
+
+  loads = bag.loads()
+  for index, load in loads {
+    if bag.contents[index].item.kind.is_hurt_by(load) { bag.contents[index].strain += strain }
+  }
+}
+
+// Swings the bag, so that each round thing that's loose rolls one column toward that side.
+pub fn swing(edit bag: Bag, toward: Side) {
+  claim bag.color == old bag.color
+  claim every item: Item { bag.count(item) == (old bag).count(item) }
+
+  for item in bag.items() {
+    if bag.items().find(item) is some(index) { roll(edit bag, index, toward) }
+  }
+}
+
+fn roll(edit bag: Bag, index: Int, toward: Side) {
+  require 0 <= index < bag.contents.size
+
+  column = bag.contents[index].column + (if toward == :left { -1 } else { 1 })
+  if not can_roll(bag, index, column) { return }
+
+  // It lands on whatever is in its new column, so it's now the last thing that was dropped in.
+  rolled = bag.contents.remove(index)
+  bag.contents.push(Packed { ..rolled, column })
+}
+
+// A round thing rolls if it has nothing on top of it and nothing in its way.
+fn can_roll(bag: Bag, index: Int, column: Int) -> Bool {
+  if not bag.contents[index].item.kind.rolls or not (0 <= column < columns) { return false }
+  pile = bag.pile()
+  block = pile[index]
+  is_uncovered = stacking.surface(pile, block.left, block.right) == block.top
+  is_uncovered and stacking.surface(pile, column, column + 1) <= block.bottom
+}

@@ -1,0 +1,45 @@
+import ./helpers { bag_of }
+
+fn crushed(bag: Bag) -> List<Int> {
+  bag.contents.filter(packed => packed.is_crushed()).map(packed => packed.item.id)
+}
+
+test "a peach under a can holds out for a while, and the one beside it is spared" {
+  var bag = bag_of([(:peach, 0), (:can, 0), (:peach, 1)])
+  squeeze(edit bag, 3)
+  expect crushed(bag) == []
+  squeeze(edit bag, 1)
+  expect crushed(bag) == [0]
+}
+
+test "eggs bear exactly their limit" {
+  var bag = bag_of([(:eggs, 0), (:cheese, 0), (:cheese, 1)])
+  squeeze(edit bag, 100)
+  expect crushed(bag) == []
+}
+
+test "when one support gives way, the other takes all the weight" {
+  var bag = bag_of([(:peach, 0), (:cheese, 1), (:potatoes, 0)])
+  squeeze(edit bag, 4)
+  expect bag.loads() == [0, 2000, 0]
+}
+
+test "a loose can settles onto the peach beside it" {
+  var bag = bag_of([(:cheese, 0), (:can, 0), (:peach, 1)])
+  swing(edit bag, :left)
+  expect bag.loads() == [800, 0, 0]
+  swing(edit bag, :right)
+  squeeze(edit bag, 4)
+  expect crushed(bag) == [2]
+}
+
+test "a can stays put if it's covered or fenced in, and cheese never rolls" {
+  packed = each(
+    bag_of([(:cheese, 0), (:can, 0), (:peach, 0), (:peach, 1)]),
+    bag_of([(:cheese, 0), (:can, 0), (:chips, 1)]),
+    bag_of([(:cheese, 0)]),
+  )
+  var bag = copy packed
+  swing(edit bag, :right)
+  expect bag == packed
+}
