@@ -1,6 +1,7 @@
 // The walker's two arms, and how they deal with a door.
 import ./arm { Arm, Handle, Hook, weight }
 import ./bag { Color }
+import ./route { Ground }
 
 // Sides are named as they appear on the screen.
 pub type Side = left | right
@@ -31,6 +32,21 @@ pub fn Body.carries(self, bag: Color) -> Bool {
 
 pub fn Body.spot_of(self, bag: Color) -> Spot? {
   spots.first_where(spot => @on(spot).any(handle => handle.bag == bag))
+}
+
+// Carries the bags for one step, which tires the fingers and shakes off what can't be held.
+pub fn Body.carry(edit self, ground: Ground) {
+  // Each arm only ever loses its outermost handles.
+  claim every side: Side {
+    (old self).arm(side).handles().starts_with(@arm(side).handles())
+  }
+
+  claim every bag: Color { (old self).carries(bag) or not @carries(bag) }
+
+  @left.tire(ground.beats)
+  @right.tire(ground.beats)
+  _ = @left.shed(ground.swing)
+  _ = @right.shed(ground.swing)
 }
 
 // If both hands carry the same, the walker is right-handed.

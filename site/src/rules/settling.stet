@@ -7,6 +7,7 @@ import ./stacking
 // Adds strain to everything that has more resting on it than it can bear.
 pub fn squeeze(edit bag: Bag, strain: Size) {
   claim bag.color == old bag.color and bag.items() == old bag.items()
+  claim every item: Item { bag.count(item) == (old bag).count(item) }
   claim every index, before in old bag.contents {
     is_overloaded = before.item.kind.is_hurt_by(stacking.load_on(old bag.pile(), index))
     bag.contents[index].strain == before.strain + (if is_overloaded { strain } else { 0 })

@@ -1,0 +1,21 @@
+// The way from the car to the kitchen.
+
+// What the walker can meet in one step. `swing` is how hard the bags pull, as a percentage of
+// their weight, and `beats` is how long the step takes.
+pub table Ground | label: Str   | swing: Int | beats: Size {
+  path           | "Path"       | 100        | 1
+  cobbles        | "Cobbles"    | 110        | 1
+  stairs         | "Stairs"     | 125        | 1
+  cat            | "The cat"    | 150        | 2
+  door           | "Front door" | 100        | 3
+  lock           | "The lock"   | 100        | 4
+  hall           | "Hall"       | 100        | 1
+}
+
+pub fn Ground.is_rough(self) -> Bool { @swing > 100 }
+
+pub data Leg { ground: Ground, steps: Size }
+
+pub fn steps_of(legs: [Leg]) -> List<Ground> {
+  legs.flat_map(leg => List.filled(leg.steps, leg.ground))
+}

@@ -1,0 +1,43 @@
+// A whole walk. Nothing in it is random, so it's worked out in full before any of it is shown.
+import ./body { Side }
+import ./groceries { Item }
+import ./route { Ground }
+import ./walker { Ending, Fate, Walker }
+
+// Step n of the route leads from frame n to frame n + 1.
+pub type Trip {
+  pub readonly route: List<Ground>,
+  pub readonly frames: List<Walker>,
+  pub readonly endings: List<Ending>,
+}
+  claim @frames.size == @route.size + 1
+
+pub fn Trip.new(start: Walker, route: [Ground]) -> Trip {
+  // The walk neither loses an item nor counts one twice.
+  claim every item: Item {
+    result.endings.count(ending => ending.item == item) == start.count(item)
+  }
+
+  var walker = copy start
+  var frames: List<Walker> = [start]
+  for step, ground in route {
+    invariant every item: Item { walker.count(item) == start.count(item) }
+
+    walker.step(ground, lean(step))
+    frames.push(walker)
+  }
+
+  Trip { route, frames, endings: walker.endings() }
+}
+
+// The bags swing each way for two steps, which lets a can roll from one wall to the other.
+fn lean(step: Int) -> Side {
+  if step % 4 < 2 { :right } else { :left }
+}
+
+pub fn Trip.items(self, fate: Fate) -> List<Item> {
+  @endings
+    .filter(ending => ending.fate == fate)
+    .map(ending => ending.item)
+    .sorted_by(item => item.id)
+}

@@ -1,0 +1,36 @@
+import ./arm { Arm, Handle }
+import ./bag { Bag }
+import ./body { Body }
+import ./helpers { bag_of }
+
+fn on_fingers(left: [Bag], right: [Bag]) -> Walker {
+  Walker { bags: left + right, body: Body { left: holding(left), right: holding(right) } }
+}
+
+fn holding(bags: [Bag]) -> Arm {
+  Arm { finger: bags.map(bag => Handle { bag: bag.color, grams: bag.grams() }) }
+}
+
+fn fates(start: Walker, route: [Ground]) -> List<Fate> {
+  Trip(start, route).endings.sorted_by(ending => ending.item.id).map(ending => ending.fate)
+}
+
+test "a loose can does no harm until the stairs" {
+  start = on_fingers([bag_of([(:cheese, 0), (:can, 0), (:peach, 1)])], [])
+  expect fates(start, List.filled(20, Ground.path)) == [:delivered, :delivered, :delivered]
+  expect fates(start, [:stairs, :stairs]) == [:delivered, :delivered, :crushed]
+}
+
+test "two hands carry what one can't, until the door" {
+  start = on_fingers([bag_of([(:melon, 0), (:peach, 2)])], [bag_of([(:melon, 0)], color: :blue)])
+  expect fates(start, [:path, :path]) == [:delivered, :delivered, :delivered]
+  expect fates(start, [:door, :lock]) == [:delivered, :delivered, :dropped]
+}
+
+test "an item ends by whichever comes first, the crush or the fall" {
+  start = on_fingers([bag_of([(:peach, 0), (:melon, 0), (:soda, 2)])], [])
+  expect fates(start, List.filled(20, Ground.path)) == [:crushed, :dropped, :dropped]
+
+  heavier = on_fingers([bag_of([(:peach, 0), (:melon, 0), (:soda, 2), (:cabbage, 2)])], [])
+  expect fates(heavier, List.filled(20, Ground.path)) == [:dropped, :dropped, :dropped, :dropped]
+}

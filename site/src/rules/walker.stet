@@ -1,0 +1,79 @@
+// The walker and the shopping at one moment, and what a step does to them.
+import ./bag { Bag, Color, Packed, breaking_strain }
+import ./body { Body, Side }
+import ./groceries { Item }
+import ./route { Ground }
+import ./settling
+
+// A bag that's dropped stays among `bags`, and is only gone from the body.
+pub data Walker { bags: List<Bag>, body: Body, door_hand: Side? = none }
+
+pub type Fate = delivered | crushed | dropped
+pub data Ending { item: Item, fate: Fate }
+
+pub fn Walker.count(self, item: Item) -> Int { @bags.sum(bag => bag.count(item)) }
+
+pub fn Walker.step(edit self, ground: Ground, lean: Side) {
+  claim every item: Item { @count(item) == (old self).count(item) }
+
+  // A bag that has been dropped stays dropped, and nothing more happens to what's in it.
+  claim every index, bag in old @bags {
+    (old @body).carries(bag.color) or (@bags.get(index) == bag and not @body.carries(bag.color))
+  }
+
+  jostle_carried(edit @bags, @body, ground, lean)
+  if ground == :door { @door_hand = @body.free_a_hand() } else { @body.carry(ground) }
+}
+
+fn jostle_carried(edit bags: List<Bag>, body: Body, ground: Ground, lean: Side) {
+  claim every item: Item {
+    bags.sum(bag => bag.count(item)) == (old bags).sum(bag => bag.count(item))
+  }
+
+  claim every index, bag in old bags { body.carries(bag.color) or bags.get(index) == bag }
+
+  for index in 0..bags.size {
+    if body.carries(bags[index].color) { jostle(edit bags[index], ground, lean) }
+  }
+}
+
+// On smooth ground an overloaded thing gives way slowly, but one jolt is enough.
+fn jostle(edit bag: Bag, ground: Ground, lean: Side) {
+  claim every item: Item { bag.count(item) == (old bag).count(item) }
+
+  if ground.is_rough() {
+    settling.squeeze(edit bag, breaking_strain)
+    settling.swing(edit bag, lean)
+  } else {
+    settling.squeeze(edit bag, ground.beats)
+  }
+}
+
+// Something that was crushed before its bag fell counts only as crushed.
+fn Walker.fate(self, bag: Color, packed: Packed) -> Fate {
+  if packed.is_crushed() { :crushed } else if @body.carries(bag) { :delivered } else { :dropped }
+}
+
+// How each item ends, if the walk ends now.
+pub fn Walker.endings(self) -> List<Ending> {
+  claim every item: Item { result.count(ending => ending.item == item) == @count(item) }
+
+  var endings = List<Ending>()
+  for index, bag in @bags {
+    invariant every item: Item {
+      endings.count(ending => ending.item == item) == @bags[..index].sum(done => done.count(item))
+    }
+
+    endings.append(@endings_in(bag))
+  }
+
+  endings
+}
+
+fn Walker.endings_in(self, bag: Bag) -> List<Ending> {
+  claim every item: Item {
+    result.count(ending => ending.item == item) == bag.count(item)
+  }
+
+  bag.contents.map(packed => Ending { item: packed.item, fate: @fate(bag.color, packed) })
+}
