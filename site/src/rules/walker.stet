@@ -11,7 +11,7 @@ pub data Walker { bags: List<Bag>, body: Body, door_hand: Side? = none }
 pub type Fate = delivered | crushed | dropped
 pub data Ending { item: Item, fate: Fate }
 
-pub fn Walker.count(self, item: Item) -> Int { @bags.sum(bag => bag.count(item)) }
+pub spec fn Walker.count(self, item: Item) -> Int { @bags.sum(bag => bag.count(item)) }
 
 pub fn Walker.step(edit self, ground: Ground, lean: Side) {
   claim every item: Item { @count(item) == (old self).count(item) }

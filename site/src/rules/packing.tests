@@ -1,0 +1,44 @@
+const peach = Item { id: 0, kind: :peach }
+const milk = Item { id: 1, kind: :milk }
+const soda = Item { id: 2, kind: :soda }
+const left_elbow = Spot { side: :left, hook: :elbow }
+
+fn packed() -> Packing {
+  var packing = Packing([peach, milk, soda], [:red, :blue, :green])
+  expect packing.pack(milk, :red, 0)
+    and packing.pack(peach, :red, 0)
+    and packing.pack(soda, :blue, 0)
+  packing
+}
+
+test "an item that doesn't fit stays where it was" {
+  var packing = packed()
+  expect not packing.pack(soda, :red, 0)
+  expect not packing.pack(soda, :orange, 0)
+  expect packing == packed()
+}
+
+test "an item isn't in its own way" {
+  var packing = packed()
+  expect packing.landing(milk, :red, 0)?.bottom == 2
+  expect packing.pack(milk, :red, 0)
+  expect packing.bag(:red)?.items() == [peach, milk]
+}
+
+test "the walk waits until everything is packed and every bag that's used is hung" {
+  var packing = packed()
+  packing.hang(:red, left_elbow)
+  expect packing.walk([:path]) is none
+  packing.hang(:blue, left_elbow)
+  expect packing.walk([:path])?.items(:delivered) == [peach, milk, soda]
+  packing.unpack(peach)
+  expect packing.trunk() == [peach] and packing.walk([:path]) is none
+}
+
+test "a bag that's hung again moves to the outside" {
+  var packing = packed()
+  for color in [Color.red, Color.blue, Color.red] { packing.hang(color, left_elbow) }
+
+  expect packing.walker().body.left.elbow
+    == [Handle { bag: :blue, grams: 1500 }, Handle { bag: :red, grams: 1150 }]
+}
