@@ -1,5 +1,8 @@
 import ./bag { Bag, Color }
+import ./arm { Hook }
+import ./body { Side, Spot }
 import ./groceries { Item, Kind }
+import ./packing { Packing }
 
 // Drops each kind into its column. The ids count up from 0 in a red bag, 10 in a blue one, and so
 // on.
@@ -10,4 +13,19 @@ pub fn bag_of(drops: [(Kind, Int)], color: Color = :red) -> Bag {
   }
 
   bag
+}
+
+// Where a bag hangs, and the kinds that are dropped into its columns.
+pub type Load = (Side, Hook, List<(Kind, Int)>)
+
+// The bags are red, blue, green and so on, and are hung in that order.
+pub fn packing_of(loads: [Load]) -> Packing {
+  bags = List.filled_by(loads.size, index => bag_of(loads[index].2, color: Color.all[index]))
+  var packing = Packing(bags.flat_map(bag => bag.items()), bags.map(bag => bag.color))
+  for index, bag in bags {
+    for packed in bag.contents { expect packing.pack(packed.item, bag.color, packed.column) }
+    packing.hang(bag.color, Spot { side: loads[index].0, hook: loads[index].1 })
+  }
+
+  packing
 }
