@@ -1,0 +1,23 @@
+// What the errand is, and what lies between the car and the kitchen.
+import ../rules/errands { Errand, story }
+import ../rules/route { Leg }
+
+pub view Briefing(errand: Errand) {
+  <div class="briefing">
+    <hgroup><h2>{errand.title}</h2><p>{story(errand)}</p></hgroup>
+    <ol class="route" aria-label="The way to the kitchen">
+      for index, leg in errand.legs() key index {
+        // To the player, the lock is part of the door.
+        if leg.ground == :lock { continue }
+        <li class.rough={leg.ground.is_rough()}>
+          <b>{leg.ground.label}</b>" "<small>{detail(leg)}</small>
+        </li>
+      }
+    </ol>
+  </div>
+}
+
+fn detail(leg: Leg) -> Text {
+  if leg.ground == :door { return "one free hand" }
+  if leg.ground.is_rough() { "pull +{leg.ground.swing - 100}%" } else { "{leg.steps} steps" }
+}

@@ -1,0 +1,62 @@
+.trunk {
+  --cell: 34px;
+  position: relative;
+  margin-bottom: 14px;
+  padding: 12px 14px 8px;
+  border: var(--outline);
+  border-radius: 40px 40px 16px 16px;
+  /* The tail lights and the paint. */
+  background:
+    radial-gradient(26px 8px at 50px calc(100% - 19px), #ff6b57 92%, transparent),
+    radial-gradient(26px 8px at calc(100% - 50px) calc(100% - 19px), #ff6b57 92%, transparent),
+    #3f9fa8;
+}
+
+/* The tires. */
+.trunk::before, .trunk::after {
+  content: "";
+  position: absolute;
+  top: 100%;
+  width: 64px;
+  height: 16px;
+  border-radius: 0 0 10px 10px;
+  background: var(--ink);
+}
+.trunk::before { left: 36px }
+.trunk::after { right: 36px }
+
+ul {
+  display: flex;
+  flex-wrap: wrap;
+  place-content: center;
+  align-items: end;
+  gap: 2px 6px;
+  min-height: 140px;
+  margin: 0;
+  padding: 10px 10px 4px;
+  border: var(--outline);
+  border-radius: 28px 28px 8px 8px;
+  background: #e4dfd6;
+  box-shadow: inset 0 8px 0 #0000001a;
+  list-style: none;
+}
+
+li { min-width: 46px; font-size: 11px; line-height: 13px; text-align: center }
+b, small { display: block; white-space: nowrap }
+b { margin-top: 2px }
+small { height: 13px; color: #8a3324; font-size: inherit }
+
+.plate {
+  width: fit-content;
+  margin: 6px auto 0;
+  padding: 0 12px;
+  border: 2px solid var(--ink);
+  border-radius: 5px;
+  background: #fff7d6;
+  font: 700 13px/20px ui-monospace, monospace;
+  letter-spacing: 0.1em;
+}
+
+@media (max-width: 600px) {
+  .trunk { --cell: 26px; padding-inline: 6px }
+}
