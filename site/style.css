@@ -53,6 +53,36 @@ h1 em {
 .grocery-icon.wide-2 { width: calc(2 * var(--cell)) }
 .grocery-icon.wide-3 { width: calc(3 * var(--cell)) }
 
+.bag-red { --cloth: #d8432c; --tint: #ffdcd2 }
+.bag-blue { --cloth: #2f6fd0; --tint: #d5e6ff }
+.bag-green { --cloth: #2c8a4b; --tint: #d6f2d5 }
+.bag-yellow { --cloth: #d9a800; --tint: #fff5b8 }
+.bag-purple { --cloth: #8247c9; --tint: #eadbff }
+.bag-orange { --cloth: #f07c12; --tint: #ffe2bd }
+.cloth { fill: var(--tint); stroke: var(--cloth); stroke-width: 5 }
+.weave { stroke: var(--cloth); stroke-dasharray: 2 6; opacity: 0.35 }
+.strap { stroke: var(--cloth); stroke-width: 7 }
+
+button.pickable {
+  display: block;
+  width: 100%;
+  min-height: 0;
+  padding: 0;
+  border-radius: 8px;
+  background: none;
+  font: inherit;
+  text-align: center;
+  cursor: grab;
+  transition: translate 0.1s;
+  user-select: none;
+}
+button.pickable:hover { translate: 0 -2px }
+button.pickable[aria-pressed=true] { background: #ffe27a; box-shadow: 0 0 0 2px var(--ink) }
+
+@media (prefers-reduced-motion: reduce) {
+  main * { animation: none !important; transition: none !important }
+}
+
 @media (max-width: 600px) {
   main.light { padding: 0 10px }
   h1 { font-size: 1.5rem }

@@ -1,12 +1,18 @@
 import widgets/tabs
+import widgets/tooltips
 
 import ./game
-import ./pack/briefing { Briefing }
-import ./pack/trunk { Trunk }
+import ./pack/hand
+import ./pack/packing_screen { PackingScreen }
 import ./rules/errands { Errand }
 
+fn open_errand(errand: Errand) {
+  hand.let_go()
+  game.choose(errand)
+}
+
 view Page() {
-  <main class="light">
+  <main class="light" on.keydown.escape={hand.let_go()}>
     <header class="masthead">
       <h1>"All in "<em>"One"</em>" Trip"</h1>
       <tabs.Tabs
@@ -14,7 +20,7 @@ view Page() {
         aria-label="Errands"
         items={Errand.all}
         selected={game.errand}
-        on.select={game.choose(value)}
+        on.select={open_errand(value)}
       >
         view label(errand) {
           "{Int(errand) + 1}"<span class="sr-only">" {errand.title}"</span>
@@ -22,8 +28,8 @@ view Page() {
       </tabs.Tabs>
     </header>
     <tabs.Panel id="errands">
-      <Briefing errand={game.errand}/>
-      <Trunk/>
+      <PackingScreen key={game.errand}/>
     </tabs.Panel>
+    <tooltips.Tooltips/>
   </main>
 }

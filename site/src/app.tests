@@ -4,8 +4,9 @@ with test_tabs
 
 test "each errand shows its shopping and its route" {
   tab = open_tab("/")
-  expect tab.texts(css(".trunk b"))[..3] == ["0.15 kg", "0.6 kg", "0.8 kg"]
-  expect tab.texts(css(".trunk small"))[..3] == ["bears 0.2", "bears 0.5", "rolls"]
+  expect tab.texts(css(".trunk b"))[..3] == ["1 kg", "0.8 kg", "0.8 kg"]
+  expect tab.texts(css(".trunk small")).filter(text => text != "")
+    == ["rolls", "rolls", "bears 0.5", "bears 0.3", "bears 0.2", "bears 0.2"]
   expect tab.texts(css(".route li")) == [
     "Path 6 steps",
     "Stairs pull +25%",

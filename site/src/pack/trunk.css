@@ -1,5 +1,5 @@
 .trunk {
-  --cell: 34px;
+  --cell: 30px;
   position: relative;
   margin-bottom: 14px;
   padding: 12px 14px 8px;
@@ -11,6 +11,8 @@
     radial-gradient(26px 8px at calc(100% - 50px) calc(100% - 19px), #ff6b57 92%, transparent),
     #3f9fa8;
 }
+
+.roomy { --cell: 38px }
 
 /* The tires. */
 .trunk::before, .trunk::after {
@@ -31,7 +33,7 @@ ul {
   place-content: center;
   align-items: end;
   gap: 2px 6px;
-  min-height: 140px;
+  min-height: 190px;
   margin: 0;
   padding: 10px 10px 4px;
   border: var(--outline);
@@ -42,21 +44,29 @@ ul {
 }
 
 li { min-width: 46px; font-size: 11px; line-height: 13px; text-align: center }
+.gone { visibility: hidden }
 b, small { display: block; white-space: nowrap }
 b { margin-top: 2px }
 small { height: 13px; color: #8a3324; font-size: inherit }
 
 .plate {
+  display: block;
+  height: 26px;
+  min-height: 0;
   width: fit-content;
   margin: 6px auto 0;
   padding: 0 12px;
   border: 2px solid var(--ink);
   border-radius: 5px;
   background: #fff7d6;
-  font: 700 13px/20px ui-monospace, monospace;
+  font: 700 13px/22px ui-monospace, monospace;
   letter-spacing: 0.1em;
 }
 
+button.plate { background: #ffcd6b; letter-spacing: 0 }
+
 @media (max-width: 600px) {
   .trunk { --cell: 26px; padding-inline: 6px }
+  ul { min-height: 60px }
+  .gone { display: none }
 }

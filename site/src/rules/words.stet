@@ -30,7 +30,12 @@ fn counted(kind: Kind, count: Int) -> Text {
   if count == 1 { kind.label } else { "{kind.label} ×{count}" }
 }
 
-pub fn strength(kind: Kind) -> Text {
+pub fn facts(kind: Kind) -> Text {
+  rolling = if kind.rolls { ", rolls" } else { "" }
+  "{capitalized(kind.label)}: {kilos(kind.grams)}, {strength(kind)}{rolling}"
+}
+
+fn strength(kind: Kind) -> Text {
   match kind.bears {
     none => "can't be crushed"
     some(0) => "bears nothing at all"

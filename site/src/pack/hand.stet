@@ -1,0 +1,69 @@
+// What the player has picked up, and where they're about to put it.
+import ../game
+import ../rules/bag { Color, columns }
+import ../rules/groceries { Item }
+
+pub type Thing = item(Item) | bag(Color)
+pub type Target = car | column(Color, Int)
+
+pub var held: Thing? = none
+pub var aim: Target? = none
+pub var complaint: Text? = none
+
+pub live held_item: Item? = if @held is some(:item(item)) { item } else { none }
+
+pub fn pick_up(thing: Thing) {
+  let_go()
+  @held = thing
+}
+
+pub fn let_go() {
+  @held = none
+  @aim = none
+  @complaint = none
+}
+
+pub fn aim_at(target: Target?) { @aim = target }
+
+// A wide thing that's aimed at the last column moves over until it's inside the bag.
+pub fn left_column(item: Item, column: Int) -> Int { min(column, columns - item.kind.width) }
+
+// If there's no room, the thing stays in the hand.
+pub fn put(target: Target) {
+  match (@held, target) {
+    (some(:item(item)), :column(color, column)) => {
+      if not game.pack(item, color, left_column(item, column)) {
+        @complaint = "There's no room for the {item.kind.label} there."
+        return
+      }
+    }
+    (some(:item(item)), :car) => game.unpack(item)
+    else => return
+  }
+
+  let_go()
+}
+
+// For someone on the keyboard, the focus moves on to whatever they'll need next.
+pub fn click_thing(thing: Thing, event: PointerEvent) {
+  if @held == thing { return let_go() }
+  pick_up(thing)
+  if is_by_keyboard(event) { Window.focus("column-red-0") }
+}
+
+pub fn click_target(target: Target, event: PointerEvent) {
+  put(target)
+  if @held is none and is_by_keyboard(event) { Window.focus(next_job()) }
+}
+
+fn is_by_keyboard(event: PointerEvent) -> Bool { event.click_count == 0 }
+
+fn next_job() -> Text {
+  if in_trunk_order(game.packing.trunk()).first() is some(item) { return "loose-{item.id}" }
+  "go"
+}
+
+// Things of a height go together, which keeps the trunk's rows tidy.
+pub fn in_trunk_order(items: [Item]) -> List<Item> {
+  items.sorted_by(item => (-item.kind.height, Int(item.kind)))
+}

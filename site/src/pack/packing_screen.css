@@ -1,0 +1,24 @@
+.driveway { display: grid; grid-template-columns: minmax(0, 3fr) minmax(0, 2fr); gap: 20px }
+.car { display: grid; grid-template-columns: minmax(0, 1fr); align-content: space-between; gap: 6px }
+
+footer {
+  position: sticky;
+  bottom: 0;
+  z-index: 2;
+  display: flex;
+  flex-wrap: wrap;
+  align-items: center;
+  justify-content: end;
+  gap: 4px;
+  margin-top: 6px;
+  padding: 8px 0 12px;
+  background: var(--paper);
+}
+.hint { flex: 1 1 300px; margin: 0; font-size: 15px; font-weight: 600 }
+.complaint { color: #b3261e }
+
+@media (max-width: 900px) {
+  .driveway { grid-template-columns: minmax(0, 1fr) }
+  .hint { font-size: 13px }
+  footer { border-top: 1px solid #3b2b2a33 }
+}

@@ -1,0 +1,63 @@
+import test_tabs { BrowserTab, css, open_tab }
+
+import ../playing { can, eggs, milk, peach, potatoes, stow }
+
+with test_tabs
+
+fn weights(tab: BrowserTab) -> List<Text> { tab.texts(css(".open-bag b")) }
+
+test "a bag shows its weight, and what rests on each thing" {
+  tab = open_tab("/")
+  stow(tab, [peach, can], "Red bag, left")
+  stow(tab, [potatoes], "Blue bag, right")
+  expect weights(tab) == ["Red, 0.95 kg", "Blue, 2 kg"] and tab.is_visible("6 TO PACK")
+  expect tab.name_of(css(".hurt button"))
+    == "Peach: 0.15 kg, bears 0.2 kg. In the red bag, under 0.8 kg."
+  expect tab.count(css(".shelf .face-worried")) == 1
+}
+
+test "a thing that doesn't fit stays in the hand" {
+  tab = open_tab("/")
+  stow(tab, [eggs, can, milk], "Red bag, left")
+  expect tab.is_visible("There's no room for the milk there.")
+  expect tab.count(css(".column.full")) == 1
+  tab.click("Red bag, right")
+  expect weights(tab) == ["Red, 2.4 kg", "Blue, 0 kg"]
+  expect not tab.is_visible("There's no room for the milk there.")
+}
+
+test "a packed thing can be moved or put back, and each step can be undone" {
+  tab = open_tab("/")
+  stow(tab, [can, milk], "Red bag, left")
+  tab.click(css("#stowed-{can}"))
+  tab.click("Blue bag, middle")
+  tab.click(css("#stowed-{milk}"))
+  tab.click("Back in the trunk")
+  expect weights(tab) == ["Red, 0 kg", "Blue, 0.8 kg"]
+  tab.click("Unpack")
+  expect tab.is_visible("9 TO PACK")
+  tab.click("Undo")
+  tab.click("Undo")
+  expect weights(tab) == ["Red, 1 kg", "Blue, 0.8 kg"]
+}
+
+test "Escape, a second click or another errand empties the hand" {
+  tab = open_tab("/")
+  tab.click(css("#loose-{milk}"))
+  expect tab.is_visible("Red bag, left")
+  match each(0..3) {
+    0 => tab.press("escape")
+    1 => tab.click(css("#loose-{milk}"))
+    else => tab.click("2 Peach season")
+  }
+
+  expect not tab.is_visible("Red bag, left")
+}
+
+test "the keyboard alone can pack" {
+  tab = open_tab("/")
+  tab.focus(css("#loose-{milk}"))
+  for key in ["enter", "enter", "enter", "tab", "tab", "tab", "enter"] { tab.press(key) }
+
+  expect weights(tab) == ["Red, 1 kg", "Blue, 0.8 kg"]
+}

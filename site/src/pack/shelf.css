@@ -1,0 +1,34 @@
+.shelf { display: flex; justify-content: center; gap: 4px 8px }
+.open-bag { flex: 0 1 158px; min-width: 0 }
+svg { display: block; width: 100%; overflow: visible }
+p { margin: 4px 0 0; font-size: 13px; line-height: 1.25; text-align: center }
+small { display: block; color: var(--soft-ink); font-size: 12px }
+
+.sack { position: relative; container-type: inline-size }
+
+/* This covers the three by three cells of a drawing that's 140 wide and 126 high. */
+.inside { --cell: calc(100cqw * 40 / 140); position: absolute; inset: 0 calc(100% / 14) calc(100% / 21); display: flex }
+
+.stowed, .preview { position: absolute }
+.stowed { animation: drop-in 0.2s ease-in; transition: left 0.15s, bottom 0.2s ease-in }
+.preview { opacity: 0.5 }
+.hurt { border-radius: 8px; background: #ff4b3ecc; box-shadow: 0 0 6px 1px #ff4b3e }
+
+.column { position: relative; flex: 1; min-width: 0; height: 100%; padding: 0; border-radius: 6px; background: none }
+.column:hover { background: #ffffff40 }
+.column.full { cursor: not-allowed }
+.column:not(.full)::before {
+  content: "";
+  position: absolute;
+  top: -14px;
+  left: calc(50% - 7px);
+  border: 7px solid transparent;
+  border-top: 9px solid var(--ink);
+}
+
+@keyframes drop-in { from { translate: 0 -36px } }
+
+@media (max-width: 600px) {
+  .shelf { flex-wrap: wrap }
+  .open-bag { flex-basis: 31% }
+}

@@ -1,0 +1,79 @@
+// The open bags, where the packing is done.
+import ../art/grocery { GroceryIcon }
+import ../art/tote { Cloth }
+import ../game
+import ../rules/bag { Bag, Color, columns, levels_per_row, rows }
+import ../rules/groceries { Item }
+import ../rules/stacking { Block }
+import ../rules/words { capitalized, kilos }
+import ./hand
+import ./pickable { Pickable }
+
+const column_names: List<Text> = ["left", "middle", "right"]
+
+pub view Shelf() {
+  <section class="shelf" aria-label="The bags">
+    for bag in game.packing.bags { <OpenBag bag={bag}/> }
+  </section>
+}
+
+view OpenBag(bag: Bag) {
+  <div id="bag-{bag.color.name}" class="open-bag bag-{bag.color.name}">
+    <svg class="ink" viewBox="-70 -44 140 44" aria-hidden="true">
+      <path class="strap" d="M-38 2C-38-52 38-52 38 2"/>
+    </svg>
+    <div class="sack">
+      <svg class="ink" viewBox="-70 0 140 126" aria-hidden="true"><Cloth/></svg>
+      <div class="inside">
+        (pile, loads) = (bag.pile(), bag.loads())
+        for index, item in bag.items() {
+          <Stowed item={item} block={pile[index]} load={loads[index]} color={bag.color}/>
+        }
+        if hand.held_item is some(item) { <Columns item={item} color={bag.color}/> }
+      </div>
+    </div>
+    <p><b>"{capitalized(bag.color.name)}, {kilos(bag.grams())}"</b></p>
+  </div>
+}
+
+fn from_left(block: Block) -> F64 { F64(block.left * 100) / F64(columns) }
+fn from_bottom(block: Block) -> F64 { F64(block.bottom * 100) / F64(rows * levels_per_row) }
+
+view Stowed(item: Item, block: Block, load: Int, color: Color) {
+  live is_hurt = item.kind.is_hurt_by(load)
+  live about = "{words.facts(item.kind)}. In the {color.name} bag, under {kilos(load)}."
+
+  <div
+    class="stowed"
+    class.hurt={@is_hurt}
+    style.left="{from_left(block)}%"
+    style.bottom="{from_bottom(block)}%"
+  >
+    <Pickable thing={:item(item)} id="stowed-{item.id}" aria-label={@about} data-tip={@about}>
+      <GroceryIcon kind={item.kind} mood={if @is_hurt { :worried } else { :content }}/>
+    </Pickable>
+  </div>
+}
+
+// The places to drop what's held, and a preview of where it would land.
+view Columns(item: Item, color: Color) {
+  if hand.aim is some(:column(aimed, column)) and aimed == color {
+    if game.packing.landing(item, color, hand.left_column(item, column)) is some(block) {
+      <div class="preview" style.left="{from_left(block)}%" style.bottom="{from_bottom(block)}%">
+        <GroceryIcon kind={item.kind}/>
+      </div>
+    }
+  }
+  for column in 0..columns {
+    <button
+      id="column-{color.name}-{column}"
+      class="plain column"
+      class.full={game.packing.landing(item, color, hand.left_column(item, column)) is none}
+      aria-label="{capitalized(color.name)} bag, {column_names[column]}"
+      on.pointerenter={hand.aim_at(:column(color, column))}
+      on.pointerleave={hand.aim_at(none)}
+      on.focus={hand.aim_at(:column(color, column))}
+      on.click={hand.click_target(:column(color, column), event)}
+    ></button>
+  }
+}

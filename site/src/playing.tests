@@ -1,0 +1,19 @@
+// Steps that the page tests share. The ids are those of the first errand's shopping.
+import test_tabs { BrowserTab, css }
+
+pub const peach = 0
+pub const eggs = 1
+pub const can = 2
+pub const bread = 3
+pub const milk = 4
+pub const other_peach = 5
+pub const potatoes = 6
+pub const other_can = 7
+pub const cheese = 8
+
+pub fn stow(tab: BrowserTab, ids: [Int], place: Str) {
+  for id in ids {
+    tab.click(css("#loose-{id}"))
+    tab.click(place)
+  }
+}
