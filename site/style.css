@@ -46,6 +46,8 @@ h1 em {
 [role=tab][aria-selected=true] { background: var(--ink); color: #fff }
 [role=tabpanel] { margin: 0; padding: 0 }
 
+.toasts { --toasts-inset: auto 1rem 6rem auto }
+
 /* Every drawing is outlined in the same ink, unless a shape says otherwise. */
 .ink { fill: none; stroke: var(--ink); stroke-width: 2; stroke-linecap: round; stroke-linejoin: round }
 
@@ -62,6 +64,7 @@ h1 em {
 .cloth { fill: var(--tint); stroke: var(--cloth); stroke-width: 5 }
 .weave { stroke: var(--cloth); stroke-dasharray: 2 6; opacity: 0.35 }
 .strap { stroke: var(--cloth); stroke-width: 7 }
+.strap.thin { stroke-width: 4.5 }
 
 button.pickable {
   display: block;

@@ -1,15 +1,11 @@
 import widgets/tabs
+import widgets/toasts
 import widgets/tooltips
 
 import ./game
 import ./pack/hand
 import ./pack/packing_screen { PackingScreen }
 import ./rules/errands { Errand }
-
-fn open_errand(errand: Errand) {
-  hand.let_go()
-  game.choose(errand)
-}
 
 view Page() {
   <main class="light" on.keydown.escape={hand.let_go()}>
@@ -20,7 +16,7 @@ view Page() {
         aria-label="Errands"
         items={Errand.all}
         selected={game.errand}
-        on.select={open_errand(value)}
+        on.select={game.choose(value)}
       >
         view label(errand) {
           "{Int(errand) + 1}"<span class="sr-only">" {errand.title}"</span>
@@ -30,6 +26,7 @@ view Page() {
     <tabs.Panel id="errands">
       <PackingScreen key={game.errand}/>
     </tabs.Panel>
+    <toasts.ToastList/>
     <tooltips.Tooltips/>
   </main>
 }

@@ -2,6 +2,8 @@
 import extra/undo
 
 import ./rules/bag { Color }
+import ./rules/bagger
+import ./rules/body { Spot }
 import ./rules/errands { Errand }
 import ./rules/groceries { Item }
 import ./rules/packing { Packing }
@@ -24,6 +26,12 @@ fn change_to(next: Packing) {
   @packing = next
 }
 
+fn change(make: fn(edit Packing)) {
+  var next = copy @packing
+  make(edit next)
+  change_to(next)
+}
+
 pub fn take_back() { @history.undo(edit @packing) }
 pub fn start_over() { change_to(@errand.unpacked()) }
 
@@ -35,8 +43,7 @@ pub fn pack(item: Item, color: Color, column: Int) -> Bool {
   fits
 }
 
-pub fn unpack(item: Item) {
-  var next = copy @packing
-  next.unpack(item)
-  change_to(next)
-}
+pub fn unpack(item: Item) { change(it => it.unpack(item)) }
+pub fn hang(color: Color, spot: Spot) { change(it => it.hang(color, spot)) }
+pub fn take_down(color: Color) { change(it => it.take_down(color)) }
+pub fn call_bagger() { change(it => bagger.finish(edit it)) }

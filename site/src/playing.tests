@@ -17,3 +17,8 @@ pub fn stow(tab: BrowserTab, ids: [Int], place: Str) {
     tab.click(place)
   }
 }
+
+pub fn hang(tab: BrowserTab, color: Str, spot: Str) {
+  tab.click("Lift the {color} bag")
+  tab.click("Hang it on the {spot}")
+}

@@ -1,10 +1,11 @@
 // What the player has picked up, and where they're about to put it.
 import ../game
 import ../rules/bag { Color, columns }
+import ../rules/body { Spot }
 import ../rules/groceries { Item }
 
 pub type Thing = item(Item) | bag(Color)
-pub type Target = car | column(Color, Int)
+pub type Target = car | column(Color, Int) | hook(Spot)
 
 pub var held: Thing? = none
 pub var aim: Target? = none
@@ -38,6 +39,8 @@ pub fn put(target: Target) {
       }
     }
     (some(:item(item)), :car) => game.unpack(item)
+    (some(:bag(color)), :hook(spot)) => game.hang(color, spot)
+    (some(:bag(color)), :car) => game.take_down(color)
     else => return
   }
 
@@ -48,7 +51,9 @@ pub fn put(target: Target) {
 pub fn click_thing(thing: Thing, event: PointerEvent) {
   if @held == thing { return let_go() }
   pick_up(thing)
-  if is_by_keyboard(event) { Window.focus("column-red-0") }
+  if is_by_keyboard(event) {
+    Window.focus(if thing is :item(_) { "column-red-0" } else { "hook-left-finger" })
+  }
 }
 
 pub fn click_target(target: Target, event: PointerEvent) {
@@ -60,6 +65,7 @@ fn is_by_keyboard(event: PointerEvent) -> Bool { event.click_count == 0 }
 
 fn next_job() -> Text {
   if in_trunk_order(game.packing.trunk()).first() is some(item) { return "loose-{item.id}" }
+  if game.packing.unhung().first() is some(bag) { return "handle-{bag.color.name}" }
   "go"
 }
 

@@ -1,45 +1,75 @@
 import icons { Icon }
+import widgets/toasts
 
 import ../game
 import ../rules/words
 import ./briefing { Briefing }
 import ./hand
+import ./porter { Porter }
 import ./shelf { Shelf }
 import ./trunk { Trunk }
 
 pub view PackingScreen() {
+  // Whatever changes the packing, the hand is left empty.
+  task empty_hand {
+    restart on game.packing
+
+    hand.let_go()
+  }
+
   <Briefing errand={game.errand}/>
   <div class="driveway">
     <div class="car"><Trunk/><Shelf/></div>
+    <Porter/>
   </div>
   <footer>
     <p class="hint" class.complaint={hand.complaint is not none} role="status">
       {hand.complaint else hint()}
     </p>
-    <button
-      class="ghost"
-      disabled={not game.can_undo}
-      on.click={
-        hand.let_go()
-        game.take_back()
-      }
-    >
+    <button class="ghost" disabled={not game.can_undo} on.click={game.take_back()}>
       <Icon name={icons.undo_2}/>"Undo"
     </button>
     <button
       class="ghost"
       disabled={game.packing == game.errand.unpacked()}
-      on.click={
-        hand.let_go()
-        game.start_over()
-      }
+      on.click={game.start_over()}
     >
       "Unpack"
+    </button>
+    <button
+      class="ghost"
+      disabled={game.packing.is_ready()}
+      data-tip="Packs and hangs the rest, without a thought"
+      on.click={shove_in()}
+    >
+      "Shove it all in"
     </button>
   </footer>
 }
 
+fn shove_in() {
+  game.call_bagger()
+  left_over = game.packing.trunk()
+  if not left_over.is_empty() {
+    toasts.show(
+      "There's no room left for {words.items(left_over)}. Move something.",
+      kind: :warning,
+    )
+  }
+}
+
 fn hint() -> Text {
-  if hand.held_item is some(item) { return "{words.facts(item.kind)}. Choose a place in a bag." }
-  "Drag each thing into a bag, or tap it and then tap its place."
+  match hand.held {
+    some(:item(item)) => return "{words.facts(item.kind)}. Choose a place in a bag."
+    some(:bag(color)) => return "Hang the {color.name} bag on a finger, an elbow or a shoulder."
+    none => {}
+  }
+
+  if not game.packing.trunk().is_empty() {
+    return "Drag each thing into a bag, or tap it and then tap its place. Anything with a face can be crushed."
+  }
+
+  unhung = game.packing.unhung().map(bag => bag.color)
+  if unhung.is_empty() { return "That's everything. There will be no second trip." }
+  "Lift each bag by its handle, and hang it on yourself. Still to hang: {words.bags(unhung)}."
 }

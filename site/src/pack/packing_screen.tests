@@ -1,6 +1,6 @@
 import test_tabs { BrowserTab, css, open_tab }
 
-import ../playing { can, eggs, milk, peach, potatoes, stow }
+import ../playing { can, eggs, hang, milk, peach, potatoes, stow }
 
 with test_tabs
 
@@ -60,4 +60,50 @@ test "the keyboard alone can pack" {
   for key in ["enter", "enter", "enter", "tab", "tab", "tab", "enter"] { tab.press(key) }
 
   expect weights(tab) == ["Red, 1 kg", "Blue, 0.8 kg"]
+}
+
+test "each gauge adds up the bags on its hook, and follows what's packed later" {
+  tab = open_tab("/")
+  stow(tab, [potatoes], "Red bag, left")
+  stow(tab, [milk, can], "Blue bag, left")
+  hang(tab, "blue", "right elbow")
+  hang(tab, "red", "left finger")
+  expect tab.texts(css(".gauge")) == [
+    "left finger 2 kg of 6 kg", "left elbow 0 kg of 4 kg", "left shoulder 0 kg of 2.5 kg",
+    "right shoulder 0 kg of 2.5 kg", "right elbow 1.8 kg of 4 kg", "right finger 0 kg of 6 kg",
+  ]
+  tab.click("Red bag, on the left finger")
+  tab.click("Hang it on the right elbow")
+  expect tab.texts(css(".open-bag small")) == ["right elbow, outer", "right elbow"]
+  expect tab.count(css(".over")) == 0
+  stow(tab, [eggs], "Red bag, left")
+  expect tab.texts(css(".over .gauge")) == ["right elbow 4.4 kg of 4 kg"]
+}
+
+test "the bagger finishes the job, and leaves the player's choices alone" {
+  tab = open_tab("/")
+  stow(tab, [potatoes], "Blue bag, left")
+  hang(tab, "blue", "left shoulder")
+  tab.click("Shove it all in")
+  expect tab.is_visible("ALL PACKED") and tab.is_disabled("Shove it all in")
+  expect tab.name_of(css("#stowed-{potatoes}")).contains("In the blue bag")
+  expect tab.texts(css(".open-bag small")) == ["left finger", "left shoulder"]
+}
+
+test "the bagger says what he couldn't fit" {
+  tab = open_tab("/")
+  tab.click("2 Peach season")
+
+  // Something small at the bottom of every column leaves no room for the baguette.
+  small = [2, 3, 4, 5, 7, 8, 10, 11, 13]
+  for index, id in small {
+    stow(
+      tab,
+      [id],
+      "{["Red", "Blue", "Green"][index / 3]} bag, {["left", "middle", "right"][index % 3]}",
+    )
+  }
+
+  tab.click("Shove it all in")
+  expect tab.has_text(css(".toast"), "There's no room left for the baguette")
 }

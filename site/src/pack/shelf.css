@@ -1,8 +1,9 @@
-.shelf { display: flex; justify-content: center; gap: 4px 8px }
-.open-bag { flex: 0 1 158px; min-width: 0 }
+.shelf { display: flex; justify-content: center; gap: 4px 10px }
+.open-bag { flex: 0 1 190px; min-width: 0 }
 svg { display: block; width: 100%; overflow: visible }
 p { margin: 4px 0 0; font-size: 13px; line-height: 1.25; text-align: center }
 small { display: block; color: var(--soft-ink); font-size: 12px }
+text { fill: var(--ink); stroke: none; font-size: 15px; font-weight: 700; text-anchor: middle }
 
 .sack { position: relative; container-type: inline-size }
 

@@ -19,9 +19,16 @@ pub view Shelf() {
 
 view OpenBag(bag: Bag) {
   <div id="bag-{bag.color.name}" class="open-bag bag-{bag.color.name}">
-    <svg class="ink" viewBox="-70 -44 140 44" aria-hidden="true">
-      <path class="strap" d="M-38 2C-38-52 38-52 38 2"/>
-    </svg>
+    <Pickable
+      thing={:bag(bag.color)}
+      id="handle-{bag.color.name}"
+      aria-label="Lift the {bag.color.name} bag"
+    >
+      <svg class="ink" viewBox="-70 -44 140 44" aria-hidden="true">
+        <path class="strap" d="M-38 2C-38-52 38-52 38 2"/>
+        if hand.held_item is none { <text y="-11">"Lift"</text> }
+      </svg>
+    </Pickable>
     <div class="sack">
       <svg class="ink" viewBox="-70 0 140 126" aria-hidden="true"><Cloth/></svg>
       <div class="inside">
@@ -32,8 +39,21 @@ view OpenBag(bag: Bag) {
         if hand.held_item is some(item) { <Columns item={item} color={bag.color}/> }
       </div>
     </div>
-    <p><b>"{capitalized(bag.color.name)}, {kilos(bag.grams())}"</b></p>
+    <p>
+      <b>"{capitalized(bag.color.name)}, {kilos(bag.grams())}"</b>
+      <small>{whereabouts(bag.color)}</small>
+    </p>
   </div>
+}
+
+fn whereabouts(color: Color) -> Text {
+  spot = game.packing.spot_of(color) else return "not hung"
+  sharing = game.packing.hangings.filter(hanging => hanging.spot == spot)
+  if sharing.size > 1 and sharing.last()?.bag == color {
+    "{spot.label()}, outer"
+  } else {
+    spot.label()
+  }
 }
 
 fn from_left(block: Block) -> F64 { F64(block.left * 100) / F64(columns) }

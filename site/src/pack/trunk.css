@@ -1,5 +1,5 @@
 .trunk {
-  --cell: 30px;
+  --cell: 33px;
   position: relative;
   margin-bottom: 14px;
   padding: 12px 14px 8px;
@@ -12,7 +12,7 @@
     #3f9fa8;
 }
 
-.roomy { --cell: 38px }
+.roomy { --cell: 42px }
 
 /* The tires. */
 .trunk::before, .trunk::after {
@@ -33,7 +33,7 @@ ul {
   place-content: center;
   align-items: end;
   gap: 2px 6px;
-  min-height: 190px;
+  min-height: 210px;
   margin: 0;
   padding: 10px 10px 4px;
   border: var(--outline);
