@@ -18,9 +18,14 @@ pub fn pick_up(thing: Thing) {
   @held = thing
 }
 
-pub fn let_go() {
+// Empties the hand, but leaves any complaint to be read.
+pub fn give_up() {
   @held = none
   @aim = none
+}
+
+pub fn let_go() {
+  give_up()
   @complaint = none
 }
 

@@ -1,6 +1,10 @@
 .driveway { display: grid; grid-template-columns: minmax(0, 3fr) minmax(0, 2fr); gap: 20px }
 .car { display: grid; grid-template-columns: minmax(0, 1fr); align-content: space-between; gap: 6px }
 
+/* A drag does its own aiming, so nothing under it should react to the pointer. */
+.dragging { cursor: grabbing }
+.dragging :global(button) { pointer-events: none }
+
 footer {
   position: sticky;
   bottom: 0;

@@ -4,6 +4,7 @@ import widgets/toasts
 import ../game
 import ../rules/words
 import ./briefing { Briefing }
+import ./drag { Dragged }
 import ./hand
 import ./porter { Porter }
 import ./shelf { Shelf }
@@ -18,10 +19,11 @@ pub view PackingScreen() {
   }
 
   <Briefing errand={game.errand}/>
-  <div class="driveway">
+  <div class="driveway" class.dragging={drag.is_lifted}>
     <div class="car"><Trunk/><Shelf/></div>
     <Porter/>
   </div>
+  <Dragged/>
   <footer>
     <p class="hint" class.complaint={hand.complaint is not none} role="status">
       {hand.complaint else hint()}
