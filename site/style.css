@@ -46,6 +46,8 @@ h1 em {
 [role=tab][aria-selected=true] { background: var(--ink); color: #fff }
 [role=tabpanel] { margin: 0; padding: 0 }
 
+button.primary { min-height: 44px; border: var(--outline); box-shadow: 0 3px 0 var(--ink); font-weight: 800 }
+
 .toasts { --toasts-inset: auto 1rem 6rem auto }
 
 /* Every drawing is outlined in the same ink, unless a shape says otherwise. */

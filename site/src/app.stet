@@ -6,6 +6,8 @@ import ./game
 import ./pack/hand
 import ./pack/packing_screen { PackingScreen }
 import ./rules/errands { Errand }
+import ./walk/playback
+import ./walk/walk_screen { WalkScreen }
 
 view Page() {
   <main class="light" on.keydown.escape={hand.let_go()}>
@@ -16,7 +18,7 @@ view Page() {
         aria-label="Errands"
         items={Errand.all}
         selected={game.errand}
-        on.select={game.choose(value)}
+        on.select={playback.leave_for(value)}
       >
         view label(errand) {
           "{Int(errand) + 1}"<span class="sr-only">" {errand.title}"</span>
@@ -24,7 +26,11 @@ view Page() {
       </tabs.Tabs>
     </header>
     <tabs.Panel id="errands">
-      <PackingScreen key={game.errand}/>
+      if playback.showing is some(film) {
+        <WalkScreen film={film}/>
+      } else {
+        <PackingScreen key={game.errand}/>
+      }
     </tabs.Panel>
     <toasts.ToastList/>
     <tooltips.Tooltips/>

@@ -15,6 +15,7 @@ var history = undo.History<Packing>.new()
 pub live can_undo = @history.can_undo()
 
 pub fn choose(errand: Errand) {
+  if errand == @errand { return }
   @errand = errand
   @packing = errand.unpacked()
   @history.clear()

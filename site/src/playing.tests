@@ -22,3 +22,12 @@ pub fn hang(tab: BrowserTab, color: Str, spot: Str) {
   tab.click("Lift the {color} bag")
   tab.click("Hang it on the {spot}")
 }
+
+// Nothing is crushed in these bags. The red one weighs 2.25 kg, and the blue one 3.9 kg.
+pub fn pack_well(tab: BrowserTab) {
+  stow(tab, [other_can], "Red bag, right")
+  stow(tab, [cheese, can, bread], "Red bag, left")
+  stow(tab, [potatoes, milk], "Blue bag, right")
+  stow(tab, [eggs, peach], "Blue bag, left")
+  stow(tab, [other_peach], "Blue bag, middle")
+}

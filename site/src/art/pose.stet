@@ -45,6 +45,19 @@ pub fn Pose.limb(self, side: Side) -> edit Limb {
   if side == :left { @left } else { @right }
 }
 
+fn Limb.toward(self, other: Limb, part: F64) -> Limb {
+  Limb {
+    ..self,
+    elbow: @elbow.toward(other.elbow, part),
+    hand: @hand.toward(other.hand, part),
+    strain: mix(@strain, other.strain, part),
+  }
+}
+
+pub fn Pose.toward(self, other: Pose, part: F64) -> Pose {
+  Pose { left: @left.toward(other.left, part), right: @right.toward(other.right, part) }
+}
+
 // A bag's handle is at `anchor`, and its mouth is `drop` from there when it hangs still.
 pub data Hanger { anchor: Point, drop: Point }
 

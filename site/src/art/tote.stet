@@ -6,6 +6,7 @@ import ./pose { Point, point }
 
 // A bag is drawn this much smaller when it's beside the walker.
 pub const carried_scale = 0.66
+pub const carried_height = 126.0 * carried_scale
 
 // `corner` is the item's top left, from the middle of the bag's mouth. `squash` scales its height.
 pub data Piece { item: Item, corner: Point, squash: F64, mood: Mood }

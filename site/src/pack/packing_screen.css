@@ -19,10 +19,13 @@ footer {
   background: var(--paper);
 }
 .hint { flex: 1 1 300px; margin: 0; font-size: 15px; font-weight: 600 }
+#go { margin-left: 8px; padding-inline: 36px; font-size: 1.3rem }
 .complaint { color: #b3261e }
 
 @media (max-width: 900px) {
   .driveway { grid-template-columns: minmax(0, 1fr) }
   .hint { font-size: 13px }
+  #go { margin: 0; padding-inline: 18px }
+  .ghost { padding-inline: 7px }
   footer { border-top: 1px solid #3b2b2a33 }
 }

@@ -3,6 +3,7 @@ import widgets/toasts
 
 import ../game
 import ../rules/words
+import ../walk/playback
 import ./briefing { Briefing }
 import ./drag { Dragged }
 import ./hand
@@ -45,6 +46,14 @@ pub view PackingScreen() {
       on.click={shove_in()}
     >
       "Shove it all in"
+    </button>
+    <button
+      id="go"
+      class="primary"
+      disabled={not game.packing.is_ready()}
+      on.click={playback.set_off()}
+    >
+      "Go!"
     </button>
   </footer>
 }

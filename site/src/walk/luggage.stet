@@ -1,0 +1,84 @@
+// Where each bag is at any moment of a film.
+import ../art/house { counter_height }
+import ../art/pose { Hanger, Point, ease, mix, point }
+import ../art/tote { Piece, carried_height, pieces }
+import ../rules/bag { Color }
+import ./film { Film, part_at, step_at }
+
+// `anchor` is the top of the handle, in the terrain's coordinates, and `tilt` turns the bag about
+// it.
+pub data Placement { anchor: Point, drop: Point, tilt: F64 }
+
+const slack = point(0.0, 22.0)
+
+fn Placement.toward(self, other: Placement, part: F64) -> Placement {
+  Placement {
+    anchor: @anchor.toward(other.anchor, part),
+    drop: @drop.toward(other.drop, part),
+    tilt: mix(@tilt, other.tilt, part),
+  }
+}
+
+fn standing_on(floor: Point, tilt: F64) -> Placement {
+  Placement { anchor: floor - slack - point(0.0, carried_height), drop: slack, tilt }
+}
+
+// Returns none for an empty bag that was left in the car.
+pub fn placement(film: Film, bag: Color, time: F64) -> Placement? {
+  if fall_of(film, bag) is some(fall) and time >= fall.start {
+    from = try carried(film, bag, fall.start)
+    part = min(1.0, (time - fall.start) / (fall.end - fall.start))
+    return from.toward(
+      standing_on(film.terrain.floor_at(from.anchor.x) + point(0.0, 14.0), 9.0),
+      part * part,
+    )
+  }
+
+  held = try carried(film, bag, time)
+  held.toward(standing_on(counter_place(film, bag), 0.0), ease(time - film.arrival()))
+}
+
+fn carried(film: Film, bag: Color, time: F64) -> Placement? {
+  (step, stance) = (step_at(time), film.pose(time))
+  before = try stance.hanger(film.frame(step).body, bag)
+  after = stance.hanger(film.frame(step + 1).body, bag) else before
+  hanging(film, before, time).toward(hanging(film, after, time), ease(part_at(time)))
+}
+
+fn hanging(film: Film, hanger: Hanger, time: F64) -> Placement {
+  Placement { anchor: film.feet(time) + hanger.anchor, drop: hanger.drop, tilt: film.sway(time) }
+}
+
+// The bags are set down on either side of the walker by turns.
+fn counter_place(film: Film, bag: Color) -> Point {
+  side = if Int(bag) % 2 == 0 { -1.0 } else { 1.0 }
+  film.terrain.kitchen() + point(side * (120.0 + F64(Int(bag) / 2) * 100.0), -counter_height)
+}
+
+// The times at which a bag leaves the fingertip and hits the ground.
+pub data Fall { start: F64, end: F64 }
+
+// Bags that fall in the same step go one after another, outermost first.
+pub fn fall_of(film: Film, bag: Color) -> Fall? {
+  if film.frame(film.trip.route.size).body.carries(bag) { return none }
+  step = try film.trip.frames.find_last_where(frame => frame.body.carries(bag))
+  laden = film.frame(step).body
+  from_tip = try laden.on(try laden.spot_of(bag)).reversed().find_where(handle => handle.bag == bag)
+  start = F64(step) + 0.7 * F64(from_tip) / F64(from_tip + 1)
+  Fall { start, end: min(start + 0.8 / F64(film.ground(step).beats), F64(step + 1)) }
+}
+
+// A bag's contents, on their way from one frame to the next.
+pub fn contents(film: Film, index: Int, time: F64) -> List<Piece> {
+  (step, part) = (step_at(time), ease(part_at(time)))
+  before = pieces(film.frame(step).bags[index])
+  pieces(film.frame(step + 1).bags[index]).map(next => {
+    last = before.first_where(piece => piece.item == next.item) else next
+    Piece {
+      item: next.item,
+      corner: last.corner.toward(next.corner, part),
+      squash: mix(last.squash, next.squash, part),
+      mood: if part < 0.5 { last.mood } else { next.mood },
+    }
+  })
+}

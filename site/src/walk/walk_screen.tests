@@ -1,0 +1,56 @@
+import test_tabs { BrowserTab, css, open_tab, wait }
+
+import ../playing { hang, pack_well }
+
+with test_tabs
+
+// Where the top of a bag's handle is drawn.
+fn anchor(tab: BrowserTab, color: Str) -> (F64, F64) {
+  transform = tab.attribute(css("#carried-{color}"), "transform") else ""
+  numbers = transform.cut(')').0
+    .replace("translate(", "")
+    .words()
+    .list()
+    .filter_map(word => word.to_float())
+  (numbers[0], numbers[1])
+}
+
+test "Go waits for every bag, and Repack comes back to the same packing" {
+  tab = open_tab("/")
+  pack_well(tab)
+  hang(tab, "red", "left elbow")
+  expect tab.is_disabled("Go!") and tab.has_text(css(".hint"), "Still to hang: the blue bag.")
+  hang(tab, "blue", "right finger")
+  tab.click("Go!")
+  tab.click("Repack")
+  expect tab.texts(css(".open-bag small")) == ["left elbow", "right finger"]
+}
+
+test "the walk plays, pauses and ends by itself" {
+  tab = open_tab("/")
+  tab.set_frame_rate(5)
+  tab.click("Shove it all in")
+  tab.click("Go!")
+  wait(2s)
+  tab.click("Pause")
+  paused_at = anchor(tab, "red")
+  wait(1s)
+  expect paused_at.0 > 100.0 and anchor(tab, "red") == paused_at
+  tab.click("Play")
+  wait(12s)
+  expect tab.value("Steps from the car") == "23" and tab.is_visible("Play")
+}
+
+test "at the door, the lighter bag is drawn crossing to the other hand" {
+  tab = open_tab("/")
+  pack_well(tab)
+  hang(tab, "red", "left finger")
+  hang(tab, "blue", "right finger")
+  tab.click("Go!")
+
+  // The door is nine steps of 100 and four stairs of 84 from the car.
+  tab.type("Steps from the car", "13")
+  expect anchor(tab, "red").0 == 1236.0 - 236.0 and anchor(tab, "blue").0 == 1236.0 + 236.0
+  tab.type("Steps from the car", "14")
+  expect anchor(tab, "red").0 > anchor(tab, "blue").0 > 1236.0
+}
