@@ -31,3 +31,11 @@ pub fn pack_well(tab: BrowserTab) {
   stow(tab, [eggs, peach], "Blue bag, left")
   stow(tab, [other_peach], "Blue bag, middle")
 }
+
+pub fn walk_perfectly(tab: BrowserTab) {
+  pack_well(tab)
+  hang(tab, "red", "right elbow")
+  hang(tab, "blue", "left finger")
+  tab.click("Go!")
+  tab.click("Skip")
+}

@@ -23,6 +23,13 @@ pub view House(hall: F64, lock_side: Side, ajar: F64, entered: F64) {
     </g>
     <rect x={-porch} width={@width} height="44" fill="#c58f5c"/>
     <path d="M{-porch - 50.0} {-wall}l110-130h{@width - 120.0}l110 130Z" fill="#b5533c"/>
+    for course in 1..5 {
+      <path
+        d="M{course * 22 - 280} {F64(course * -26) - wall}H{@width - 320.0}"
+        stroke="#93402d"
+        stroke-dasharray="44 14"
+      />
+    }
   </g>
 }
 

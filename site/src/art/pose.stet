@@ -41,6 +41,20 @@ fn sagging(body: Body, side: Side) -> Limb {
   }
 }
 
+// With the bags put down, the arms go up in triumph or hang limp.
+pub fn Pose.unburdened(is_cheering: Bool) -> Pose {
+  Pose { left: empty_arm(-1.0, is_cheering), right: empty_arm(1.0, is_cheering) }
+}
+
+fn empty_arm(out: F64, is_cheering: Bool) -> Limb {
+  Limb {
+    shoulder: point(out * 48.0, -268.0),
+    elbow: if is_cheering { point(out * 116.0, -316.0) } else { point(out * 68.0, -190.0) },
+    hand: if is_cheering { point(out * 136.0, -396.0) } else { point(out * 72.0, -116.0) },
+    strain: 0.0,
+  }
+}
+
 pub fn Pose.limb(self, side: Side) -> edit Limb {
   if side == :left { @left } else { @right }
 }

@@ -9,7 +9,7 @@ pub const carried_scale = 0.66
 pub const carried_height = 126.0 * carried_scale
 
 // `corner` is the item's top left, from the middle of the bag's mouth. `squash` scales its height.
-pub data Piece { item: Item, corner: Point, squash: F64, mood: Mood }
+pub data Piece { item: Item, corner: Point, squash: F64, mood: Mood, turn: F64 = 0.0 }
 
 pub fn pieces(bag: Bag) -> List<Piece> {
   (pile, loads) = (bag.pile(), bag.loads())
@@ -52,7 +52,7 @@ view Content(piece: Piece) {
   live width = F64(piece.item.kind.width) * cell
   live height = F64(piece.item.kind.height) * cell * piece.squash
 
-  <g transform="translate({piece.corner.svg()})">
+  <g transform="translate({piece.corner.svg()}) rotate({piece.turn} {@width / 2.0} {@height / 2.0})">
     if piece.mood == :crushed {
       <path
         d="M-3 {@height - 2.0}h{@width + 6.0}M8 {@height}v13M{@width - 12.0} {@height}v7"

@@ -2,7 +2,7 @@
 import ./body { Side }
 import ./groceries { Item }
 import ./route { Ground }
-import ./walker { Ending, Fate, Walker }
+import ./walker { Ending, Fate, Walker, items_with }
 
 // Step n of the route leads from frame n to frame n + 1.
 pub type Trip {
@@ -35,9 +35,5 @@ fn lean(step: Int) -> Side {
   if step % 4 < 2 { :right } else { :left }
 }
 
-pub fn Trip.items(self, fate: Fate) -> List<Item> {
-  @endings
-    .filter(ending => ending.fate == fate)
-    .map(ending => ending.item)
-    .sorted_by(item => item.id)
-}
+pub fn Trip.items(self, fate: Fate) -> List<Item> { items_with(@endings, fate) }
+pub fn Trip.is_perfect(self) -> Bool { @endings.all(ending => ending.fate == :delivered) }

@@ -11,6 +11,13 @@ pub data Walker { bags: List<Bag>, body: Body, door_hand: Side? = none }
 pub type Fate = delivered | crushed | dropped
 pub data Ending { item: Item, fate: Fate }
 
+pub fn items_with(endings: [Ending], fate: Fate) -> List<Item> {
+  endings
+    .filter(ending => ending.fate == fate)
+    .map(ending => ending.item)
+    .sorted_by(item => item.id)
+}
+
 pub spec fn Walker.count(self, item: Item) -> Int { @bags.sum(bag => bag.count(item)) }
 
 pub fn Walker.step(edit self, ground: Ground, lean: Side) {

@@ -72,7 +72,7 @@ pub fn Film.pose(self, time: F64) -> Pose {
   fumble = point((time * 60.0).sin(), (time * 47.0).cos()) * 4.0
   edit free = stance.limb(@door_hand())
   free.hand = free.hand.toward(keyhole(@door_hand()) + fumble, reach)
-  stance
+  stance.toward(Pose.unburdened(@trip.is_perfect()), ease(time - @arrival()))
 }
 
 fn Film.losses(self, step: Int) -> Int {
@@ -82,7 +82,7 @@ fn Film.losses(self, step: Int) -> Int {
 pub fn Film.expression(self, time: F64) -> Expression {
   step = step_at(time + 0.5)
   if time >= @arrival() {
-    return if @losses(step) == 0 { :delighted } else { :glum }
+    return if @trip.is_perfect() { :delighted } else { :glum }
   }
 
   if @losses(step) > @losses(step - 2) { return :horrified }

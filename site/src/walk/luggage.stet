@@ -1,4 +1,5 @@
 // Where each bag is at any moment of a film.
+import ../art/grocery { cell }
 import ../art/house { counter_height }
 import ../art/pose { Hanger, Point, ease, mix, point }
 import ../art/tote { Piece, carried_height, pieces }
@@ -52,7 +53,7 @@ fn hanging(film: Film, hanger: Hanger, time: F64) -> Placement {
 // The bags are set down on either side of the walker by turns.
 fn counter_place(film: Film, bag: Color) -> Point {
   side = if Int(bag) % 2 == 0 { -1.0 } else { 1.0 }
-  film.terrain.kitchen() + point(side * (120.0 + F64(Int(bag) / 2) * 100.0), -counter_height)
+  film.terrain.kitchen() + point(side * (140.0 + F64(Int(bag) / 2) * 96.0), -counter_height)
 }
 
 // The times at which a bag leaves the fingertip and hits the ground.
@@ -68,8 +69,30 @@ pub fn fall_of(film: Film, bag: Color) -> Fall? {
   Fall { start, end: min(start + 0.8 / F64(film.ground(step).beats), F64(step + 1)) }
 }
 
-// A bag's contents, on their way from one frame to the next.
 pub fn contents(film: Film, index: Int, time: F64) -> List<Piece> {
+  inside = settling(film, index, time)
+  fall = fall_of(film, film.frame(0).bags[index].color) else return inside
+  part = (time - fall.end).clamp(0.0, 1.0)
+  List.filled_by(
+    inside.size,
+    place => spilled(inside[place], F64(place) - F64(inside.size) / 2.0, part),
+  )
+}
+
+// A piece that's bouncing out of a dropped bag, to its own place in a row on the ground.
+fn spilled(piece: Piece, place: F64, part: F64) -> Piece {
+  height = F64(piece.item.kind.height) * cell * piece.squash
+  rest = point(place * 72.0, 140.0 + F64(piece.item.id % 3) * 12.0 - height)
+  hop = point(0.0, 420.0 * part * (1.0 - part))
+  Piece {
+    ..piece,
+    corner: piece.corner.toward(rest, part) - hop,
+    turn: part * (place * 14.0 + 7.0),
+  }
+}
+
+// A bag's contents, on their way from one frame to the next.
+fn settling(film: Film, index: Int, time: F64) -> List<Piece> {
   (step, part) = (step_at(time), ease(part_at(time)))
   before = pieces(film.frame(step).bags[index])
   pieces(film.frame(step + 1).bags[index]).map(next => {

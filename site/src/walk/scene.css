@@ -16,3 +16,10 @@
 .sky-walk_up { --high: #7cc3ea; --far: #b8d3e6; --leaves: #e8a544 }
 .sky-far_parking { --high: #ee9286; --low: #ffe3a1; --far: #dba98f; --near: #b4ab7c; --cloud: #ffe0cc }
 .sky-big_shop { --high: #343f7d; --low: #b08cb5; --far: #6d6c9f; --near: #55708a; --cloud: #7777ad; --leaves: #3f7a68 }
+
+.noise { fill: #fff; stroke-width: 6; paint-order: stroke; font-size: 22px; font-weight: 900; text-anchor: middle }
+.noise.crash { fill: #ffd451; font-size: 44px }
+.noise.squish { fill: #ffab7e; font-size: 32px }
+
+.confetti { stroke: none; transform-box: fill-box; transform-origin: center; animation: flutter 2.4s linear 2 }
+@keyframes flutter { to { transform: translate(40px, 960px) rotate(900deg) } }

@@ -9,7 +9,30 @@
 .controls { display: flex; align-items: center; gap: 10px; margin-top: 10px }
 .controls input { flex: 1; min-width: 0 }
 
+aside, .choices { display: grid; gap: 12px }
+.choices button { min-height: 44px; border: var(--outline); font-size: 1rem; font-weight: 800 }
+.choices button:not(.primary) { background: #fff }
+
+.grip {
+  position: absolute;
+  top: 10px;
+  width: min(180px, 46%);
+  margin: 0;
+  padding: 5px 9px;
+  border-radius: 10px;
+  background: #fffffff0;
+  font-size: min(12px, 2.9vw);
+  font-variant-numeric: tabular-nums;
+  white-space: nowrap;
+}
+.grip.left { left: 10px }
+.grip.right { right: 10px }
+.bar { position: relative; display: block; height: 10px; border-radius: 5px; background: #e6ddcd }
+.bar i { position: absolute; inset: 0 auto 0 0; border-radius: 5px; background: #7cc35a; transition: width 0.3s }
+.bar .pull { inset-block: 2px; background: var(--tomato) }
+
 @media (max-width: 900px) {
   .walk { grid-template-columns: minmax(0, 1fr); gap: 12px }
   .stage { height: min(92vw, 520px) }
+  .choices { order: -1; grid-auto-flow: column }
 }

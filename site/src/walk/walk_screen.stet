@@ -1,17 +1,55 @@
 import icons { Icon }
 
-import ./film { Film }
+import ../game
+import ../rules/arm { fresh_grip, pull }
+import ../rules/body { Body, Side }
+import ../rules/errands { Errand }
+import ../rules/words { capitalized, kilos }
+import ./film { Film, step_at }
 import ./playback
+import ./receipt { Receipt }
 import ./scene { Scene }
 
 pub view WalkScreen(film: Film) {
+  live step = step_at(playback.time)
+  live now = film.frame(@step)
+  live is_over = playback.time == film.length()
+
   <div class="walk">
     <div class="theater">
-      <div class="stage"><Scene film={film} time={playback.time}/></div>
+      <div class="stage">
+        <Scene film={film} time={playback.time}/>
+        <Grips laden={@now.body} swing={film.ground(@step).swing}/>
+      </div>
       <Controls length={film.length()}/>
     </div>
-    <button on.click={playback.leave()}>"Repack"</button>
+    <aside>
+      <Receipt title={game.errand.title} endings={@now.endings()} is_final={@is_over}/>
+      <div class="choices">
+        if @is_over
+            and film.trip.is_perfect()
+            and Errand.all.get(Int(game.errand) + 1) is some(next) {
+          <button class="primary" on.click={playback.leave_for(next)}>"Next errand"</button>
+        }
+        <button on.click={playback.leave()}>"Repack"</button>
+      </div>
+    </aside>
   </div>
+}
+
+// Each finger's grip shrinks toward the pull on it, and lets go when they meet.
+view Grips(laden: Body, swing: Int) {
+  for side in Side.all {
+    (pulled, grip) = (pull(laden.arm(side).finger, swing), laden.arm(side).grip)
+    <p class="grip {side.name}">
+      <b>"{capitalized(side.name)} finger "</b>
+      <span class="bar">
+        <i style.width="{grip * 100 / fresh_grip}%"></i>
+        <i class="pull" style.width="{min(100, pulled * 100 / fresh_grip)}%"></i>
+      </span>
+      "pull {kilos(pulled)}, grip {kilos(grip)}"
+    </p>
+  }
 }
 
 view Controls(length: F64) {

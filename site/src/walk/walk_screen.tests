@@ -1,6 +1,6 @@
 import test_tabs { BrowserTab, css, open_tab, wait }
 
-import ../playing { hang, pack_well }
+import ../playing { hang, pack_well, walk_perfectly }
 
 with test_tabs
 
@@ -53,4 +53,34 @@ test "at the door, the lighter bag is drawn crossing to the other hand" {
   expect anchor(tab, "red").0 == 1236.0 - 236.0 and anchor(tab, "blue").0 == 1236.0 + 236.0
   tab.type("Steps from the car", "14")
   expect anchor(tab, "red").0 > anchor(tab, "blue").0 > 1236.0
+}
+
+test "the receipt follows the walk, and lists each item once" {
+  tab = open_tab("/")
+  tab.click("Shove it all in")
+  tab.click("Go!")
+  expect tab.texts(css(".line h3")) == ["On the way 9", "Crushed 0", "Dropped 0"]
+  tab.type("Steps from the car", "4")
+  expect tab.texts(css(".line h3")) == ["On the way 7", "Crushed 2", "Dropped 0"]
+  expect tab.texts(css(".noise")) == ["SQUISH!"]
+    and tab.count(css("#carried-red .face-crushed")) == 2
+
+  // The bags weigh 1.95 kg and 4.2 kg, so eight steps have cost 312 g and 672 g of grip.
+  tab.type("Steps from the car", "8")
+  expect tab.texts(css(".grip"))
+    == ["Left finger pull 2.44 kg, grip 5.69 kg", "Right finger pull 5.25 kg, grip 5.33 kg"]
+  tab.click("Skip")
+  expect tab.texts(css(".line h3")) == ["Delivered 2", "Crushed 2", "Dropped 5"]
+  expect tab.name_of(css(".delivered .things")) == "can and bread"
+  expect tab.name_of(css(".crushed .things")) == "peach and eggs"
+  expect tab.name_of(css(".dropped .things")) == "milk, peach, potatoes, can and cheese"
+  expect tab.is_visible("2 of 9. Technically one trip.") and not tab.is_visible("Next errand")
+}
+
+test "a perfect trip leads on to the next errand" {
+  tab = open_tab("/")
+  walk_perfectly(tab)
+  expect tab.is_visible("9 of 9. All in one trip!")
+  tab.click("Next errand")
+  expect tab.is_visible("17 TO PACK")
 }
