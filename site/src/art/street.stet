@@ -71,8 +71,8 @@ view Car() {
 }
 
 pub view Cat(at: Point) {
-  <g class="cat" transform="translate({at.svg()})" stroke-width="2.5">
-    <g class="tail">
+  <g transform="translate({at.svg()})" stroke-width="2.5">
+    <g>
       <path d="M22-8Q62-8 50-54" stroke-width="14"/>
       <path d="M22-8Q62-8 50-54" stroke="#f0983a" stroke-width="9"/>
     </g>

@@ -35,7 +35,7 @@ pub view Cloth() {
 }
 
 // A bag that's drawn from the top of its handle, with its mouth at `drop`.
-pub view Tote(color: Color, contents: [Piece], drop: Point) {
+pub view Tote(color: Color, contents: [Piece], drop: Point, ringed: [Item] = []) {
   <g class="tote bag-{color.name}">
     <path
       class="strap thin"
@@ -43,16 +43,21 @@ pub view Tote(color: Color, contents: [Piece], drop: Point) {
     />
     <g transform="translate({drop.svg()}) scale({carried_scale})">
       <Cloth/>
-      for piece in contents key piece.item.id { <Content piece={piece}/> }
+      for piece in contents key piece.item.id {
+        <Content piece={piece} is_ringed={ringed.has(piece.item)}/>
+      }
     </g>
   </g>
 }
 
-view Content(piece: Piece) {
+view Content(piece: Piece, is_ringed: Bool) {
   live width = F64(piece.item.kind.width) * cell
   live height = F64(piece.item.kind.height) * cell * piece.squash
 
   <g transform="translate({piece.corner.svg()}) rotate({piece.turn} {@width / 2.0} {@height / 2.0})">
+    if is_ringed {
+      <rect class="ring" width={@width} height={@height} rx="7"/>
+    }
     if piece.mood == :crushed {
       <path
         d="M-3 {@height - 2.0}h{@width + 6.0}M8 {@height}v13M{@width - 12.0} {@height}v7"

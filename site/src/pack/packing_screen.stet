@@ -76,6 +76,7 @@ fn hint() -> Text {
     none => {}
   }
 
+  if playback.lesson is some(choice) { return "Last time: {choice.text}" }
   if not game.packing.trunk().is_empty() {
     return "Drag each thing into a bag, or tap it and then tap its place. Anything with a face can be crushed."
   }

@@ -7,13 +7,19 @@ import ../art/person { Expression }
 import ../art/pose { Point, Pose, ease, mix, point }
 import ../art/terrain { Terrain }
 import ../rules/body { Side }
+import ../rules/clues { Clue }
+import ../rules/inquest { first_disaster }
 import ../rules/route { Ground }
 import ../rules/trip { Trip }
 import ../rules/walker { Walker }
 
-pub data Film { trip: Trip, terrain: Terrain }
+// `clues` runs from the first disaster back to a packing choice, and is empty for a perfect trip.
+pub data Film { trip: Trip, terrain: Terrain, clues: List<Clue> }
 
-pub fn Film.new(trip: Trip) -> Film { Film { trip, terrain: Terrain(trip.route) } }
+pub fn Film.new(trip: Trip) -> Film {
+  trail = first_disaster(trip).map(found => found.events + [found.choice]) else []
+  Film { trip, terrain: Terrain(trip.route), clues: trail }
+}
 
 pub fn step_at(time: F64) -> Int { time.floor().to_int_clamped(0) }
 pub fn part_at(time: F64) -> F64 { time - time.floor() }

@@ -29,14 +29,20 @@ pub fn placement(film: Film, bag: Color, time: F64) -> Placement? {
   if fall_of(film, bag) is some(fall) and time >= fall.start {
     from = try carried(film, bag, fall.start)
     part = min(1.0, (time - fall.start) / (fall.end - fall.start))
-    return from.toward(
-      standing_on(film.terrain.floor_at(from.anchor.x) + point(0.0, 14.0), 9.0),
-      part * part,
-    )
+    floor = film.terrain.floor_at(from.anchor.x + momentum(film, fall.start)) + point(0.0, 14.0)
+    landed = standing_on(floor, 9.0)
+    var falling = from.toward(landed, part * part)
+    falling.anchor.x = mix(from.anchor.x, landed.anchor.x, part)
+    return falling
   }
 
   held = try carried(film, bag, time)
   held.toward(standing_on(counter_place(film, bag), 0.0), ease(time - film.arrival()))
+}
+
+// A bag that's dropped on the move flies on for as far as that step goes.
+fn momentum(film: Film, time: F64) -> F64 {
+  film.track(time.floor() + 1.0).x - film.track(time.floor()).x
 }
 
 fn carried(film: Film, bag: Color, time: F64) -> Placement? {
@@ -69,9 +75,9 @@ pub fn fall_of(film: Film, bag: Color) -> Fall? {
   Fall { start, end: min(start + 0.8 / F64(film.ground(step).beats), F64(step + 1)) }
 }
 
-pub fn contents(film: Film, index: Int, time: F64) -> List<Piece> {
-  inside = settling(film, index, time)
-  fall = fall_of(film, film.frame(0).bags[index].color) else return inside
+pub fn contents(film: Film, bag: Color, time: F64) -> List<Piece> {
+  inside = settling(film, bag, time)
+  fall = fall_of(film, bag) else return inside
   part = (time - fall.end).clamp(0.0, 1.0)
   List.filled_by(
     inside.size,
@@ -92,10 +98,10 @@ fn spilled(piece: Piece, place: F64, part: F64) -> Piece {
 }
 
 // A bag's contents, on their way from one frame to the next.
-fn settling(film: Film, index: Int, time: F64) -> List<Piece> {
+fn settling(film: Film, bag: Color, time: F64) -> List<Piece> {
   (step, part) = (step_at(time), ease(part_at(time)))
-  before = pieces(film.frame(step).bags[index])
-  pieces(film.frame(step + 1).bags[index]).map(next => {
+  before = pieces_at(film, bag, step)
+  pieces_at(film, bag, step + 1).map(next => {
     last = before.first_where(piece => piece.item == next.item) else next
     Piece {
       item: next.item,
@@ -104,4 +110,8 @@ fn settling(film: Film, index: Int, time: F64) -> List<Piece> {
       mood: if part < 0.5 { last.mood } else { next.mood },
     }
   })
+}
+
+fn pieces_at(film: Film, color: Color, step: Int) -> List<Piece> {
+  film.frame(step).bags.filter(bag => bag.color == color).flat_map(pieces)
 }

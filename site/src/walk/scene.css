@@ -17,6 +17,9 @@
 .sky-far_parking { --high: #ee9286; --low: #ffe3a1; --far: #dba98f; --near: #b4ab7c; --cloud: #ffe0cc }
 .sky-big_shop { --high: #343f7d; --low: #b08cb5; --far: #6d6c9f; --near: #55708a; --cloud: #7777ad; --leaves: #3f7a68 }
 
+.lens { transition: transform 0.8s ease-in-out }
+.bystander { opacity: 0.3 }
+
 .noise { fill: #fff; stroke-width: 6; paint-order: stroke; font-size: 22px; font-weight: 900; text-anchor: middle }
 .noise.crash { fill: #ffd451; font-size: 44px }
 .noise.squish { fill: #ffab7e; font-size: 32px }

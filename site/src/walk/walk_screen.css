@@ -6,6 +6,12 @@
   border: var(--outline);
   border-radius: 18px;
 }
+.rewinding::after {
+  content: "";
+  position: absolute;
+  inset: 0;
+  background: repeating-linear-gradient(#fff3 0 3px, #3b2b2a22 3px 7px);
+}
 .controls { display: flex; align-items: center; gap: 10px; margin-top: 10px }
 .controls input { flex: 1; min-width: 0 }
 

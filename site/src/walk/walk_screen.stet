@@ -8,6 +8,7 @@ import ../rules/words { capitalized, kilos }
 import ./film { Film, step_at }
 import ./playback
 import ./receipt { Receipt }
+import ./replay { Caption, Trail }
 import ./scene { Scene }
 
 pub view WalkScreen(film: Film) {
@@ -17,19 +18,32 @@ pub view WalkScreen(film: Film) {
 
   <div class="walk">
     <div class="theater">
-      <div class="stage">
-        <Scene film={film} time={playback.time}/>
-        <Grips laden={@now.body} swing={film.ground(@step).swing}/>
+      <div class="stage" class.rewinding={playback.is_rewinding}>
+        <Scene film={film} time={playback.time} clue={playback.clue}/>
+        if playback.mode is :tracing(index) {
+          <Caption trail={film.clues} index={index}/>
+        } else if playback.time < film.arrival() {
+          <Grips laden={@now.body} swing={film.ground(@step).swing}/>
+        }
       </div>
       <Controls length={film.length()}/>
     </div>
     <aside>
-      <Receipt title={game.errand.title} endings={@now.endings()} is_final={@is_over}/>
+      if playback.mode is :tracing(index) {
+        <Trail trail={film.clues} current={index}/>
+      } else {
+        <Receipt title={game.errand.title} endings={@now.endings()} is_final={@is_over}/>
+      }
       <div class="choices">
         if @is_over
             and film.trip.is_perfect()
             and Errand.all.get(Int(game.errand) + 1) is some(next) {
           <button class="primary" on.click={playback.leave_for(next)}>"Next errand"</button>
+        }
+        if not film.clues.is_empty() and playback.clue is none and @step > film.clues[0].step {
+          <button class="primary" on.click={playback.trace_back(0)}>
+            <Icon name={icons.rewind}/>"What went wrong?"
+          </button>
         }
         <button on.click={playback.leave()}>"Repack"</button>
       </div>
@@ -53,14 +67,16 @@ view Grips(laden: Body, swing: Int) {
 }
 
 view Controls(length: F64) {
+  live is_playing = playback.mode == :playing
+
   <div class="controls">
     <button
       class="icon"
       autofocus
-      aria-label={if playback.is_playing { "Pause" } else { "Play" }}
-      on.click={playback.play_or_pause()}
+      aria-label={if @is_playing { "Pause" } else { "Play" }}
+      on.click={if @is_playing { playback.pause() } else { playback.resume() }}
     >
-      <Icon name={if playback.is_playing { icons.pause } else { icons.play }}/>
+      <Icon name={if @is_playing { icons.pause } else { icons.play }}/>
     </button>
     <Icon name={icons.car}/>
     <input
@@ -70,6 +86,7 @@ view Controls(length: F64) {
       max={length}
       step="0.1"
       value={playback.time}
+      on.pointerdown={playback.pause()}
       on.input={playback.seek(value)}
     />
     <Icon name={icons.refrigerator}/>
