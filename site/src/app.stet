@@ -6,6 +6,7 @@ import ./game
 import ./pack/hand
 import ./pack/packing_screen { PackingScreen }
 import ./rules/errands { Errand }
+import ./saved
 import ./walk/playback
 import ./walk/walk_screen { WalkScreen }
 
@@ -22,6 +23,9 @@ view Page() {
       >
         view label(errand) {
           "{Int(errand) + 1}"<span class="sr-only">" {errand.title}"</span>
+          if saved.is_mastered(errand) {
+            <span class="star" role="img" aria-label="Done in one trip">"★"</span>
+          }
         }
       </tabs.Tabs>
     </header>

@@ -7,9 +7,10 @@ import ./rules/body { Spot }
 import ./rules/errands { Errand }
 import ./rules/groceries { Item }
 import ./rules/packing { Packing }
+import ./saved
 
-pub var errand = Errand.few_things
-pub var packing = Errand.few_things.unpacked()
+pub var errand = saved.latest_errand()
+pub var packing = saved.packing_for(saved.latest_errand())
 var history = undo.History<Packing>.new()
 
 pub live can_undo = @history.can_undo()
@@ -17,14 +18,16 @@ pub live can_undo = @history.can_undo()
 pub fn choose(errand: Errand) {
   if errand == @errand { return }
   @errand = errand
-  @packing = errand.unpacked()
+  @packing = saved.packing_for(errand)
   @history.clear()
+  saved.keep_errand(errand)
 }
 
 fn change_to(next: Packing) {
   if next == @packing { return }
   @history.record(@packing)
   @packing = next
+  saved.keep_packing(@errand, @packing)
 }
 
 fn change(make: fn(edit Packing)) {
@@ -33,7 +36,11 @@ fn change(make: fn(edit Packing)) {
   change_to(next)
 }
 
-pub fn take_back() { @history.undo(edit @packing) }
+pub fn take_back() {
+  @history.undo(edit @packing)
+  saved.keep_packing(@errand, @packing)
+}
+
 pub fn start_over() { change_to(@errand.unpacked()) }
 
 // Returns false if there's no room.

@@ -1,6 +1,7 @@
 .briefing { display: flex; flex-wrap: wrap; align-items: center; gap: 8px 24px; margin-bottom: 14px }
 hgroup { flex: 1 1 320px }
 h2 { margin: 0; font-size: 1.35rem; font-weight: 800 }
+.badge { margin-left: 10px; background: #efe1c6; vertical-align: middle }
 p { margin: 0; color: var(--soft-ink) }
 
 ol { display: flex; flex-wrap: wrap; row-gap: 4px; margin: 0; padding: 0; list-style: none }

@@ -1,10 +1,18 @@
 // What the errand is, and what lies between the car and the kitchen.
 import ../rules/errands { Errand, story }
 import ../rules/route { Leg }
+import ../saved
 
 pub view Briefing(errand: Errand) {
   <div class="briefing">
-    <hgroup><h2>{errand.title}</h2><p>{story(errand)}</p></hgroup>
+    <hgroup>
+      <h2>
+        {errand.title} if saved.best(errand) is some(best) {
+          <span class="badge">"Best: {best} of {errand.shopping().size}"</span>
+        }
+      </h2>
+      <p>{story(errand)}</p>
+    </hgroup>
     <ol class="route" aria-label="The way to the kitchen">
       for index, leg in errand.legs() key index {
         // To the player, the lock is part of the door.

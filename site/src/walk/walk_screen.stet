@@ -5,6 +5,7 @@ import ../rules/arm { fresh_grip, pull }
 import ../rules/body { Body, Side }
 import ../rules/errands { Errand }
 import ../rules/words { capitalized, kilos }
+import ../saved
 import ./film { Film, step_at }
 import ./playback
 import ./receipt { Receipt }
@@ -15,6 +16,13 @@ pub view WalkScreen(film: Film) {
   live step = step_at(playback.time)
   live now = film.frame(@step)
   live is_over = playback.time == film.length()
+
+  // The score waits for the kitchen, so that a star doesn't give the ending away.
+  task keep_score {
+    run while @is_over
+
+    saved.keep_score(game.errand, film.trip.items(:delivered).size)
+  }
 
   <div class="walk">
     <div class="theater">

@@ -1,0 +1,40 @@
+// What's kept in the browser between visits.
+import json { Json }
+import storage
+
+import ./rules/errands { Errand }
+import ./rules/packing { Packing }
+import ./rules/plan { Move }
+
+// `best` is the most items that any trip has delivered.
+data Record { moves: List<Move> = [], best: Int? = none }
+Record is Json
+
+// Errands are known here by their names.
+data Progress { latest: Text = "", records: Map<Text, Record> = Map() }
+Progress is Json
+
+live progress = storage.slot("progress", Progress {})
+
+pub fn latest_errand() -> Errand { Errand.from_name(@progress.value.latest) else :few_things }
+
+fn record(errand: Errand) -> Record { @progress.value.records.get(errand.name) else Record {} }
+
+pub fn packing_for(errand: Errand) -> Packing { plan.replay(errand, record(errand).moves) }
+pub fn best(errand: Errand) -> Int? { record(errand).best }
+pub fn is_mastered(errand: Errand) -> Bool { best(errand) == errand.shopping().size }
+
+pub fn keep_errand(errand: Errand) { @progress.change(it => it.latest = errand.name) }
+
+pub fn keep_packing(errand: Errand, packing: Packing) {
+  @progress.change(
+    it => it.records.get_or_insert(errand.name, Record {}).moves = plan.moves_of(packing)
+  )
+}
+
+pub fn keep_score(errand: Errand, delivered: Int) {
+  @progress.change(it => {
+    edit kept = it.records.get_or_insert(errand.name, Record {})
+    kept.best = max(kept.best else 0, delivered)
+  })
+}

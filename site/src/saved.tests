@@ -1,0 +1,32 @@
+import test_tabs { css, open_tab }
+
+import ./playing { walk_perfectly }
+
+with test_tabs
+
+test "each errand keeps its packing, through a reload and an Undo" {
+  tab = open_tab("/")
+  for label in ["Shove it all in", "2 Peach season"] { tab.click(label) }
+  expect tab.is_disabled("Undo")
+  for label in ["Shove it all in", "Undo"] { tab.click(label) }
+
+  tab.reload()
+  expect tab.is_visible("17 TO PACK")
+  tab.click("1 Just a few things")
+  expect tab.texts(css(".open-bag b")) == ["Red, 1.95 kg", "Blue, 4.2 kg"]
+  expect tab.texts(css(".open-bag small")) == ["left finger", "right finger"]
+}
+
+test "a worse trip in another tab doesn't take away a star" {
+  set_time_limit(120s)
+  other = open_tab("/")
+  for label in ["Shove it all in", "Go!", "Pause"] { other.click(label) }
+
+  tab = open_tab("/")
+  tab.click("Unpack")
+  expect tab.count(css(".star")) == 0
+  walk_perfectly(tab)
+  other.click("Skip")
+  tab.reload()
+  expect tab.count(css(".star")) == 1 and tab.is_visible("Best: 9 of 9")
+}
