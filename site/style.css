@@ -18,6 +18,7 @@ html, body { background: var(--paper) }
 main.light { max-width: 1280px; margin: auto; padding: 0 20px; background: none; color: var(--ink) }
 
 .masthead { display: flex; flex-wrap: wrap; align-items: center; gap: 8px 28px; padding: 12px 0 }
+.extras { display: flex; margin-left: auto }
 h1 { margin: 0; font-size: 1.8rem; font-weight: 900; letter-spacing: -0.03em }
 h1 em {
   display: inline-block;
@@ -93,5 +94,7 @@ button.pickable[aria-pressed=true] { background: #ffe27a; box-shadow: 0 0 0 2px 
 
 @media (max-width: 600px) {
   main.light { padding: 0 10px }
-  h1 { font-size: 1.5rem }
+  h1 { font-size: 1.4rem }
+  .masthead { column-gap: 4px }
+  [role=tablist] { order: 1; width: 100%; justify-content: space-between }
 }

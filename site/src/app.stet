@@ -1,8 +1,10 @@
+import icons { Icon }
 import widgets/tabs
 import widgets/toasts
 import widgets/tooltips
 
 import ./game
+import ./help { Help }
 import ./pack/hand
 import ./pack/packing_screen { PackingScreen }
 import ./rules/errands { Errand }
@@ -11,6 +13,8 @@ import ./walk/playback
 import ./walk/walk_screen { WalkScreen }
 
 view Page() {
+  var shows_help = false
+
   <main class="light" on.keydown.escape={hand.let_go()}>
     <header class="masthead">
       <h1>"All in "<em>"One"</em>" Trip"</h1>
@@ -28,6 +32,11 @@ view Page() {
           }
         }
       </tabs.Tabs>
+      <div class="extras">
+        <button class="ghost" on.click={@shows_help = true}>
+          <Icon name={icons.book_open}/>"How it works"
+        </button>
+      </div>
     </header>
     <tabs.Panel id="errands">
       if playback.showing is some(film) {
@@ -36,6 +45,7 @@ view Page() {
         <PackingScreen key={game.errand}/>
       }
     </tabs.Panel>
+    if @shows_help { <Help on.close={@shows_help = false}/> }
     <toasts.ToastList/>
     <tooltips.Tooltips/>
   </main>

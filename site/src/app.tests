@@ -17,3 +17,12 @@ test "each errand shows its shopping and its route" {
   tab.click("3 The birthday")
   expect tab.is_visible("16 TO PACK") and tab.is_visible("pull +50%")
 }
+
+test "the help gives the limits that the rules use" {
+  tab = open_tab("/")
+  tab.click("How it works")
+  expect tab.has_text(css("dialog"), "A shoulder holds 2.5 kg and an elbow 4 kg.")
+  expect tab.has_text(css("dialog"), "6 kg of grip, and each step takes away 2%")
+  tab.click("I can carry it")
+  expect tab.count(css("dialog")) == 0
+}

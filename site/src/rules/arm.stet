@@ -10,7 +10,7 @@ pub const elbow_hold = 4000
 pub const fresh_grip = 6000
 
 // With each beat of the walk, a finger loses a gram of grip for this many grams that it carries.
-const stamina = 50
+pub const stamina = 50
 
 pub data Handle { key bag: Color, grams: Int }
 

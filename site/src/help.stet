@@ -1,0 +1,34 @@
+import widgets/dialog
+
+import ./art/grocery { GroceryIcon, Mood }
+import ./rules/arm { elbow_hold, fresh_grip, shoulder_hold, stamina }
+import ./rules/groceries { Kind }
+import ./rules/words { kilos }
+
+pub view Help(on.close) {
+  <dialog.Dialog aria-label="How it works" on.close={on.close()}>
+    <h2 tabindex="-1" autofocus>"How it works"</h2>
+    <ul>
+      <Rule kind={:peach} mood={:worried} title="Anything with a face can be crushed.">
+        "Only what rests on it counts. A wide thing shares its weight among what it touches, so a peach is safe under a bridge."
+      </Rule>
+      <Rule kind={:can} title="Round things roll.">
+        "When a bag swings, cans, jars and cabbages roll sideways, unless something is on them or in their way."
+      </Rule>
+      <Rule kind={:potatoes} title="Handles slip, outermost first.">
+        "A shoulder holds {kilos(shoulder_hold)} and an elbow {kilos(elbow_hold)}. Swinging bags pull harder than they weigh. What slips goes from shoulder to elbow to finger to floor, and on each hook the last bag that you hung is the outermost."
+      </Rule>
+      <Rule kind={:melon} title="Fingers tire.">
+        "A finger starts with {kilos(fresh_grip)} of grip, and each step takes away {100 / stamina}% of the weight that it carries. The cat counts as two steps, and the lock as four."
+      </Rule>
+      <Rule kind={:eggs} mood={:worried} title="The door needs a free hand.">
+        "The hand with less on it opens the door. Its bags go on the outside of the other finger, and stay there."
+      </Rule>
+    </ul>
+    <button class="primary" on.click={on.close()}>"I can carry it"</button>
+  </dialog.Dialog>
+}
+
+view Rule(kind: Kind, title: Str, mood: Mood = :content, children: view()) {
+  <li><GroceryIcon kind={kind} mood={mood}/><p><b>{title}</b>" "children()</p></li>
+}
