@@ -36,6 +36,13 @@ view Page() {
         <button class="ghost" on.click={@shows_help = true}>
           <Icon name={icons.book_open}/>"How it works"
         </button>
+        <button
+          class="ghost icon"
+          aria-label={if saved.is_muted { "Unmute" } else { "Mute" }}
+          on.click={saved.toggle_sound()}
+        >
+          <Icon name={if saved.is_muted { icons.volume_x } else { icons.volume_2 }}/>
+        </button>
       </div>
     </header>
     <tabs.Panel id="errands">

@@ -11,10 +11,14 @@ data Record { moves: List<Move> = [], best: Int? = none }
 Record is Json
 
 // Errands are known here by their names.
-data Progress { latest: Text = "", records: Map<Text, Record> = Map() }
+data Progress { latest: Text = "", records: Map<Text, Record> = Map(), is_muted: Bool = false }
 Progress is Json
 
 live progress = storage.slot("progress", Progress {})
+
+pub live is_muted = @progress.value.is_muted
+
+pub fn toggle_sound() { @progress.change(it => it.is_muted = not it.is_muted) }
 
 pub fn latest_errand() -> Errand { Errand.from_name(@progress.value.latest) else :few_things }
 

@@ -30,3 +30,10 @@ test "a worse trip in another tab doesn't take away a star" {
   tab.reload()
   expect tab.count(css(".star")) == 1 and tab.is_visible("Best: 9 of 9")
 }
+
+test "the sound stays off after a reload" {
+  tab = open_tab("/")
+  tab.click("Mute")
+  tab.reload()
+  expect tab.is_visible("Unmute")
+}

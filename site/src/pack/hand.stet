@@ -3,6 +3,7 @@ import ../game
 import ../rules/bag { Color, columns }
 import ../rules/body { Spot }
 import ../rules/groceries { Item }
+import ../sound
 
 pub type Thing = item(Item) | bag(Color)
 pub type Target = car | column(Color, Int) | hook(Spot)
@@ -49,6 +50,7 @@ pub fn put(target: Target) {
     else => return
   }
 
+  sound.play(sound.plop)
   let_go()
 }
 

@@ -1,6 +1,7 @@
 // The comic-book noises that mark what happens in each step.
 import ../rules/bag { Color }
 import ../rules/walker { Walker }
+import ../sound { Tone }
 import ./film { Film }
 
 pub table Noise | word: Str {
@@ -9,6 +10,14 @@ pub table Noise | word: Str {
   slip          | "slip"
   pass          | "hup!"
   clunk         | "clunk"
+}
+
+pub table tone(noise: Noise) -> Tone {
+  :crash  => Tone { from_hertz: 150.0, to_hertz: 25.0, seconds: 0.6, is_buzzy: true }
+  :squish => Tone { from_hertz: 520.0, to_hertz: 60.0, seconds: 0.3, is_buzzy: true }
+  :slip   => Tone { from_hertz: 1100.0, to_hertz: 400.0, seconds: 0.35 }
+  :pass   => Tone { from_hertz: 300.0, to_hertz: 620.0, seconds: 0.2 }
+  :clunk  => Tone { from_hertz: 700.0, to_hertz: 560.0, seconds: 0.07 }
 }
 
 pub fn made_in(film: Film, step: Int) -> List<(Color, Noise)> {

@@ -4,7 +4,9 @@ import ../game
 import ../rules/clues { Clue }
 import ../rules/errands { Errand }
 import ../rules/packing { Packing }
+import ../sound
 import ./film { Film, step_at }
+import ./noises
 
 // While tracing, the number is the position of the clue that's on show.
 pub type Mode = playing | paused | tracing(Int)
@@ -66,12 +68,21 @@ task play {
   var last_frame = await Window.next_frame()
   while @time < reel.length() {
     now = await Window.next_frame()
-    steps = seconds_between(last_frame, now) / reel.seconds_for(step_at(@time))
-    @time = min(reel.length(), @time + steps)
+    step = step_at(@time)
+    @time = min(reel.length(), @time + seconds_between(last_frame, now) / reel.seconds_for(step))
+    if step_at(@time) > step { sound_step(reel, step) }
     last_frame = now
   }
 
+  sound.play_ending(reel.trip.is_perfect())
   @mode = :paused
+}
+
+fn sound_step(reel: Film, step: Int) {
+  sound.play(sound.footstep)
+  for noise in Set.of(noises.made_in(reel, step).map(made => made.1)) {
+    sound.play(noises.tone(noise))
+  }
 }
 
 // Rewinds to each clue in turn and plays its step slowly. The last clue is the choice at the car.
