@@ -1,4 +1,4 @@
-import test_tabs { css, open_tab }
+import test_tabs { css, open_blank_tab, open_tab }
 
 with test_tabs
 
@@ -9,7 +9,7 @@ test "each errand shows its shopping and its route" {
     == ["rolls", "rolls", "bears 0.5", "bears 0.3", "bears 0.2", "bears 0.2"]
   expect tab.texts(css(".route li")) == [
     "Path 6 steps",
-    "Stairs pull +25%",
+    "Stairs ×4 pull +25%",
     "Path 3 steps",
     "Front door one free hand",
     "Hall 7 steps",
@@ -25,4 +25,29 @@ test "the help gives the limits that the rules use" {
   expect tab.has_text(css("dialog"), "6 kg of grip, and each step takes away 2%")
   tab.click("I can carry it")
   expect tab.count(css("dialog")) == 0
+}
+
+test "the biggest errand can be packed by touch and watched on a phone" {
+  tab = open_blank_tab()
+  tab.add_touch_screen()
+  tab.resize(360, 740)
+  tab.visit("/")
+  tab.tap("6 The big shop")
+  tab.tap(css("#loose-0"))
+  tab.tap("Orange bag, left")
+  expect tab.is_visible("Orange, 3.4 kg") and not tab.overflows_horizontally(css("html"))
+  tab.tap("Shove it all in")
+  tab.tap("Lift the red bag")
+  tab.tap("Hang it on the left elbow")
+  tab.tap("Go!")
+  expect tab.bounding_box(css(".stage")).y >= 0.0 and not tab.overflows_horizontally(css("html"))
+}
+
+test "no run of clicks breaks the page" {
+  set_time_limit(120s)
+  tab = open_tab("/")
+  tab.set_frame_rate(2)
+  tab.click("Shove it all in")
+  if each(true, false) { tab.click("Go!") }
+  tab.run_random_steps(40)
 }

@@ -12,7 +12,7 @@ pub view Help(on.close) {
       <Rule kind={:peach} mood={:worried} title="Anything with a face can be crushed.">
         "Only what rests on it counts. A wide thing shares its weight among what it touches, so a peach is safe under a bridge."
       </Rule>
-      <Rule kind={:can} title="Round things roll.">
+      <Rule kind={:can} title="Cans don't stay put.">
         "When a bag swings, cans, jars and cabbages roll sideways, unless something is on them or in their way."
       </Rule>
       <Rule kind={:potatoes} title="Handles slip, outermost first.">

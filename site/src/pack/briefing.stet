@@ -18,11 +18,19 @@ pub view Briefing(errand: Errand) {
         // To the player, the lock is part of the door.
         if leg.ground == :lock { continue }
         <li class.rough={leg.ground.is_rough()}>
-          <b>{leg.ground.label}</b>" "<small>{detail(leg)}</small>
+          <b>{name(leg)}</b>" "<small>{detail(leg)}</small>
         </li>
       }
     </ol>
   </div>
+}
+
+fn name(leg: Leg) -> Text {
+  if leg.ground.is_rough() and leg.steps > 1 {
+    "{leg.ground.label} ×{leg.steps}"
+  } else {
+    leg.ground.label
+  }
 }
 
 fn detail(leg: Leg) -> Text {

@@ -1,11 +1,13 @@
 .porter {
   display: grid;
-  align-content: end;
+  grid-template-rows: 1fr auto;
   overflow: hidden;
   border: var(--outline);
   border-radius: 18px;
   background: linear-gradient(to top, #d9cfbf 46px, #9ccf7a 46px 70px, #eef8f6 70px, #b5e0f2);
 }
+.advice { align-self: center; margin: 8px; text-align: center }
+.advice b { display: block; font-size: 1.15rem }
 .picture { position: relative; container-type: inline-size }
 svg { display: block; width: 100% }
 .leader { stroke-dasharray: 1 7; opacity: 0.45 }

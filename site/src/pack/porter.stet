@@ -32,6 +32,9 @@ pub view Porter() {
   )
 
   <section class="porter" aria-label="You">
+    <p class="advice">
+      <b>"Hang every bag here."</b>"Fingers tire, and the door will need a free hand."
+    </p>
     <div class="picture">
       <svg class="ink" viewBox="{left} {top} {width} {height}" aria-hidden="true">
         <ellipse cy="2" rx="120" ry="12" fill="#0002" stroke="none"/>

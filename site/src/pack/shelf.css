@@ -17,6 +17,8 @@ text { fill: var(--ink); stroke: none; font-size: 15px; font-weight: 700; text-a
 
 .column { position: relative; flex: 1; min-width: 0; height: 100%; padding: 0; border-radius: 6px; background: none }
 .column:hover { background: #ffffff40 }
+/* A column reaches up over the handle, so that a click just above the bag still packs. */
+.column::after { content: ""; position: absolute; inset: -36% 0 100% }
 .column.full { cursor: not-allowed }
 .column:not(.full)::before {
   content: "";

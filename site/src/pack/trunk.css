@@ -32,10 +32,10 @@ ul {
   flex-wrap: wrap;
   place-content: center;
   align-items: end;
-  gap: 2px 6px;
+  gap: 8px;
   min-height: 210px;
   margin: 0;
-  padding: 10px 10px 4px;
+  padding: 14px 6px 6px;
   border: var(--outline);
   border-radius: 28px 28px 8px 8px;
   background: #e4dfd6;
@@ -67,6 +67,8 @@ button.plate { background: #ffcd6b; letter-spacing: 0 }
 
 @media (max-width: 600px) {
   .trunk { --cell: 26px; padding-inline: 6px }
-  ul { min-height: 60px }
+  /* One row that scrolls sideways keeps the bags on the same screen. */
+  ul { flex-wrap: nowrap; justify-content: start; height: 128px; min-height: 0; overflow-x: auto }
+  li { flex: none }
   .gone { display: none }
 }

@@ -14,10 +14,10 @@ pub table Errand | title: Str          | bag_count: Int {
 }
 
 pub table story(errand: Errand) -> Str {
-  :few_things   => "You only went in for milk. Heavy things go at the bottom."
+  :few_things   => "You only went in for milk. Now get it all from the car to the kitchen, without going back."
   :peach_season => "Cans, jars and cabbages roll on rough ground, unless they're covered or fenced in."
   :birthday     => "Nothing may touch the top of the cake. The cat is very pleased to see you."
-  :walk_up      => "The view is lovely. A bag that slips off a shoulder lands on an elbow that was already busy."
+  :walk_up      => "A bag that slips off a shoulder lands on an elbow that was already busy."
   :far_parking  => "Fingers are the strongest hooks you have, for about as long as it takes to say so."
   :big_shop     => "A sensible person would make two trips."
 }
