@@ -60,3 +60,18 @@ test "all the weight reaches the bottom, but for rounding" (drops: List<(Kind, u
 
   expect bag.grams() - 4 <= on_bottom <= bag.grams()
 }
+
+test "a load comes only from what presses on it, and is never more than that weighs" (
+  drops: List<(Kind, u8)>,
+) {
+  pile = any_bag(drops).pile()
+  for index in 0..pile.size {
+    (load, pressing) = (stacking.load_on(pile, index), stacking.pressing_on(pile, index))
+    expect load <= pressing.sum(above => pile[above].grams)
+    for other in 0..pile.size {
+      var heavier = copy pile
+      heavier[other].grams += 9000
+      expect (stacking.load_on(heavier, index) > load) == pressing.has(other)
+    }
+  }
+}

@@ -25,10 +25,17 @@ pub fn squeeze(edit bag: Bag, strain: Size) {
   }
 }
 
+spec fn count_crushed(bag: Bag, item: Item) -> Int {
+  bag.contents.count(packed => packed.item == item and packed.is_crushed())
+}
+
 // Swings the bag, so that each round thing that's loose rolls one column toward that side.
 pub fn swing(edit bag: Bag, toward: Side) {
   claim bag.color == old bag.color
   claim every item: Item { bag.count(item) == (old bag).count(item) }
+
+  // Rolling crushes nothing by itself, and mends nothing.
+  claim every item: Item { count_crushed(bag, item) == count_crushed(old bag, item) }
 
   for item in bag.items() {
     if bag.items().find(item) is some(index) { roll(edit bag, index, toward) }

@@ -1,4 +1,5 @@
 // The walker and the shopping at one moment, and what a step does to them.
+import ./arm { weight }
 import ./bag { Bag, Color, Packed, breaking_strain }
 import ./body { Body, Side }
 import ./groceries { Item }
@@ -22,6 +23,20 @@ pub spec fn Walker.count(self, item: Item) -> Int { @bags.sum(bag => bag.count(i
 
 pub fn Walker.step(edit self, ground: Ground, lean: Side) {
   claim every item: Item { @count(item) == (old self).count(item) }
+
+  // At a door, the hand that had less on it ends up free.
+  claim if ground == :door {
+    @door_hand is some(free)
+      and @body.arm(free).finger.is_empty()
+      and weight((old @body).arm(free).finger) <= weight((old @body).arm(free.other()).finger)
+  }
+
+  // Anywhere else, an arm can lose only its outermost handles.
+  claim if ground != :door {
+    every side: Side {
+      (old @body).arm(side).handles().starts_with(@body.arm(side).handles())
+    }
+  }
 
   // A bag that has been dropped stays dropped, and nothing more happens to what's in it.
   claim every index, bag in old @bags {
