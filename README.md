@@ -32,9 +32,9 @@ It's written in Stet, whose pages are experimental. It has been tried only in Ch
 
 **Outer handles always slide off before inner ones.**
 - Proved: an arm's handles keep their order from shoulder to fingertip, and only the outermost ones
-  leave it. A hook keeps as many as it can hold.
-- Only tested: that bags start out where they were hung, how fast a finger tires, and that falls are
-  drawn in order.
+  leave it.
+- Only tested: that bags start out where they were hung, when a hook lets go, how fast a finger
+  tires, and that falls are drawn in order.
 
 The replay's explanations, the errands' solutions, saving, the controls and the figures on the page
 are only tested. The scenery was checked by eye, and nobody has listened to the sounds.

@@ -21,6 +21,7 @@ pub fn Trip.new(start: Walker, route: [Ground]) -> Trip {
   var walker = copy start
   var frames: List<Walker> = [start]
   for step, ground in route {
+    // No step changes what's in the bags, so the last walker has what the first one had.
     invariant every item: Item { walker.count(item) == start.count(item) }
 
     walker.step(ground, lean(step))

@@ -81,13 +81,7 @@ pub fn Walker.endings(self) -> List<Ending> {
   claim every item: Item { result.count(ending => ending.item == item) == @count(item) }
 
   var endings = List<Ending>()
-  for index, bag in @bags {
-    invariant every item: Item {
-      endings.count(ending => ending.item == item) == @bags[..index].sum(done => done.count(item))
-    }
-
-    endings.append(@endings_in(bag))
-  }
+  for bag in @bags { endings.append(@endings_in(bag)) }
 
   endings
 }
