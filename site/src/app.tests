@@ -38,6 +38,7 @@ test "the biggest errand can be packed by touch and watched on a phone" {
   expect tab.is_visible("Orange, 3.4 kg") and not tab.overflows_horizontally(css("html"))
   tab.tap("Shove it all in")
   tab.tap("Lift the red bag")
+  expect tab.bounding_box(css("#porter")).y < 370.0
   tab.tap("Hang it on the left elbow")
   tab.tap("Go!")
   expect tab.bounding_box(css(".stage")).y >= 0.0 and not tab.overflows_horizontally(css("html"))

@@ -58,6 +58,12 @@ pub fn put(target: Target) {
 pub fn click_thing(thing: Thing, event: PointerEvent) {
   if @held == thing { return let_go() }
   pick_up(thing)
+
+  // On a narrow screen, the walker is below the bags.
+  if thing is :bag(_) and Window.matches_media("(max-width: 900px)") {
+    Window.scroll_into_view("porter")
+  }
+
   if is_by_keyboard(event) {
     Window.focus(if thing is :item(_) { "column-red-0" } else { "hook-left-finger" })
   }

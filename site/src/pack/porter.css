@@ -2,6 +2,7 @@
   display: grid;
   grid-template-rows: 1fr auto;
   overflow: hidden;
+  scroll-margin-bottom: 110px;
   border: var(--outline);
   border-radius: 18px;
   background: linear-gradient(to top, #d9cfbf 46px, #9ccf7a 46px 70px, #eef8f6 70px, #b5e0f2);

@@ -31,7 +31,7 @@ pub view Porter() {
     )
   )
 
-  <section class="porter" aria-label="You">
+  <section id="porter" class="porter" aria-label="You">
     <p class="advice">
       <b>"Hang every bag here."</b>"Fingers tire, and the door will need a free hand."
     </p>

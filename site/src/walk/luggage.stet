@@ -103,9 +103,17 @@ fn settling(film: Film, bag: Color, time: F64) -> List<Piece> {
   before = pieces_at(film, bag, step)
   pieces_at(film, bag, step + 1).map(next => {
     last = before.first_where(piece => piece.item == next.item) else next
+    rolled = (next.corner.x - last.corner.x) / cell
+
+    // A can rolls clear of what it stood on before it drops.
+    (across, down) = if rolled == 0.0 { (part, part) } else { (ease(part * 1.5), part.powi(4)) }
     Piece {
       item: next.item,
-      corner: last.corner.toward(next.corner, part),
+      corner: point(
+        mix(last.corner.x, next.corner.x, across),
+        mix(last.corner.y, next.corner.y, down),
+      ),
+      turn: rolled * across * 360.0,
       squash: mix(last.squash, next.squash, part),
       mood: if part < 0.5 { last.mood } else { next.mood },
     }
