@@ -60,7 +60,7 @@ view ArmOut(limb: Limb, side: Side) {
     width={26}
     color="#3f9fa8"
   />
-  <g transform="translate({limb.hand.svg()}) scale({outward(side)} 1)">
+  <g class="hand-{side.name}" transform="translate({limb.hand.svg()}) scale({outward(side)} 1)">
     // The finger reddens and uncurls as its grip runs out.
     finger = "M8-3Q40 8 {38.0 + limb.strain * 10.0} {-22.0 + limb.strain * 18.0}"
     <Tube path={finger} width={9} color={skin}/>

@@ -107,3 +107,14 @@ test "the bagger says what he couldn't fit" {
   tab.click("Shove it all in")
   expect tab.has_text(css(".toast"), "There's no room left for the baguette")
 }
+
+test "things are drawn in their cells, and a gauge's bar shows its share" {
+  tab = open_tab("/")
+  stow(tab, [milk, potatoes], "Red bag, right")
+  hang(tab, "red", "left elbow")
+
+  // The potatoes lie on the milk, in the top row's middle and right columns.
+  style = tab.attribute(css(".stowed:has(#stowed-{potatoes})"), "style") else ""
+  expect style.contains("left: 33.3") and style.contains("bottom: 66.6")
+  expect tab.attribute(css(".hook:nth-last-child(5) i"), "style")?.contains("width: 75%") == true
+}

@@ -53,6 +53,11 @@ test "at the door, the lighter bag is drawn crossing to the other hand" {
   expect anchor(tab, "red").0 == 1236.0 - 236.0 and anchor(tab, "blue").0 == 1236.0 + 236.0
   tab.type("Steps from the car", "14")
   expect anchor(tab, "red").0 > anchor(tab, "blue").0 > 1236.0
+
+  // The left hand then reaches up and in, to the lock.
+  resting = tab.bounding_box(css(".hand-left"))
+  tab.type("Steps from the car", "14.5")
+  expect tab.bounding_box(css(".hand-left")).x > resting.x + 100.0
 }
 
 test "the receipt follows the walk, and lists each item once" {
@@ -83,4 +88,15 @@ test "a perfect trip leads on to the next errand" {
   expect tab.is_visible("9 of 9. All in one trip!")
   tab.click("Next errand")
   expect tab.is_visible("17 TO PACK")
+}
+
+test "a can is drawn sinking as what's under it is crushed" {
+  tab = open_tab("/")
+  for label in ["Shove it all in", "Go!"] { tab.click(label) }
+
+  // The can is third in the red bag, in the top left cell, on the eggs and a peach.
+  can = css("#carried-red .tote > g > g:nth-of-type(3)")
+  expect tab.attribute(can, "transform")?.starts_with("translate(-60 0)") == true
+  tab.type("Steps from the car", "4")
+  expect tab.attribute(can, "transform")?.starts_with("translate(-60 40)") == true
 }
