@@ -46,7 +46,8 @@ are only tested. The scenery was checked by eye, and nobody has listened to the 
 - Nothing is random, so the same packing always gives the same walk.
 - Left and right are as you see them on the screen.
 - A hand's burden is what hangs on its finger. If the two are equal, the right hand takes the door.
-- An overloaded thing holds out for four smooth steps, and gives way at the first rough one.
+- An overloaded thing gives way in its fourth smooth step, or in its first rough one. Freeing a hand
+  at the door counts as three of those steps, though it tires no finger, and the lock as four.
 - A crushed thing stays in its bag, half as tall and just as heavy. If that bag then falls, the thing
   still counts as crushed.
 - If something is crushed and something falls in the same step, the replay traces the crush.

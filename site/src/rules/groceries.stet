@@ -29,3 +29,12 @@ pub fn Kind.is_hurt_by(self, load: Int) -> Bool { @bears is some(limit) and load
 
 // Nothing is hurt by having nothing on it.
 claim every kind: Kind { not kind.is_hurt_by(0) }
+
+// How it works says that cans, jars and cabbages roll, and nothing else does.
+claim every kind: Kind { kind.rolls == (kind is :can | :pickles | :cabbage) }
+
+// Rolling moves a thing by one cell, and looks for room for just one.
+claim every kind: Kind { not kind.rolls or (kind.width == 1 and kind.height == 1) }
+
+// Everything takes up room and has weight, so a bag with anything in it is a burden.
+claim every kind: Kind { kind.width > 0 and kind.height > 0 and kind.grams > 0 }

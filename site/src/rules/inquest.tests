@@ -55,6 +55,15 @@ test "a fall is traced through the door" {
     ]
 }
 
+test "of a crush and a fall in the same step, the crush is traced" {
+  falling: Load = (:left, :finger, [(:melon, 0), (:soda, 2), (:cabbage, 2)])
+  expect story([falling], [:stairs])[0].starts_with("0: The red bag fell")
+  expect story([falling, (:right, :elbow, [(:peach, 0), (:can, 0)])], [:stairs]) == [
+    "0: The peach gave way under 0.8 kg from the can.",
+    "You packed the can on top of the peach in the blue bag.",
+  ]
+}
+
 test "any loss has a trace, which starts at the first loss" (
   errand: Errand,
   drops: List<(u8, Color, u8)>,

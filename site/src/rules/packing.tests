@@ -42,3 +42,12 @@ test "a bag that's hung again moves to the outside" {
   expect packing.walker().body.left.elbow
     == [Handle { bag: :blue, grams: 1500 }, Handle { bag: :red, grams: 1150 }]
 }
+
+test "an empty bag stays in the car, even if it was hung" {
+  var packing = packed()
+  for color in [Color.red, Color.green, Color.blue] { packing.hang(color, left_elbow) }
+
+  expect packing.walker().body.left.elbow.map(handle => handle.bag) == [:red, :green, :blue]
+  trip = packing.walk([:path]) else panic("not ready")
+  expect trip.frames[0].body.left.elbow.map(handle => handle.bag) == [:red, :blue]
+}

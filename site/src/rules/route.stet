@@ -14,6 +14,22 @@ pub table Ground | label: Str   | swing: Int | beats: Size {
 
 pub fn Ground.is_rough(self) -> Bool { @swing > 100 }
 
+// How it works says that the cat counts as two steps and the lock as four. README.md gives the
+// door.
+claim every ground: Ground {
+  ground.beats == match ground {
+    :cat => 2
+    :door => 3
+    :lock => 4
+    else => 1
+  }
+}
+
+claim every ground: Ground { ground.is_rough() == (ground is :cobbles | :stairs | :cat) }
+
+// A bag never pulls with less than its weight.
+claim every ground: Ground { ground.swing >= 100 }
+
 pub data Leg { ground: Ground, steps: Size }
 
 pub fn steps_of(legs: [Leg]) -> List<Ground> {

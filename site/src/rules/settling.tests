@@ -33,6 +33,17 @@ test "a loose can settles onto the peach beside it" {
   expect crushed(bag) == [2]
 }
 
+test "cans, jars and cabbages roll, one column at a swing, as far as the wall" {
+  var bag = bag_of([(each(:can, :pickles, :cabbage), 0)])
+  for column in [1, 2, 2] {
+    swing(edit bag, :right)
+    expect bag.contents[0].column == column
+  }
+
+  swing(edit bag, :left)
+  expect bag.contents[0].column == 1
+}
+
 test "a can stays put if it's covered or fenced in, and cheese never rolls" {
   packed = each(
     bag_of([(:cheese, 0), (:can, 0), (:peach, 0), (:peach, 1)]),

@@ -34,3 +34,25 @@ test "an item ends by whichever comes first, the crush or the fall" {
   heavier = on_fingers([bag_of([(:peach, 0), (:melon, 0), (:soda, 2), (:cabbage, 2)])], [])
   expect fates(heavier, List.filled(20, Ground.path)) == [:dropped, :dropped, :dropped, :dropped]
 }
+
+test "an overloaded thing gives way at the fourth smooth beat, or at the first jolt" {
+  start = on_fingers([bag_of([(:peach, 0), (:cheese, 0)])], [])
+  (route, fate): (List<Ground>, Fate) = each(
+    ([:path, :hall, :path], :delivered),
+    ([:path, :hall, :path, :hall], :crushed),
+    ([:door], :delivered),
+    ([:door, :hall], :crushed),
+    ([:lock], :crushed),
+    ([:cobbles], :crushed),
+    ([:stairs], :crushed),
+    ([:cat], :crushed),
+  )
+  expect fates(start, route) == [fate, :delivered]
+}
+
+test "a step costs a finger 2% of what it carries, the cat twice that and the lock four times" {
+  start = on_fingers([bag_of([(:potatoes, 0)])], [])
+  trip = Trip(start, [:path, :cobbles, :stairs, :cat, :door, :lock, :hall])
+  expect trip.frames.map(frame => frame.body.left.grip)
+    == [6000, 5960, 5920, 5880, 5800, 5800, 5640, 5600]
+}
