@@ -1,6 +1,7 @@
 // One arm, with handles threaded on it from the shoulder out to the fingertip. A handle that slips
 // moves one hook outward, and can never pass another.
 import ./bag { Color }
+import ./carry_laws
 
 pub type Hook = shoulder | elbow | finger
 
@@ -49,6 +50,7 @@ pub fn Arm.tire(edit self, beats: Int) { @grip = max(0, @grip - weight(@finger) 
 
 // How many of a hook's handles stay on it, counting from the innermost.
 fn count_kept(handles: [Handle], hold: Int, swing: Int) -> Int {
+  claim carry_laws.is_most_held(result, handles, hold, swing)
   claim 0 <= result <= handles.size
   claim result == 0 or pull(handles[..result], swing) <= hold
 
@@ -66,6 +68,8 @@ fn count_kept(handles: [Handle], hold: Int, swing: Int) -> Int {
 pub fn Arm.shed(edit self, swing: Int) -> List<Handle> {
   // Outer handles always slide off before inner ones, and the rest keep their order.
   claim old @handles() == @handles() + result.reversed()
+  claim carry_laws.slides_outer_first(old self, self)
+  claim carry_laws.sheds(old self, swing, self) and @grip == old @grip
 
   off_finger = @finger.split_off(count_kept(@finger, @grip, swing))
   off_elbow = @elbow.split_off(count_kept(@elbow, elbow_hold, swing))

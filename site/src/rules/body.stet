@@ -1,6 +1,7 @@
 // The walker's two arms, and how they deal with a door.
 import ./arm { Arm, Handle, Hook, weight }
 import ./bag { Color }
+import ./carry_laws
 import ./route { Ground }
 
 // Sides are named as they appear on the screen.
@@ -42,6 +43,8 @@ pub fn Body.carry(edit self, ground: Ground) {
   }
 
   claim every bag: Color { (old self).carries(bag) or not @carries(bag) }
+  claim carry_laws.carries_over(old @left, ground, @left)
+  claim carry_laws.carries_over(old @right, ground, @right)
 
   @left.tire(ground.beats)
   @right.tire(ground.beats)
@@ -63,6 +66,7 @@ pub fn Body.free_a_hand(edit self) -> Side {
   claim @arm(result.other()).finger
     == (old self).arm(result.other()).finger + (old self).arm(result).finger
   claim every bag: Color { @carries(bag) == (old self).carries(bag) }
+  claim result == carry_laws.door_hand(old self) and carry_laws.hands_over(old self, result, self)
 
   side = @less_burdened_hand()
   passed = @arm(side).finger.take()

@@ -21,3 +21,11 @@ test "with equal hands, the right one opens the door" {
   expect body.spot_of(:blue) == Spot { side: :left, hook: :finger }
   expect body.spot_of(:green) is none
 }
+
+test "the door leaves the elbows, the shoulders and the grips as they were" {
+  elbow = [handle(:red, 300), handle(:blue, 400)]
+  shoulder = [handle(:green, 500), handle(:yellow, 600)]
+  var body = Body { right: Arm { shoulder, elbow, finger: [], grip: 5000 } }
+  before = body
+  expect body.free_a_hand() == :right and body == before
+}

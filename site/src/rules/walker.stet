@@ -2,6 +2,7 @@
 import ./arm { weight }
 import ./bag { Bag, Color, Packed, breaking_strain }
 import ./body { Body, Side }
+import ./carry_laws
 import ./groceries { Item }
 import ./route { Ground }
 import ./settling
@@ -37,6 +38,8 @@ pub fn Walker.step(edit self, ground: Ground, lean: Side) {
       (old @body).arm(side).handles().starts_with(@body.arm(side).handles())
     }
   }
+
+  claim carry_laws.moves_handles(old self, ground, self)
 
   // A bag that has been dropped stays dropped, and nothing more happens to what's in it.
   claim every index, bag in old @bags {
