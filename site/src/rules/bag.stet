@@ -1,5 +1,6 @@
 // A bag of groceries. It keeps only the order and the columns that things were dropped in, and
 // their heights follow from that, so nothing can float or overlap.
+import ./crush_laws
 import ./groceries { Item, Kind }
 import ./stacking { Block }
 
@@ -32,6 +33,8 @@ fn Packed.dropped_on(self, pile: [Block]) -> Block {
 // Where each of the contents lies, in the same order.
 pub fn Bag.pile(self) -> List<Block> {
   claim result.size == @contents.size
+  claim every index, block in result { crush_laws.is_shaped_like(block, @contents[index]) }
+  claim every index, block in result { crush_laws.has_landed(block, result[..index]) }
 
   var pile = List<Block>()
   for packed in @contents { pile.push(packed.dropped_on(pile)) }
@@ -41,6 +44,9 @@ pub fn Bag.pile(self) -> List<Block> {
 
 // The grams that rest on each of the contents, in the same order.
 pub fn Bag.loads(self) -> List<Int> {
+  claim result.size == @contents.size
+  claim every index, load in result { load == crush_laws.load(@pile(), index) }
+
   pile = @pile()
   List.filled_by(pile.size, index => stacking.load_on(pile, index))
 }

@@ -1,5 +1,6 @@
 // How weight passes down through a pile of blocks. A pile lists its blocks in the order that they
 // were dropped in, so whatever rests on a block comes after it.
+import ./crush_laws
 
 pub data Block { left: Int, right: Int, bottom: Int, top: Int, grams: Int }
 
@@ -22,9 +23,12 @@ pub fn surface(pile: [Block], left: Int, right: Int) -> Int {
 pub fn load_on(pile: [Block], index: Int) -> Int {
   require 0 <= index < pile.size
   claim result == 0 or pile.any(block => block.rests_on(pile[index]))
+  claim result == crush_laws.load(pile, index)
 
   var load = 0
   for above in index + 1..pile.size {
+    invariant load + crush_laws.load_from(pile, index, above) == crush_laws.load(pile, index)
+
     upper = pile[above]
     if upper.rests_on(pile[index]) {
       load += (upper.grams + load_on(pile, above)) / pile.count(lower => upper.rests_on(lower))
