@@ -16,7 +16,8 @@ pub type Color = red | blue | green | yellow | purple | orange
 // A thing takes strain while it's overloaded, and is crushed once it has taken this much.
 pub const breaking_strain = 4
 
-pub data Packed { item: Item, column: Int, strain: Int = 0 }
+pub type Column = Int where 0 <= it < columns
+pub data Packed { item: Item, column: Column, strain: Int = 0 }
 
 pub fn Packed.is_crushed(self) -> Bool { @strain >= breaking_strain }
 
@@ -32,12 +33,18 @@ fn Packed.dropped_on(self, pile: [Block]) -> Block {
 
 // Where each of the contents lies, in the same order.
 pub fn Bag.pile(self) -> List<Block> {
+  claim never panics
   claim result.size == @contents.size
   claim every index, block in result { crush_laws.is_shaped_like(block, @contents[index]) }
   claim every index, block in result { crush_laws.has_landed(block, result[..index]) }
 
   var pile = List<Block>()
-  for packed in @contents { pile.push(packed.dropped_on(pile)) }
+  for packed in @contents {
+    // Heights can't overflow, so the laws can speak of any bag's pile.
+    invariant every block in pile { 0 <= block.top <= rows * levels_per_row * pile.size }
+
+    pile.push(packed.dropped_on(pile))
+  }
 
   pile
 }

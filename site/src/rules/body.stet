@@ -27,6 +27,8 @@ pub fn Body.on(self, spot: Spot) -> [Handle] { @arm(spot.side).on(spot.hook) }
 pub fn Body.hold(self, spot: Spot) -> Int { @arm(spot.side).hold(spot.hook) }
 
 pub fn Body.carries(self, bag: Color) -> Bool {
+  claim result == (carry_laws.times_hung(self, bag) > 0)
+
   @left.handles().any(handle => handle.bag == bag)
     or @right.handles().any(handle => handle.bag == bag)
 }

@@ -1,6 +1,7 @@
 // What a step may do to the handles, in the words of the brief and of How it works. Only claims use
 // these. They share no helper and no constant with the code, so that one slip can't change both.
 import ./arm { Arm, Handle }
+import ./bag { Color }
 import ./body { Body, Side }
 import ./route { Ground }
 import ./walker { Walker }
@@ -9,6 +10,12 @@ pub spec fn burden(handles: [Handle]) -> Int { handles.sum(handle => handle.gram
 
 // An arm's handles, from the shoulder out to the fingertip.
 pub spec fn threaded(arm: Arm) -> [Handle] { arm.shoulder + arm.elbow + arm.finger }
+
+pub spec fn worn(body: Body) -> [Handle] { threaded(body.left) + threaded(body.right) }
+
+pub spec fn times_hung(body: Body, bag: Color) -> Int {
+  worn(body).count(handle => handle.bag == bag)
+}
 
 pub spec fn is_inner_part(part: [Handle], whole: [Handle]) -> Bool {
   part.size <= whole.size and part == whole[..part.size]

@@ -1,7 +1,10 @@
 // Where things lie in a bag, and what rests on them, in the words of the brief and of How it works.
 // Only claims use these. They're written apart from the code, so that one slip can't change both.
-import ./bag { Packed }
+import ./bag { Bag, Packed }
+import ./carry_laws
+import ./route { Ground }
 import ./stacking { Block }
+import ./walker { Walker }
 
 part proofs/crush_laws
 
@@ -48,6 +51,42 @@ pub spec fn load_from(pile: [Block], index: Int, first: Int) -> Int {
   if not lies_on(upper, pile[index]) { return rest }
   supports = pile.count(lower => lies_on(upper, lower))
   rest + (upper.grams + load_from(pile, first, first + 1)) / supports
+}
+
+pub spec fn is_overloaded(bag: Bag, index: Int) -> Bool {
+  require 0 <= index < bag.contents.size
+
+  bag.contents[index].item.kind.bears is some(limit) and load(bag.pile(), index) > limit
+}
+
+// Strain comes only from a load that's too much: one for each smooth beat, and four for a jolt.
+pub spec fn strain_from(bag: Bag, index: Int, ground: Ground) -> Int {
+  require 0 <= index < bag.contents.size
+
+  if not is_overloaded(bag, index) { 0 } else if ground.swing > 100 { 4 } else { ground.beats }
+}
+
+// What a step does to a bag that's carried. Rolling reorders the contents, so each thing is looked
+// for among those that were there before.
+pub spec fn is_jostled(before: Bag, ground: Ground, after: Bag) -> Bool {
+  after.color == before.color and every now in after.contents {
+    any index, was in before.contents {
+      now.item == was.item
+        and now.strain == was.strain + strain_from(before, index, ground)
+        and (now.column == was.column or (was.item.kind.rolls and ground.swing > 100))
+    }
+  }
+}
+
+// All that one step does to the bags. One that isn't carried is left alone.
+pub spec fn strains_bags(before: Walker, ground: Ground, after: Walker) -> Bool {
+  after.bags.size == before.bags.size and every index, bag in before.bags {
+    if carry_laws.times_hung(before.body, bag.color) > 0 {
+      is_jostled(bag, ground, after.bags[index])
+    } else {
+      after.bags[index] == bag
+    }
+  }
 }
 
 // The weight of the blocks that lie wholly at or above a level.

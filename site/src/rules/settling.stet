@@ -1,6 +1,7 @@
 // What happens inside a bag while it's carried.
 import ./bag { Bag, Packed, columns }
 import ./body { Side }
+import ./crush_laws
 import ./groceries { Item }
 import ./stacking
 
@@ -11,6 +12,12 @@ pub fn squeeze(edit bag: Bag, strain: Size) {
   claim every index, before in old bag.contents {
     is_overloaded = before.item.kind.is_hurt_by(stacking.load_on(old bag.pile(), index))
     bag.contents[index].strain == before.strain + (if is_overloaded { strain } else { 0 })
+  }
+
+  claim every index, before in old bag.contents {
+    added = if crush_laws.is_overloaded(old bag, index) { strain } else { 0 }
+    bag.contents[index].strain == before.strain + added
+      and bag.contents[index].column == before.column
   }
 
   // However heavy the bag is, a thing with nothing lying on it comes to no harm.
@@ -29,6 +36,12 @@ spec fn count_crushed(bag: Bag, item: Item) -> Int {
   bag.contents.count(packed => packed.item == item and packed.is_crushed())
 }
 
+spec fn is_same_but_for_rolling(was: Packed, now: Packed) -> Bool {
+  now.item == was.item
+    and now.strain == was.strain
+    and (now.column == was.column or was.item.kind.rolls)
+}
+
 // Swings the bag, so that each round thing that's loose rolls one column toward that side.
 pub fn swing(edit bag: Bag, toward: Side) {
   claim bag.color == old bag.color
@@ -36,6 +49,9 @@ pub fn swing(edit bag: Bag, toward: Side) {
 
   // Rolling crushes nothing by itself, and mends nothing.
   claim every item: Item { count_crushed(bag, item) == count_crushed(old bag, item) }
+  claim every now in bag.contents {
+    any was in old bag.contents { is_same_but_for_rolling(was, now) }
+  }
 
   for item in bag.items() {
     if bag.items().find(item) is some(index) { roll(edit bag, index, toward) }

@@ -3,6 +3,7 @@ import ./arm { weight }
 import ./bag { Bag, Color, Packed, breaking_strain }
 import ./body { Body, Side }
 import ./carry_laws
+import ./crush_laws
 import ./groceries { Item }
 import ./route { Ground }
 import ./settling
@@ -40,6 +41,7 @@ pub fn Walker.step(edit self, ground: Ground, lean: Side) {
   }
 
   claim carry_laws.moves_handles(old self, ground, self)
+  claim crush_laws.strains_bags(old self, ground, self)
 
   // A bag that has been dropped stays dropped, and nothing more happens to what's in it.
   claim every index, bag in old @bags {
@@ -56,6 +58,14 @@ fn jostle_carried(edit bags: List<Bag>, body: Body, ground: Ground, lean: Side) 
   }
 
   claim every index, bag in old bags { body.carries(bag.color) or bags.get(index) == bag }
+  claim bags.size == old bags.size
+  claim every index, bag in old bags {
+    if carry_laws.times_hung(body, bag.color) > 0 {
+      crush_laws.is_jostled(bag, ground, bags[index])
+    } else {
+      bags[index] == bag
+    }
+  }
 
   for index in 0..bags.size {
     if body.carries(bags[index].color) { jostle(edit bags[index], ground, lean) }
@@ -65,6 +75,7 @@ fn jostle_carried(edit bags: List<Bag>, body: Body, ground: Ground, lean: Side) 
 // On smooth ground an overloaded thing gives way slowly, but one jolt is enough.
 fn jostle(edit bag: Bag, ground: Ground, lean: Side) {
   claim every item: Item { bag.count(item) == (old bag).count(item) }
+  claim crush_laws.is_jostled(old bag, ground, bag)
 
   if ground.is_rough() {
     settling.squeeze(edit bag, breaking_strain)
