@@ -68,6 +68,7 @@ fn count_kept(handles: [Handle], hold: Int, swing: Int) -> Int {
 pub fn Arm.shed(edit self, swing: Int) -> List<Handle> {
   // Outer handles always slide off before inner ones, and the rest keep their order.
   claim old @handles() == @handles() + result.reversed()
+  claim carry_laws.threaded(old self) == carry_laws.threaded(self) + result.reversed()
   claim carry_laws.slides_outer_first(old self, self)
   claim carry_laws.sheds(old self, swing, self) and @grip == old @grip
 

@@ -45,6 +45,7 @@ pub fn Body.carry(edit self, ground: Ground) {
   }
 
   claim every bag: Color { (old self).carries(bag) or not @carries(bag) }
+  claim carry_laws.gains_no_handle(old self, self)
   claim carry_laws.carries_over(old @left, ground, @left)
   claim carry_laws.carries_over(old @right, ground, @right)
 
@@ -68,6 +69,7 @@ pub fn Body.free_a_hand(edit self) -> Side {
   claim @arm(result.other()).finger
     == (old self).arm(result.other()).finger + (old self).arm(result).finger
   claim every bag: Color { @carries(bag) == (old self).carries(bag) }
+  claim carry_laws.gains_no_handle(old self, self)
   claim result == carry_laws.door_hand(old self) and carry_laws.hands_over(old self, result, self)
 
   side = @less_burdened_hand()

@@ -1,7 +1,7 @@
 // What a step may do to the handles, in the words of the brief and of How it works. Only claims use
 // these. They share no helper and no constant with the code, so that one slip can't change both.
 import ./arm { Arm, Handle }
-import ./bag { Color }
+import ./bag { Bag, Color }
 import ./body { Body, Side }
 import ./route { Ground }
 import ./walker { Walker }
@@ -15,6 +15,33 @@ pub spec fn worn(body: Body) -> [Handle] { threaded(body.left) + threaded(body.r
 
 pub spec fn times_hung(body: Body, bag: Color) -> Int {
   worn(body).count(handle => handle.bag == bag)
+}
+
+// No two bags have the same color, so a handle's color names just one.
+pub spec fn are_distinct(bags: [Bag]) -> Bool {
+  every later, bag in bags {
+    every earlier in 0..later { bags[earlier].color != bag.color }
+  }
+}
+
+pub spec fn grams_in(bag: Bag) -> Int { bag.contents.sum(packed => packed.item.kind.grams) }
+
+pub spec fn is_handle_of_one(handle: Handle, bags: [Bag]) -> Bool {
+  any bag in bags { bag.color == handle.bag and grams_in(bag) == handle.grams }
+}
+
+// A bag hangs in one place at most, and its handle weighs what it does.
+pub spec fn is_laden_with(body: Body, bags: [Bag]) -> Bool {
+  are_distinct(bags)
+    and (every color: Color { times_hung(body, color) <= 1 })
+    and (every handle in worn(body) { is_handle_of_one(handle, bags) })
+}
+
+pub spec fn gains_no_handle(before: Body, after: Body) -> Bool {
+  (every color: Color { times_hung(after, color) <= times_hung(before, color) })
+    and (every handle in worn(after) {
+      any was in worn(before) { was == handle }
+    })
 }
 
 pub spec fn is_inner_part(part: [Handle], whole: [Handle]) -> Bool {

@@ -2,6 +2,7 @@
 import ./arm { Arm, Handle }
 import ./bag { Bag, Color }
 import ./body { Body, Side, Spot }
+import ./carry_laws
 import ./groceries { Item }
 import ./route { Ground }
 import ./stacking { Block }
@@ -20,8 +21,13 @@ pub type Packing {
   claim every item: Item {
     @bags.sum(bag => bag.count(item)) <= (if @shopping.has(item) { 1 } else { 0 })
   }
+  // Each bag has a color of its own, and is hung in one place at most.
+  claim carry_laws.are_distinct(@bags)
+  claim every color: Color { @hangings.count(hanging => hanging.bag == color) <= 1 }
 
 pub fn Packing.new(shopping: [Item], colors: [Color]) -> Packing {
+  require colors.all(color => colors.count(other => other == color) == 1)
+
   Packing { shopping, bags: colors.map(color => Bag { color }), hangings: [] }
 }
 
@@ -92,6 +98,12 @@ pub fn Packing.is_ready(self) -> Bool {
 
 // The walker, holding those of these bags that have been hung.
 fn Packing.wearing(self, bags: [Bag]) -> Body {
+  claim every color: Color { carry_laws.times_hung(result, color) <= 1 } by {
+    each_hanging_is_on_one_hook(@hangings, color)
+  }
+
+  claim every handle in carry_laws.worn(result) { carry_laws.is_handle_of_one(handle, bags) }
+
   Body { left: @arm(:left, bags), right: @arm(:right, bags) }
 }
 
@@ -104,13 +116,54 @@ fn Packing.arm(self, side: Side, bags: [Bag]) -> Arm {
 }
 
 fn Packing.handles(self, spot: Spot, bags: [Bag]) -> List<Handle> {
-  @hangings.filter(hanging => hanging.spot == spot).filter_map(hanging => {
-    bag = try bags.first_where(candidate => candidate.color == hanging.bag)
-    Handle { bag: bag.color, grams: bag.grams() }
-  })
+  claim result.map(handle => handle.bag) == hung_on(@hangings, spot, bags)
+  claim every handle in result { carry_laws.is_handle_of_one(handle, bags) }
+  claim every color: Color {
+    result.count(handle => handle.bag == color) <= times_on(@hangings, spot, color)
+  }
+
+  var handles = List<Handle>()
+  for index, hanging in @hangings {
+    invariant handles.map(handle => handle.bag) == hung_on(@hangings[..index], spot, bags)
+    invariant every color: Color {
+      handles.count(handle => handle.bag == color) <= times_on(@hangings[..index], spot, color)
+    }
+
+    if hanging.spot == spot and bags.first_where(bag => bag.color == hanging.bag) is some(bag) {
+      handles.push(Handle { bag: bag.color, grams: bag.grams() })
+    }
+  }
+
+  handles
 }
 
-pub fn Packing.walker(self) -> Walker { Walker { bags: @bags, body: @wearing(@bags) } }
+// Those of these bags that were hung on a hook, from the first that was hung to the last.
+pub spec fn hung_on(hangings: [Hanging], spot: Spot, bags: [Bag]) -> [Color] {
+  hangings
+    .filter(hanging => hanging.spot == spot and bags.any(bag => bag.color == hanging.bag))
+    .map(hanging => hanging.bag)
+}
+
+spec fn times_on(hangings: [Hanging], spot: Spot, color: Color) -> Int {
+  hangings.count(hanging => hanging.spot == spot and hanging.bag == color)
+}
+
+spec fn times_on_arm(hangings: [Hanging], side: Side, color: Color) -> Int {
+  times_on(hangings, Spot { side, hook: :shoulder }, color)
+    + times_on(hangings, Spot { side, hook: :elbow }, color)
+    + times_on(hangings, Spot { side, hook: :finger }, color)
+}
+
+proof fn each_hanging_is_on_one_hook(hangings: [Hanging], color: Color) {
+  claim times_on_arm(hangings, :left, color) + times_on_arm(hangings, :right, color)
+    == hangings.count(hanging => hanging.bag == color)
+
+  if hangings.size > 0 {
+    each_hanging_is_on_one_hook(hangings[..hangings.size - 1], color)
+  }
+}
+
+pub fn Packing.walker(self) -> Walker { Walker(@bags, @wearing(@bags)) }
 
 // Sets off, unless something would be left behind.
 pub fn Packing.walk(self, route: [Ground]) -> Trip? {
@@ -125,5 +178,5 @@ pub fn Packing.walk(self, route: [Ground]) -> Trip? {
 
   if not @is_ready() { return none }
   body = @wearing(@bags.filter(bag => not bag.contents.is_empty()))
-  Trip(Walker { bags: @bags, body }, route)
+  Trip(Walker(@bags, body), route)
 }

@@ -1,6 +1,7 @@
 // What happens inside a bag while it's carried.
 import ./bag { Bag, Packed, columns }
 import ./body { Side }
+import ./carry_laws
 import ./crush_laws
 import ./groceries { Item }
 import ./stacking
@@ -8,6 +9,7 @@ import ./stacking
 // Adds strain to everything that has more resting on it than it can bear.
 pub fn squeeze(edit bag: Bag, strain: Size) {
   claim bag.color == old bag.color and bag.items() == old bag.items()
+  claim carry_laws.grams_in(bag) == carry_laws.grams_in(old bag)
   claim every item: Item { bag.count(item) == (old bag).count(item) }
   claim every index, before in old bag.contents {
     is_overloaded = before.item.kind.is_hurt_by(stacking.load_on(old bag.pile(), index))
@@ -45,6 +47,7 @@ spec fn is_same_but_for_rolling(was: Packed, now: Packed) -> Bool {
 // Swings the bag, so that each round thing that's loose rolls one column toward that side.
 pub fn swing(edit bag: Bag, toward: Side) {
   claim bag.color == old bag.color
+  claim carry_laws.grams_in(bag) == carry_laws.grams_in(old bag)
   claim every item: Item { bag.count(item) == (old bag).count(item) }
 
   // Rolling crushes nothing by itself, and mends nothing.

@@ -4,7 +4,7 @@ import ./body { Body }
 import ./helpers { bag_of }
 
 fn on_fingers(left: [Bag], right: [Bag]) -> Walker {
-  Walker { bags: left + right, body: Body { left: holding(left), right: holding(right) } }
+  Walker(left + right, Body { left: holding(left), right: holding(right) })
 }
 
 fn holding(bags: [Bag]) -> Arm {

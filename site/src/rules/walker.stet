@@ -9,7 +9,18 @@ import ./route { Ground }
 import ./settling
 
 // A bag that's dropped stays among `bags`, and is only gone from the body.
-pub data Walker { bags: List<Bag>, body: Body, door_hand: Side? = none }
+pub type Walker {
+  pub readonly bags: List<Bag>,
+  pub readonly body: Body,
+  pub readonly door_hand: Side? = none,
+}
+  claim carry_laws.is_laden_with(@body, @bags)
+
+pub fn Walker.new(bags: [Bag], body: Body) -> Walker {
+  proved require carry_laws.is_laden_with(body, bags)
+
+  Walker { bags, body }
+}
 
 pub type Fate = delivered | crushed | dropped
 pub data Ending { item: Item, fate: Fate }
@@ -60,6 +71,10 @@ fn jostle_carried(edit bags: List<Bag>, body: Body, ground: Ground, lean: Side) 
   claim every index, bag in old bags { body.carries(bag.color) or bags.get(index) == bag }
   claim bags.size == old bags.size
   claim every index, bag in old bags {
+    bags[index].color == bag.color and carry_laws.grams_in(bags[index]) == carry_laws.grams_in(bag)
+  }
+
+  claim every index, bag in old bags {
     if carry_laws.times_hung(body, bag.color) > 0 {
       crush_laws.is_jostled(bag, ground, bags[index])
     } else {
@@ -75,6 +90,7 @@ fn jostle_carried(edit bags: List<Bag>, body: Body, ground: Ground, lean: Side) 
 // On smooth ground an overloaded thing gives way slowly, but one jolt is enough.
 fn jostle(edit bag: Bag, ground: Ground, lean: Side) {
   claim every item: Item { bag.count(item) == (old bag).count(item) }
+  claim carry_laws.grams_in(bag) == carry_laws.grams_in(old bag)
   claim crush_laws.is_jostled(old bag, ground, bag)
 
   if ground.is_rough() {
