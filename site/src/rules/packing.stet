@@ -4,6 +4,7 @@ import ./bag { Bag, Color }
 import ./body { Body, Side, Spot }
 import ./carry_laws
 import ./groceries { Item }
+import ./hanging_laws { has_color, hung_on, is_hung_as_chosen, times_on }
 import ./route { Ground }
 import ./stacking { Block }
 import ./trip { Trip }
@@ -24,6 +25,10 @@ pub type Packing {
   // Each bag has a color of its own, and is hung in one place at most.
   claim carry_laws.are_distinct(@bags)
   claim every color: Color { @hangings.count(hanging => hanging.bag == color) <= 1 }
+  // Nothing is harmed before the walk.
+  claim every bag in @bags {
+    every packed in bag.contents { packed.strain == 0 }
+  }
 
 pub fn Packing.new(shopping: [Item], colors: [Color]) -> Packing {
   require colors.all(color => colors.count(other => other == color) == 1)
@@ -75,6 +80,10 @@ pub fn Packing.spot_of(self, color: Color) -> Spot? {
 
 // Hangs a bag outside any others that are on that hook.
 pub fn Packing.hang(edit self, color: Color, spot: Spot) {
+  claim @hangings
+    == (old @hangings).filter(other => other.bag != color) + [Hanging { bag: color, spot }]
+  claim @bags == old @bags
+
   @take_down(color)
   @hangings.push(Hanging { bag: color, spot })
 }
@@ -93,16 +102,26 @@ pub fn Packing.is_ready(self) -> Bool {
     every item in @shopping { @bags.sum(bag => bag.count(item)) == 1 }
   }
 
+  // Nothing else holds the walk up.
+  claim result
+    == ((every item in @shopping { @bags.sum(bag => bag.count(item)) > 0 }) and every bag in @bags {
+      bag.contents.is_empty() or any hanging in @hangings { hanging.bag == bag.color }
+    })
+
   @shopping.all(item => @is_packed(item)) and @unhung().is_empty()
 }
 
 // The walker, holding those of these bags that have been hung.
 fn Packing.wearing(self, bags: [Bag]) -> Body {
-  claim every color: Color { carry_laws.times_hung(result, color) <= 1 } by {
-    each_hanging_is_on_one_hook(@hangings, color)
+  claim every color: Color {
+    carry_laws.times_hung(result, color)
+      == if has_color(bags, color) { @hangings.count(hanging => hanging.bag == color) } else { 0 }
+  } by {
+    hanging_laws.each_hanging_is_on_one_hook(@hangings, color)
   }
 
   claim every handle in carry_laws.worn(result) { carry_laws.is_handle_of_one(handle, bags) }
+  claim is_hung_as_chosen(result, @hangings, bags)
 
   Body { left: @arm(:left, bags), right: @arm(:right, bags) }
 }
@@ -119,14 +138,16 @@ fn Packing.handles(self, spot: Spot, bags: [Bag]) -> List<Handle> {
   claim result.map(handle => handle.bag) == hung_on(@hangings, spot, bags)
   claim every handle in result { carry_laws.is_handle_of_one(handle, bags) }
   claim every color: Color {
-    result.count(handle => handle.bag == color) <= times_on(@hangings, spot, color)
+    result.count(handle => handle.bag == color)
+      == if has_color(bags, color) { times_on(@hangings, spot, color) } else { 0 }
   }
 
   var handles = List<Handle>()
   for index, hanging in @hangings {
     invariant handles.map(handle => handle.bag) == hung_on(@hangings[..index], spot, bags)
     invariant every color: Color {
-      handles.count(handle => handle.bag == color) <= times_on(@hangings[..index], spot, color)
+      handles.count(handle => handle.bag == color)
+        == if has_color(bags, color) { times_on(@hangings[..index], spot, color) } else { 0 }
     }
 
     if hanging.spot == spot and bags.first_where(bag => bag.color == hanging.bag) is some(bag) {
@@ -135,32 +156,6 @@ fn Packing.handles(self, spot: Spot, bags: [Bag]) -> List<Handle> {
   }
 
   handles
-}
-
-// Those of these bags that were hung on a hook, from the first that was hung to the last.
-pub spec fn hung_on(hangings: [Hanging], spot: Spot, bags: [Bag]) -> [Color] {
-  hangings
-    .filter(hanging => hanging.spot == spot and bags.any(bag => bag.color == hanging.bag))
-    .map(hanging => hanging.bag)
-}
-
-spec fn times_on(hangings: [Hanging], spot: Spot, color: Color) -> Int {
-  hangings.count(hanging => hanging.spot == spot and hanging.bag == color)
-}
-
-spec fn times_on_arm(hangings: [Hanging], side: Side, color: Color) -> Int {
-  times_on(hangings, Spot { side, hook: :shoulder }, color)
-    + times_on(hangings, Spot { side, hook: :elbow }, color)
-    + times_on(hangings, Spot { side, hook: :finger }, color)
-}
-
-proof fn each_hanging_is_on_one_hook(hangings: [Hanging], color: Color) {
-  claim times_on_arm(hangings, :left, color) + times_on_arm(hangings, :right, color)
-    == hangings.count(hanging => hanging.bag == color)
-
-  if hangings.size > 0 {
-    each_hanging_is_on_one_hook(hangings[..hangings.size - 1], color)
-  }
 }
 
 pub fn Packing.walker(self) -> Walker { Walker(@bags, @wearing(@bags)) }
@@ -173,6 +168,23 @@ pub fn Packing.walk(self, route: [Ground]) -> Trip? {
   claim if result is some(trip) {
     every item: Item {
       trip.endings.count(ending => ending.item == item) == (if @shopping.has(item) { 1 } else { 0 })
+    }
+  }
+
+  // It starts as it was packed and hung, and goes the way that was asked.
+  claim if result is some(trip) {
+    start = trip.frames[0]
+    trip.route == route
+      and start.bags == @bags
+      and start.door_hand is none
+      and is_hung_as_chosen(start.body, @hangings, @bags.filter(bag => not bag.contents.is_empty()))
+  }
+
+  // Every bag with anything in it comes along, and an empty one stays in the car.
+  claim if result is some(trip) {
+    every bag in @bags {
+      carry_laws.times_hung(trip.frames[0].body, bag.color)
+        == (if bag.contents.is_empty() { 0 } else { 1 })
     }
   }
 

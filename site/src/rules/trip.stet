@@ -13,6 +13,8 @@ pub type Trip {
   claim @frames.size == @route.size + 1
 
 pub fn Trip.new(start: Walker, route: [Ground]) -> Trip {
+  claim result.route == route and result.frames[0] == start
+
   // The walk neither loses an item nor counts one twice.
   claim every item: Item {
     result.endings.count(ending => ending.item == item) == start.count(item)
