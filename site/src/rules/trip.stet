@@ -1,5 +1,8 @@
 // A whole walk. Nothing in it is random, so it's worked out in full before any of it is shown.
 import ./body { Side }
+import ./carry_laws
+import ./crush_laws
+import ./ending_laws
 import ./groceries { Item }
 import ./route { Ground }
 import ./walker { Ending, Fate, Walker, items_with }
@@ -11,9 +14,20 @@ pub type Trip {
   pub readonly endings: List<Ending>,
 }
   claim @frames.size == @route.size + 1
+  // Every step of every trip keeps the door, handle and crush rules.
+  claim every step, ground in @route {
+    carry_laws.moves_handles(@frames[step], ground, @frames[step + 1])
+  }
+  claim every step, ground in @route {
+    crush_laws.strains_bags(@frames[step], ground, @frames[step + 1])
+  }
+  claim @endings == ending_laws.endings_of(@frames[@route.size])
 
 pub fn Trip.new(start: Walker, route: [Ground]) -> Trip {
   claim result.route == route and result.frames[0] == start
+  claim every step, ground in route {
+    result.frames[step + 1] == stepped(result.frames[step], ground, lean(step))
+  }
 
   // The walk neither loses an item nor counts one twice.
   claim every item: Item {
@@ -25,12 +39,29 @@ pub fn Trip.new(start: Walker, route: [Ground]) -> Trip {
   for step, ground in route {
     // No step changes what's in the bags, so the last walker has what the first one had.
     invariant every item: Item { walker.count(item) == start.count(item) }
+    invariant frames.size == step + 1 and frames[0] == start and frames[step] == walker
+    invariant every done in 0..step {
+      frames[done + 1] == stepped(frames[done], route[done], lean(done))
+    }
+
+    invariant every done in 0..step {
+      carry_laws.moves_handles(frames[done], route[done], frames[done + 1])
+    }
+
+    invariant every done in 0..step {
+      crush_laws.strains_bags(frames[done], route[done], frames[done + 1])
+    }
 
     walker.step(ground, lean(step))
     frames.push(walker)
   }
 
   Trip { route, frames, endings: walker.endings() }
+}
+
+fn stepped(take walker: Walker, ground: Ground, toward: Side) -> Walker {
+  walker.step(ground, toward)
+  walker
 }
 
 // The bags swing each way for two steps, which lets a can roll from one wall to the other.

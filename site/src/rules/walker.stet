@@ -4,6 +4,7 @@ import ./bag { Bag, Color, Packed, breaking_strain }
 import ./body { Body, Side }
 import ./carry_laws
 import ./crush_laws
+import ./ending_laws
 import ./groceries { Item }
 import ./route { Ground }
 import ./settling
@@ -26,6 +27,11 @@ pub type Fate = delivered | crushed | dropped
 pub data Ending { item: Item, fate: Fate }
 
 pub fn items_with(endings: [Ending], fate: Fate) -> List<Item> {
+  claim every item: Item {
+    result.count(other => other == item)
+      == endings.count(ending => ending.item == item and ending.fate == fate)
+  }
+
   endings
     .filter(ending => ending.fate == fate)
     .map(ending => ending.item)
@@ -109,6 +115,7 @@ fn Walker.fate(self, bag: Color, packed: Packed) -> Fate {
 // How each item ends, if the walk ends now.
 pub fn Walker.endings(self) -> List<Ending> {
   claim every item: Item { result.count(ending => ending.item == item) == @count(item) }
+  claim result == ending_laws.endings_of(self)
 
   var endings = List<Ending>()
   for bag in @bags { endings.append(@endings_in(bag)) }
