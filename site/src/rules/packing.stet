@@ -5,6 +5,7 @@ import ./body { Body, Side, Spot }
 import ./carry_laws
 import ./groceries { Item }
 import ./hanging_laws { has_color, hung_on, is_hung_as_chosen, times_on }
+import ./harms
 import ./route { Ground }
 import ./stacking { Block }
 import ./trip { Trip }
@@ -188,7 +189,12 @@ pub fn Packing.walk(self, route: [Ground]) -> Trip? {
     }
   }
 
+  // An item is crushed only by a load that really rested on it.
+  claim if result is some(trip) { harms.crushes_only_by_load(trip) }
+
   if not @is_ready() { return none }
   body = @wearing(@bags.filter(bag => not bag.contents.is_empty()))
-  Trip(Walker(@bags, body), route)
+  trip = Trip(Walker(@bags, body), route)
+  proof harms.nothing_is_crushed_unloaded(trip)
+  trip
 }
