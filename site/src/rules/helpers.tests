@@ -1,3 +1,5 @@
+import random
+
 import ./bag { Bag, Color }
 import ./arm { Hook }
 import ./body { Side, Spot }
@@ -28,4 +30,30 @@ pub fn packing_of(loads: [Load]) -> Packing {
   }
 
   packing
+}
+
+// A bag of things that are drawn from these kinds. A careful packer overloads nothing, so only a
+// roll can do harm.
+pub fn drawn_drops(edit rng: random.Rng, kinds: [Kind], is_careful: Bool) -> List<(Kind, Int)> {
+  var drops = List<(Kind, Int)>(), bag = Bag { color: :red }
+  for id in 0..1 + rng.below(12) {
+    (kind, column) = (kinds[rng.below(kinds.size)], rng.below(3))
+    var fuller = copy bag
+    if not fuller.add(Item { id, kind }, column) or (is_careful and is_overloaded(fuller)) {
+      continue
+    }
+
+    bag = fuller
+    drops.push((kind, column))
+  }
+
+  drops
+}
+
+fn is_overloaded(bag: Bag) -> Bool {
+  for index, load in bag.loads() {
+    if bag.contents[index].item.kind.is_hurt_by(load) { return true }
+  }
+
+  false
 }

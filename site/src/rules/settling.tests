@@ -1,4 +1,8 @@
-import ./helpers { bag_of }
+import random
+
+import ./grid { cells_of, grid_of }
+import ./groceries { Kind }
+import ./helpers { bag_of, drawn_drops }
 
 fn crushed(bag: Bag) -> List<Int> {
   bag.contents.filter(packed => packed.is_crushed()).map(packed => packed.item.id)
@@ -53,4 +57,35 @@ test "a can stays put if it's covered or fenced in, and cheese never rolls" {
   var bag = copy packed
   swing(edit bag, :right)
   expect bag == packed
+}
+
+// How it works: cans, jars and cabbages roll sideways, unless something is on them or in their way.
+// They go in the order that they were dropped in.
+fn swung_plainly(take bag: Bag, way: Int) -> Bag {
+  for item in bag.items() {
+    grid = grid_of(bag)
+    (column, bottom) = cells_of(grid, item).min() else panic("it's in the bag")
+    is_round = item.kind is :can | :pickles | :cabbage
+    is_covered = grid.any((cell, _) => cell.0 == column and cell.1 >= bottom + 2)
+    is_fenced = grid.any((cell, _) => cell.0 == column + way and cell.1 >= bottom)
+    if is_round and not is_covered and not is_fenced and 0 <= column + way <= 2 {
+      bag.contents.retain(packed => packed.item != item)
+      bag.contents.push(Packed { item, column: column + way })
+    }
+  }
+
+  bag
+}
+
+test "a bag that's swung and squeezed agrees with a plain grid" (seed: u32) {
+  var rng = random.new(seed)
+  var bag = bag_of(drawn_drops(edit rng, Kind.all + [:can, :pickles, :cabbage], false))
+  for _ in 0..6 {
+    (toward, way) = if rng.below(2) == 0 { (Side.left, -1) } else { (Side.right, 1) }
+    expected = swung_plainly(bag, way)
+    swing(edit bag, toward)
+    expect bag == expected
+    expect bag.pile().all(block => 0 <= block.left and block.right <= 3 and block.top <= 6)
+    squeeze(edit bag, rng.below(5))
+  }
 }

@@ -56,3 +56,10 @@ test "a step costs a finger 2% of what it carries, the cat twice that and the lo
   expect trip.frames.map(frame => frame.body.left.grip)
     == [6000, 5960, 5920, 5880, 5800, 5800, 5640, 5600]
 }
+
+test "the bags swing right for two steps and left for two, and only on rough ground" {
+  start = on_fingers([bag_of([(:can, 0)])], [])
+  trip = Trip(start, [:stairs, :cobbles, :cat, :stairs, :stairs, :path, :door, :lock, :hall])
+  expect trip.frames.map(frame => frame.bags[0].contents[0].column)
+    == [0, 1, 2, 1, 0, 1, 1, 1, 1, 1]
+}
