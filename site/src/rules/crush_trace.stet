@@ -48,9 +48,21 @@ fn explain(history: [Bag], victim: Item) -> Trace {
   Trace { events: [crush, roll], choice: Clue { ..roll, step: 0, text } }
 }
 
+// Something that was already on the victim may roll in the same swing, and add nothing to its load.
 fn roller_onto(victim: Item, before: Bag, after: Bag) -> Item {
-  moved = resting_on(after, victim).first_where(packed => not before.contents.has(packed))
-  moved?.item else panic("until something is crushed, only a roll can add to a load")
+  after.items()
+      .first_where(item => load_from(after, item, victim) > load_from(before, item, victim))
+    else panic("until something is crushed, only a roll can add to a load")
+}
+
+// The grams that would rest on the victim if only this one thing weighed anything.
+fn load_from(bag: Bag, source: Item, victim: Item) -> Int {
+  var pile = bag.pile()
+  for index, item in bag.items() {
+    if item != source { pile[index].grams = 0 }
+  }
+
+  stacking.load_on(pile, position(bag, victim))
 }
 
 fn position(bag: Bag, item: Item) -> Int {

@@ -31,3 +31,17 @@ fn is_filled(grid: Grid, left: Int, width: Int, level: Int) -> Bool {
 pub fn cells_of(grid: Grid, item: Item) -> List<(Int, Int)> {
   grid.keys().filter(cell => grid.get(cell) == item)
 }
+
+// How many 216ths of one thing's weight reach another, which is exact for three layers of sharing.
+pub fn share(grid: Grid, upper: Item, lower: Item) -> Int {
+  if upper == lower { return 216 }
+  var supports = Set<Item>()
+  for (column, level) in cells_of(grid, upper) {
+    if grid.get((column, level - 1)) is some(below) and below != upper { supports.add(below) }
+  }
+
+  var total = 0
+  for support in supports { total += share(grid, support, lower) }
+
+  total / max(1, supports.size)
+}

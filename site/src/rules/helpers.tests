@@ -2,7 +2,7 @@ import random
 
 import ./bag { Bag, Color }
 import ./arm { Hook }
-import ./body { Side, Spot }
+import ./body { Side, Spot, spots }
 import ./groceries { Item, Kind }
 import ./packing { Packing }
 
@@ -56,4 +56,16 @@ fn is_overloaded(bag: Bag) -> Bool {
   }
 
   false
+}
+
+// Up to six such bags, on any hooks.
+pub fn drawn_loads(edit rng: random.Rng, kinds: [Kind], is_careful: Bool) -> List<Load> {
+  var loads = List<Load>()
+  for _ in 0..1 + rng.below(6) {
+    spot = spots[rng.below(spots.size)]
+    drops = drawn_drops(edit rng, kinds, is_careful)
+    if not drops.is_empty() { loads.push((spot.side, spot.hook, drops)) }
+  }
+
+  loads
 }

@@ -2,6 +2,7 @@ import ./bag { Color }
 import ./bagger
 import ./body { Spot }
 import ./errands { Errand }
+import ./groceries { Kind }
 import ./helpers { Load, packing_of }
 import ./route { Ground }
 
@@ -26,6 +27,15 @@ test "a crush is traced through a roll" {
       "1: The bag swung, and the can rolled over the peach.",
       "You left the can room to roll over the peach in the red bag.",
     ]
+}
+
+test "a jar that only rolls along the bananas isn't blamed for the can that rolls onto them" {
+  drops: List<(Kind, Int)> = [(:bananas, 1), (:pickles, 1), (:cheese, 0), (:can, 0)]
+  expect story([(:left, :elbow, drops)], [:stairs, :stairs]) == [
+    "1: The bananas gave way under 1.4 kg from the pickles and the can.",
+    "0: The bag swung, and the can rolled over the bananas.",
+    "You left the can room to roll over the bananas in the red bag.",
+  ]
 }
 
 test "the eggs on a finger are lost to a bag that was hung on the shoulder" {
