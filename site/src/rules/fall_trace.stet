@@ -98,7 +98,10 @@ fn handover(trip: Trip, step: Int, spot: Spot) -> Clue? {
   free = try trip.frames[door + 1].door_hand
   passed = colors(trip.frames[door].body.arm(free).finger)
   if passed.is_empty() or spot != Spot { side: free.other(), hook: :finger } { return none }
-  text = "The {free.name} hand had less on it, so it took the door and passed {words.bags(passed)} to the {spot.side.name}."
+  laden = trip.frames[door].body
+  is_tie = weight(laden.left.finger) == weight(laden.right.finger)
+  reason = if is_tie { "had no more on it than the {spot.side.name}" } else { "had less on it" }
+  text = "The {free.name} hand {reason}, so it took the door and passed {words.bags(passed)} to the {spot.side.name}."
   Clue { step: door, text, bags: passed }
 }
 

@@ -65,6 +65,12 @@ test "a fall is traced through the door" {
     ]
 }
 
+test "of two equal hands, neither is said to have had less" {
+  load: List<(Kind, Int)> = [(:melon, 0)]
+  expect story([(:left, :finger, load), (:right, :finger, load)], [:door, :lock])[1]
+    == "0: The right hand had no more on it than the left, so it took the door and passed the blue bag to the left."
+}
+
 test "of a crush and a fall in the same step, the crush is traced" {
   falling: Load = (:left, :finger, [(:melon, 0), (:soda, 2), (:cabbage, 2)])
   expect story([falling], [:stairs])[0].starts_with("0: The red bag fell")
