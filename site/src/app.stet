@@ -8,9 +8,14 @@ import ./help { Help }
 import ./pack/hand
 import ./pack/packing_screen { PackingScreen }
 import ./rules/errands { Errand }
+import ./rules/packing { Packing }
 import ./saved
+import ./walk/film { Film }
 import ./walk/playback
 import ./walk/walk_screen { WalkScreen }
+
+// Whichever handler starts it, a walk that's shown came from Packing.walk, and so has its claims.
+claim before Film.new(trip) { Packing.walk returned some(trip) }
 
 view Page() {
   var shows_help = false

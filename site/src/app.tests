@@ -23,6 +23,8 @@ test "the help gives the limits that the rules use" {
   tab.click("How it works")
   expect tab.has_text(css("dialog"), "A shoulder holds 2.5 kg and an elbow 4 kg.")
   expect tab.has_text(css("dialog"), "6 kg of grip, and each step takes away 2%")
+  expect tab.has_text(css("dialog"), "The cat counts as two steps, and the lock as four.")
+  expect tab.has_text(css("dialog"), "cans, jars and cabbages roll sideways")
   tab.click("I can carry it")
   expect tab.count(css("dialog")) == 0
 }

@@ -1,6 +1,6 @@
 import test_tabs { css, open_tab }
 
-import ./playing { walk_perfectly }
+import ./playing { milk, potatoes, stow, walk_perfectly }
 
 with test_tabs
 
@@ -29,6 +29,14 @@ test "a worse trip in another tab doesn't take away a star" {
   other.click("Skip")
   tab.reload()
   expect tab.count(css(".star")) == 1 and tab.is_visible("Best: 9 of 9")
+}
+
+test "if two tabs pack the same errand, the later change is kept" {
+  (first, second) = (open_tab("/"), open_tab("/"))
+  stow(first, [milk], "Red bag, left")
+  stow(second, [potatoes], "Blue bag, left")
+  first.reload()
+  expect first.texts(css(".open-bag b")) == ["Red, 0 kg", "Blue, 2 kg"]
 }
 
 test "the sound stays off after a reload" {
