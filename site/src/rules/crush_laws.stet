@@ -108,6 +108,4 @@ pub proof fn load_comes_from_above(pile: [Block], index: Int) {
   load_is_never_negative(pile, index, index + 1)
   flow_is_never_negative(pile, level, index, index + 1)
   flow_is_bounded(pile, level, index + 1)
-  prove pile == pile[..index + 1] + pile[index + 1..]
-  prove grams_above(pile[..index + 1], level) >= 0
 }

@@ -144,13 +144,7 @@ fn Packing.handles(self, spot: Spot, bags: [Bag]) -> List<Handle> {
   }
 
   var handles = List<Handle>()
-  for index, hanging in @hangings {
-    invariant handles.map(handle => handle.bag) == hung_on(@hangings[..index], spot, bags)
-    invariant every color: Color {
-      handles.count(handle => handle.bag == color)
-        == if has_color(bags, color) { times_on(@hangings[..index], spot, color) } else { 0 }
-    }
-
+  for hanging in @hangings {
     if hanging.spot == spot and bags.first_where(bag => bag.color == hanging.bag) is some(bag) {
       handles.push(Handle { bag: bag.color, grams: bag.grams() })
     }

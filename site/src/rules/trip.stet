@@ -44,12 +44,10 @@ pub fn Trip.new(start: Walker, route: [Ground]) -> Trip {
       frames[done + 1] == stepped(frames[done], route[done], lean(done))
     }
 
+    // Walker.step claims both laws, so each frame that's added keeps them.
     invariant every done in 0..step {
       carry_laws.moves_handles(frames[done], route[done], frames[done + 1])
-    }
-
-    invariant every done in 0..step {
-      crush_laws.strains_bags(frames[done], route[done], frames[done + 1])
+        and crush_laws.strains_bags(frames[done], route[done], frames[done + 1])
     }
 
     walker.step(ground, lean(step))
@@ -59,6 +57,7 @@ pub fn Trip.new(start: Walker, route: [Ground]) -> Trip {
   Trip { route, frames, endings: walker.endings() }
 }
 
+// Walker.step in a form that a claim can call.
 fn stepped(take walker: Walker, ground: Ground, toward: Side) -> Walker {
   walker.step(ground, toward)
   walker

@@ -66,6 +66,5 @@ proof fn flow_is_bounded(pile: [Block], level: Int, first: Int) {
   load_is_never_negative(pile, first, first + 1)
   flow_of_one(pile, level, first, first, share)
   prove pile[..first].count(lower => lies_on(upper, lower)) <= supports
-  prove share * pile[..first].count(lower => lies_on(upper, lower)) <= share * supports <= passed
   flow_is_bounded(pile, level, first + 1)
 }

@@ -37,7 +37,6 @@ proof fn arm_loses_only_torn(before: Arm, ground: Ground, after: Arm, bag: Color
   on_elbow = after.elbow.size - (before.shoulder.size - after.shoulder.size)
   on_finger = after.finger.size - (before.elbow.size - on_elbow)
   prove carry_laws.threaded(before) == carry_laws.threaded(after) + before.finger[on_finger..]
-  prove before.finger[..before.finger.size] == before.finger
 }
 
 proof fn step_loses_only_torn(before: Walker, ground: Ground, after: Walker, bag: Color) {
