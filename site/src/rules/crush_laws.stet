@@ -2,6 +2,7 @@
 // Only claims use these. They're written apart from the code, so that one slip can't change both.
 import ./bag { Bag, Packed }
 import ./carry_laws
+import ./groceries { Item }
 import ./route { Ground }
 import ./stacking { Block }
 import ./walker { Walker }
@@ -66,16 +67,22 @@ pub spec fn strain_from(bag: Bag, index: Int, ground: Ground) -> Int {
   if not is_overloaded(bag, index) { 0 } else if ground.swing > 100 { 4 } else { ground.beats }
 }
 
+pub spec fn copies(bag: Bag, item: Item) -> Int {
+  bag.contents.count(packed => packed.item == item)
+}
+
 // What a step does to a bag that's carried. Rolling reorders the contents, so each thing is looked
 // for among those that were there before.
 pub spec fn is_jostled(before: Bag, ground: Ground, after: Bag) -> Bool {
-  after.color == before.color and every now in after.contents {
-    any index, was in before.contents {
-      now.item == was.item
-        and now.strain == was.strain + strain_from(before, index, ground)
-        and (now.column == was.column or (was.item.kind.rolls and ground.swing > 100))
+  after.color == before.color
+    and (every item: Item { copies(after, item) == copies(before, item) })
+    and every now in after.contents {
+      any index, was in before.contents {
+        now.item == was.item
+          and now.strain == was.strain + strain_from(before, index, ground)
+          and (now.column == was.column or (was.item.kind.rolls and ground.swing > 100))
+      }
     }
-  }
 }
 
 // All that one step does to the bags. One that isn't carried is left alone.

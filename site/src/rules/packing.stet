@@ -53,6 +53,15 @@ pub fn Packing.landing(self, item: Item, color: Color, column: Int) -> Block? {
 // Moves an item to a bag from wherever it is. Returns false if there's no room.
 pub fn Packing.pack(edit self, item: Item, color: Color, column: Int) -> Bool {
   claim result or identical(self, old self)
+  claim @hangings == old @hangings and @shopping == old @shopping
+  claim if result {
+    any bag in @bags {
+      bag.color == color
+        and bag.contents.last() is some(last)
+        and last.item == item
+        and last.column == column
+    }
+  }
 
   if not @shopping.has(item) { return false }
   var bags = without(@bags, item)
