@@ -135,7 +135,7 @@ fn expect_true_story(packing: Packing, trip: Trip, found: Trace) -> List<Twist> 
 
   // The door is mentioned if it passed bags to this finger, unless the finger's own were too much.
   was_passed_to = trip.route[..fall.step].find(:door) is some(door)
-    and bags_on(trip, door + 1, fell_from) != bags_on(trip, door, fell_from)
+    and bags_on(trip, door + 1, fell_from).size > bags_on(trip, door, fell_from).size
   expect handovers == if was_passed_to and not twists.has(:finger) { 1 } else { 0 }
   if handovers > 0 and spot != fell_from { twists.push(:handover_and_slip) }
 
@@ -152,7 +152,11 @@ fn check_drawn_trip(edit rng: random.Rng) -> List<Twist> {
     drawn_loads(edit rng, kinds, false)
       .map(load => (load.0, load.1, load.2[..min(load.2.size, 3)].map(drop => drop)))
   )
-  trip = packing.walk(Errand.all[rng.below(6)].route()) else panic("not ready")
+
+  // No errand is rough after its door, but a later one might be.
+  var way = Errand.all[rng.below(6)].route()
+  if rng.chance(0.5) { rng.shuffle(edit way) }
+  trip = packing.walk(way) else panic("not ready")
   found = first_disaster(trip)
   expect (found is none) == trip.is_perfect()
   expect_true_story(packing, trip, found else return [])

@@ -65,6 +65,20 @@ test "a fall is traced through the door" {
     ]
 }
 
+test "a slip after the door is told before the door is" {
+  loads: List<Load> = [
+    (:left, :finger, [(:potatoes, 0)]),
+    (:right, :finger, [(:potatoes, 0), (:cheese, 2)]),
+    (:right, :elbow, [(:melon, 0)]),
+  ]
+  expect story(loads, [:door, :stairs, :path]) == [
+    "2: The red bag fell from the right finger on the path. The pull was 7.65 kg, and its grip was down to 5.76 kg.",
+    "1: The green bag slid off the right elbow on the stairs. The pull was 4.25 kg, and it holds 4 kg.",
+    "0: The left hand had less on it, so it took the door and passed the red bag to the right.",
+    "You hung 3.4 kg on the right elbow, in the green bag.",
+  ]
+}
+
 test "of two equal hands, neither is said to have had less" {
   load: List<(Kind, Int)> = [(:melon, 0)]
   expect story([(:left, :finger, load), (:right, :finger, load)], [:door, :lock])[1]
