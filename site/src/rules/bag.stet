@@ -54,6 +54,13 @@ pub fn Bag.loads(self) -> List<Int> {
   claim result.size == @contents.size
   claim every index, load in result { load == crush_laws.load(@pile(), index) }
 
+  // Only what's higher up can count.
+  claim every index, load in result {
+    load <= crush_laws.grams_above(@pile(), @pile()[index].top)
+  } by {
+    crush_laws.load_comes_from_above(@pile(), index)
+  }
+
   pile = @pile()
   List.filled_by(pile.size, index => stacking.load_on(pile, index))
 }

@@ -1,5 +1,5 @@
 // What a step may do to the handles, in the words of the brief and of How it works. Only claims use
-// these. They share no helper and no constant with the code, so that one slip can't change both.
+// these. They're written apart from the code, so that one slip can't change both.
 import ./arm { Arm, Handle }
 import ./bag { Bag, Color }
 import ./body { Body, Side }

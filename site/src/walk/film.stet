@@ -14,7 +14,11 @@ import ../rules/trip { Trip }
 import ../rules/walker { Walker }
 
 // `clues` runs from the first disaster back to a packing choice, and is empty for a perfect trip.
-pub data Film { trip: Trip, terrain: Terrain, clues: List<Clue> }
+pub type Film {
+  pub readonly trip: Trip,
+  pub readonly terrain: Terrain,
+  pub readonly clues: List<Clue>,
+}
 
 pub fn Film.new(trip: Trip) -> Film {
   trail = first_disaster(trip).map(found => found.events + [found.choice]) else []
