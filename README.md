@@ -16,28 +16,52 @@ It's written in Stet, whose pages are experimental. It has been tried only in Ch
 
 ## The rules that it keeps
 
+The proofs are about a whole trip, for any packing and any route. It's proved that the page shows
+only a packing's own trip, that this starts with the bags as they were packed and hung, and that each
+frame follows from the one before by one step of the rules.
+
 **Every item ends exactly once, as delivered, crushed or dropped.**
-- Proved: for any packing and any route, the walk's result has one ending for each item that was
-  bought, and no others. A dropped bag stays dropped, and nothing more happens to what's in it.
-- Only tested: that each ending is the right one of the three, and that the receipt shows it.
+- Proved: a trip has one ending for each item that was bought, and no others. An item is crushed if
+  it has taken its fill of strain, and otherwise it's delivered just if its bag is still on the walker.
+  Every bag with anything in it sets off, and an empty one doesn't. Nothing changes bags on the way.
+  A dropped bag stays dropped, and nothing more happens to what's in it. The walk is refused only if
+  something is unpacked, or in a bag that isn't hung.
+- Only tested: that the receipt on the page shows those endings.
 
 **An item is crushed only by the load actually resting on it.**
-- Proved: when a bag's loads are applied, an item takes strain exactly if its load is over its limit,
-  and an item with nothing touching its top is unharmed. Rolling crushes nothing by itself.
-- Only tested: where things lie in a bag, and how many grams a load comes to.
+- Proved: nothing ends crushed unless, in some step while it was carried, its load was over its limit.
+  Each step adds strain to just those things: one for each smooth beat, or all four at a jolt.
+- Proved: a load is the weight of what lies on a thing, directly or through others, shared evenly
+  among supports and rounded down. It's never more than the things higher up weigh. Nothing floats or
+  overlaps. Only cans, jars and cabbages roll, and only on rough ground.
+- Only tested: when a round thing rolls and where to, which is compared with a plain grid of cells,
+  and that a thing is let into a bag just if it fits.
 
 **At a door the walker uses the less burdened hand.**
-- Proved: the hand that's used had no more weight on it than the other, and it ends up empty. Its bags
-  go on the outside of the other finger, in their order, and none is lost in the passing.
+- Proved: the hand with less weight on it is used, or the right one in a tie, and it ends up empty. Its
+  bags go on the outside of the other finger, in their order, and nothing else on either arm changes.
+  In every frame a bag hangs in one place at most, and its handle weighs what its contents do.
+- Only tested: that each errand has one door.
 
 **Outer handles always slide off before inner ones.**
-- Proved: an arm's handles keep their order from shoulder to fingertip, and only the outermost ones
-  leave it.
-- Only tested: that bags start out where they were hung, when a hook lets go, how fast a finger
-  tires, and that falls are drawn in order.
+- Proved: away from the door, an arm's handles keep their order from shoulder to fingertip. Each hook
+  keeps as many as it can hold, counting from the innermost, and the rest move one hook outward. A bag
+  falls only from a finger whose pull is more than its grip. Each beat takes 2% of what a finger
+  carries from its grip, and the cat is two beats and the lock four.
+- Only tested: that falls are drawn in order.
 
-The replay's explanations, the errands' solutions, saving, the controls and the figures on the page
-are only tested. The scenery was checked by eye, and nobody has listened to the sounds.
+**The replay traces the first disaster back to a packing choice.**
+- Only tested, by hand-worked cases and on thousands of drawn packings. There each sentence's step,
+  bags, items and weights are worked out again from the packing and the frames.
+
+**Where the proofs stop.**
+- They take each grocery's size, weight and limit, and each ground's pull, from the game's own tables.
+- No claim says what's drawn. That the page hands over the packing on the screen and its errand's
+  route is only tested, as are the errands' solutions, the bagger, saving, the controls and the figures.
+  The scenery was checked by eye, and nobody has listened to the sounds.
+- They cover calls that return. That working out a trip or its replay never panics is only tested.
+- That an errand's bags differ in color is checked at run time, whenever a packing is made.
+- The claim about which trips the page shows relies on Stet's experimental model of pages.
 
 ## Choices where the brief is silent
 
@@ -59,6 +83,10 @@ are only tested. The scenery was checked by eye, and nobody has listened to the 
 It's all in site/src. rules/ has the game, with no vars or views, and art/ has the drawings. pack/ and
 walk/ are the two screens. A trip is worked out in full when you press Go, and the picture is a
 function of that trip and a time, which is what lets it be scrubbed and rewound.
+
+The files rules/*_laws.stet state the rules a second time, for claims to cite, and rules/harms.stet
+says what must never happen to a player. Keep them apart from the code that they check, even where
+the two look alike. To change a rule, change both.
 
 The page uses Stet's look, tabs, dialog, toasts, tooltips, icons, extra/undo and the dragging of
 extra/sortable. It leaves out sortable's lists, since a bag is a pile in two dimensions. It leaves out
