@@ -23,7 +23,7 @@ frame follows from the one before by one step of the rules.
 **Every item ends exactly once, as delivered, crushed or dropped.**
 - Proved: a trip has one ending for each item that was bought, and no others. An item is crushed if
   it has taken its fill of strain, and otherwise it's delivered just if its bag is still on the walker.
-  Every bag with anything in it sets off, and an empty one doesn't. Nothing changes bags on the way.
+  Every bag with anything in it sets off, and an empty one doesn't. Each item stays in its bag.
   A dropped bag stays dropped, and nothing more happens to what's in it. The walk is refused only if
   something is unpacked, or in a bag that isn't hung.
 - Only tested: that the receipt on the page shows those endings.
