@@ -45,3 +45,14 @@ test "the sound stays off after a reload" {
   tab.reload()
   expect tab.is_visible("Unmute")
 }
+
+test "a tab that was left open doesn't wipe out what another has packed" {
+  (forgotten, tab) = (open_tab("/"), open_tab("/"))
+  stow(forgotten, [milk], "Red bag, left")
+  tab.click("Shove it all in")
+  forgotten.click("Lift the red bag")
+  forgotten.click("Hang it on the left elbow")
+  tab.reload()
+  expect tab.is_visible("ALL PACKED")
+  expect tab.texts(css(".open-bag small")) == ["left elbow", "right finger"]
+}
