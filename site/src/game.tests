@@ -1,0 +1,81 @@
+// Two tabs take turns at random, and are compared with one packing that's kept here.
+import random
+import test_tabs { BrowserTab, css, open_tab }
+
+import ./playing
+import ./rules/body { spots }
+import ./rules/words { capitalized, kilos }
+
+with test_tabs
+
+type Chore = pack | hang | shove | unpack | undo
+
+// Does the chore on the page, unless it can't be done, and returns the packing that it should give.
+fn do_chore(tab: BrowserTab, chore: Chore, take latest: Packing, edit rng: random.Rng) -> Packing {
+  color = Color.all[rng.below(2)]
+  match chore {
+    :pack => {
+      item = latest.trunk().first() else return latest
+      if latest.pack(item, color, 0) {
+        playing.stow(tab, [item.id], "{capitalized(color.name)} bag, left")
+      }
+    }
+    :hang => {
+      spot = spots[rng.below(spots.size)]
+      playing.hang(tab, color.name, spot.label())
+      latest.hang(color, spot)
+    }
+    :shove => if not latest.is_ready() {
+      tab.click("Shove it all in")
+      bagger.finish(edit latest)
+    }
+    :unpack => if tab.is_enabled("Unpack") {
+      tab.click("Unpack")
+      return Packing(latest.shopping, latest.bags.map(bag => bag.color))
+    }
+    :undo => panic("what Undo gives depends on the tab")
+  }
+
+  latest
+}
+
+fn expect_shown(tab: BrowserTab, latest: Packing) {
+  expect tab.texts(css(".open-bag b"))
+    == latest.bags.map(bag => "{capitalized(bag.color.name)}, {kilos(bag.grams())}")
+  expect tab.texts(css(".open-bag small")).map(label => label.replace(", outer", ""))
+    == latest.bags.map(bag => latest.spot_of(bag.color)?.label() else "not hung")
+}
+
+// A change that one tab made.
+data Change { before: Packing, after: Packing }
+
+// A tab can take back its own last change, but not while that would take another tab's with it.
+fn is_on_top(changes: [Change], latest: Packing) -> Bool { changes.last()?.after == latest }
+
+test "every tab shows and changes the one latest packing, and undoes only its own work" {
+  set_time_limit(180s)
+  var rng = random.new(each(1, 2))
+  tabs = [open_tab("/"), open_tab("/")]
+  var latest = Errand.few_things.unpacked()
+  var made: List<List<Change>> = [[], []]
+  for _ in 0..30 {
+    (turn, chore) = (rng.below(2), Chore.all[rng.below(Chore.all.size)])
+    edit changes = made[turn]
+    if chore != :undo {
+      after = do_chore(tabs[turn], chore, latest, edit rng)
+      if after != latest {
+        if not is_on_top(changes, latest) { changes.clear() }
+        changes.push(Change { before: latest, after })
+        latest = after
+      }
+    } else if is_on_top(changes, latest) {
+      tabs[turn].click("Undo")
+      latest = changes.pop()?.before else panic("one is on top")
+    }
+
+    for index, tab in tabs {
+      expect_shown(tab, latest)
+      expect tab.is_enabled("Undo") == is_on_top(made[index], latest)
+    }
+  }
+}
