@@ -76,7 +76,8 @@ frame follows from the one before by one step of the rules.
   still counts as crushed.
 - If something is crushed and something falls in the same step, the replay traces the crush.
 - An empty bag stays in the car, even if it was hung.
-- If two tabs pack the same errand, the later change is kept. A best score never goes down.
+- Every tab shows the same packing of an errand, and Undo never takes back another tab's change.
+  A best score never goes down.
 
 ## The code
 

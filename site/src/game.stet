@@ -10,44 +10,51 @@ import ./rules/packing { Packing }
 import ./saved
 
 pub var errand = saved.latest_errand()
-pub var packing = saved.packing_for(saved.latest_errand())
+
+// The saved packing is the only copy, so that every tab has the same one.
+pub live packing = saved.packing_for(@errand)
+
 var history = undo.History<Packing>.new()
 
-pub live can_undo = @history.can_undo()
+// The packing as this tab left it. Once another has changed it, Undo would erase that tab's work.
+var left_as: Packing? = none
+
+pub live can_undo = @left_as == @packing and @history.can_undo()
 
 pub fn choose(errand: Errand) {
   if errand == @errand { return }
   @errand = errand
-  @packing = saved.packing_for(errand)
   @history.clear()
   saved.keep_errand(errand)
 }
 
-fn change_to(next: Packing) {
-  if next == @packing { return }
-  @history.record(@packing)
-  @packing = next
-  saved.keep_packing(@errand, @packing)
+fn keep(next: Packing) {
+  @left_as = next
+  saved.keep_packing(@errand, next)
 }
 
 fn change(make: fn(edit Packing)) {
+  saved.catch_up()
   var next = copy @packing
   make(edit next)
-  change_to(next)
+  if next == @packing { return }
+  if not @can_undo { @history.clear() }
+  @history.record(@packing)
+  keep(next)
 }
 
 pub fn take_back() {
-  @history.undo(edit @packing)
-  saved.keep_packing(@errand, @packing)
+  saved.catch_up()
+  var earlier = copy @packing
+  if @can_undo and @history.undo(edit earlier) { keep(earlier) }
 }
 
-pub fn start_over() { change_to(@errand.unpacked()) }
+pub fn start_over() { change(it => it = @errand.unpacked()) }
 
 // Returns false if there's no room.
 pub fn pack(item: Item, color: Color, column: Int) -> Bool {
-  var next = copy @packing
-  fits = next.pack(item, color, column)
-  change_to(next)
+  var fits = false
+  change(it => fits = it.pack(item, color, column))
   fits
 }
 

@@ -18,6 +18,9 @@ live progress = storage.slot("progress", Progress {})
 
 pub live is_muted = @progress.value.is_muted
 
+// A tab that was frozen in the background hasn't heard what the others have saved.
+pub fn catch_up() { @progress.read_again() }
+
 pub fn toggle_sound() { @progress.change(it => it.is_muted = not it.is_muted) }
 
 pub fn latest_errand() -> Errand { Errand.from_name(@progress.value.latest) else :few_things }

@@ -1,6 +1,6 @@
 import test_tabs { css, open_tab }
 
-import ./playing { milk, potatoes, stow, walk_perfectly }
+import ./playing { can, hang, milk, potatoes, stow, walk_perfectly }
 
 with test_tabs
 
@@ -31,12 +31,12 @@ test "a worse trip in another tab doesn't take away a star" {
   expect tab.count(css(".star")) == 1 and tab.is_visible("Best: 9 of 9")
 }
 
-test "if two tabs pack the same errand, the later change is kept" {
+test "if two tabs pack the same errand, both changes are kept" {
   (first, second) = (open_tab("/"), open_tab("/"))
   stow(first, [milk], "Red bag, left")
   stow(second, [potatoes], "Blue bag, left")
   first.reload()
-  expect first.texts(css(".open-bag b")) == ["Red, 0 kg", "Blue, 2 kg"]
+  expect first.texts(css(".open-bag b")) == ["Red, 1 kg", "Blue, 2 kg"]
 }
 
 test "the sound stays off after a reload" {
@@ -55,4 +55,26 @@ test "a tab that was left open doesn't wipe out what another has packed" {
   tab.reload()
   expect tab.is_visible("ALL PACKED")
   expect tab.texts(css(".open-bag small")) == ["left elbow", "right finger"]
+}
+
+test "a tab that slept through another's saves doesn't wipe them out" {
+  (asleep, other) = (open_tab("/"), open_tab("/", browser: "other"))
+  other.click("Shove it all in")
+  stow(asleep, [milk], "Red bag, left")
+  asleep.store(:local, "progress", other.stored(:local, "progress"), is_heard: false)
+  if each(true, false) { asleep.click("Undo") } else { hang(asleep, "red", "left elbow") }
+  asleep.reload()
+  expect asleep.is_visible("ALL PACKED")
+}
+
+test "packing and Undo still work when nothing can be saved" {
+  tab = open_tab("/")
+  tab.set_storage_full(true)
+  stow(tab, [potatoes, milk, can], "Red bag, left")
+  expect tab.is_visible("There's no room for the can there.")
+  tab.click("Blue bag, left")
+  expect tab.texts(css(".open-bag b")) == ["Red, 3 kg", "Blue, 0.8 kg"]
+  for label in ["Undo", "2 Peach season", "1 Just a few things"] { tab.click(label) }
+
+  expect tab.texts(css(".open-bag b")) == ["Red, 3 kg", "Blue, 0 kg"]
 }

@@ -16,6 +16,9 @@ pub var time = 0.0
 pub var mode = Mode.paused
 pub var is_rewinding = false
 
+// The packing that's being carried. Another tab may have changed the saved one since.
+var carried: Packing? = none
+
 // The choice that the last replay blamed, with the packing that it's true of.
 var blamed: (Packing, Clue)? = none
 
@@ -30,6 +33,7 @@ pub live lesson: Clue? = if @blamed is some((packed, choice)) and packed == game
 pub fn set_off() {
   trip = game.packing.walk(game.errand.route()) else return
   @showing = Film(trip)
+  @carried = game.packing
   @time = 0.0
   @mode = :playing
 }
@@ -90,7 +94,7 @@ pub action trace_back(first: Int) {
   restart if running
 
   reel = @showing else return
-  @blamed = reel.clues.last().map(choice => (game.packing, choice))
+  @blamed = reel.clues.last().map(choice => (@carried else panic("a walk has a packing"), choice))
   for index in first..reel.clues.size {
     @mode = :tracing(index)
     start = F64(reel.clues[index].step)

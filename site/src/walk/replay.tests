@@ -51,3 +51,15 @@ test "a perfect trip has nothing to trace" {
   walk_perfectly(tab)
   expect not tab.is_visible("What went wrong?")
 }
+
+test "a choice isn't blamed on a packing that another tab made during the walk" {
+  (tab, other) = (open_tab("/"), open_tab("/"))
+  tab.set_frame_rate(5)
+  for label in ["Shove it all in", "Go!", "Skip"] { tab.click(label) }
+  other.click("Unpack")
+  for label in ["What went wrong?", "Repack"] { tab.click(label) }
+
+  expect tab.is_visible("9 TO PACK") and not tab.is_visible("Last time: {choice}")
+  other.click("Undo")
+  expect tab.is_visible("Last time: {choice}")
+}
