@@ -78,3 +78,12 @@ test "packing and Undo still work when nothing can be saved" {
 
   expect tab.texts(css(".open-bag b")) == ["Red, 3 kg", "Blue, 0 kg"]
 }
+
+test "an Unpack can be undone after a look at another errand" {
+  tab = open_tab("/")
+  for label in ["Shove it all in", "Unpack", "2 Peach season", "1 Just a few things", "Undo"] {
+    tab.click(label)
+  }
+
+  expect tab.texts(css(".open-bag b")) == ["Red, 1.95 kg", "Blue, 4.2 kg"]
+}
