@@ -1,4 +1,4 @@
-// Two tabs take turns at random, and are compared with one packing that's kept here.
+// Chores are done on the page at random, and compared with a packing that's kept here.
 import random
 import test_tabs { BrowserTab, css, open_tab }
 
@@ -78,4 +78,40 @@ test "every tab shows and changes the one latest packing, and undoes only its ow
       expect tab.is_enabled("Undo") == is_on_top(made[index], latest)
     }
   }
+}
+
+// Everything that a player can do in one visit without changing the packing.
+const detours: List<List<Text>> = [
+  ["2 Peach season", "1 Just a few things"],
+  ["3 The birthday", "Shove it all in", "Unpack", "Undo", "1 Just a few things"],
+  ["1 Just a few things"],
+  ["How it works", "I can carry it"],
+  ["Mute", "Unmute"],
+  ["Lift the red bag", "Lift the red bag"],
+]
+
+test "Undo goes back through every packing that was made, wherever the player has been since" {
+  set_time_limit(180s)
+  var rng = random.new(3)
+  tab = open_tab("/")
+  var latest = Errand.few_things.unpacked(), earlier = List<Packing>()
+  for detour in detours {
+    for _ in 0..2 {
+      after = do_chore(tab, [Chore.pack, :hang, :shove, :unpack][rng.below(4)], latest, edit rng)
+      if after != latest { earlier.push(replace(edit latest, after)) }
+    }
+
+    for label in detour { tab.click(label) }
+    if latest.is_ready() {
+      for label in ["Go!", "Skip", "Repack"] { tab.click(label) }
+    }
+  }
+
+  for before in earlier.reversed() {
+    expect tab.is_enabled("Undo")
+    tab.click("Undo")
+    expect_shown(tab, before)
+  }
+
+  expect tab.is_disabled("Undo")
 }
