@@ -76,6 +76,7 @@ frame follows from the one before by one step of the rules.
   still counts as crushed.
 - If something is crushed and something falls in the same step, the replay traces the crush.
 - An empty bag stays in the car, even if it was hung.
+- Each errand has its own steps to undo, which last until the page is closed or reloaded.
 - Every tab shows the same packing of an errand, and Undo never takes back another tab's change.
   A best score never goes down.
 

@@ -14,23 +14,18 @@ pub var errand = saved.latest_errand()
 // The saved packing is the only copy, so that every tab has the same one.
 pub live packing = saved.packing_for(@errand)
 
-var history = undo.History<Packing>.new()
+// This tab's changes to one errand, and the packing that they left.
+type Steps { history: undo.History<Packing> = undo.History<Packing>.new(), left_as: Packing }
 
-// The packing as this tab left it. Once another has changed it, Undo would erase that tab's work.
-var left_as: Packing? = none
+var steps = Map<Errand, Steps>()
 
-pub live can_undo = @left_as == @packing and @history.can_undo()
+// Once another tab has changed the packing, Undo would erase that tab's work.
+pub live can_undo =
+  @steps.get(@errand) is some(made) and made.left_as == @packing and made.history.can_undo()
 
 pub fn choose(errand: Errand) {
-  if errand == @errand { return }
   @errand = errand
-  @history.clear()
   saved.keep_errand(errand)
-}
-
-fn keep(next: Packing) {
-  @left_as = next
-  saved.keep_packing(@errand, next)
 }
 
 fn change(make: fn(edit Packing)) {
@@ -38,15 +33,22 @@ fn change(make: fn(edit Packing)) {
   var next = copy @packing
   make(edit next)
   if next == @packing { return }
-  if not @can_undo { @history.clear() }
-  @history.record(@packing)
+  if not @can_undo { @steps[@errand] = Steps { left_as: @packing } }
+  @steps[@errand].history.record(@packing)
   keep(next)
 }
 
 pub fn take_back() {
   saved.catch_up()
+  if not @can_undo { return }
   var earlier = copy @packing
-  if @can_undo and @history.undo(edit earlier) { keep(earlier) }
+  @steps[@errand].history.undo(edit earlier)
+  keep(earlier)
+}
+
+fn keep(next: Packing) {
+  @steps[@errand].left_as = next
+  saved.keep_packing(@errand, next)
 }
 
 pub fn start_over() { change(it => it = @errand.unpacked()) }

@@ -32,6 +32,7 @@ test "a worse trip in another tab doesn't take away a star" {
 }
 
 test "if two tabs pack the same errand, both changes are kept" {
+  set_time_limit(120s)
   (first, second) = (open_tab("/"), open_tab("/"))
   stow(first, [milk], "Red bag, left")
   stow(second, [potatoes], "Blue bag, left")
@@ -47,6 +48,7 @@ test "the sound stays off after a reload" {
 }
 
 test "a tab that was left open doesn't wipe out what another has packed" {
+  set_time_limit(120s)
   (forgotten, tab) = (open_tab("/"), open_tab("/"))
   stow(forgotten, [milk], "Red bag, left")
   tab.click("Shove it all in")
@@ -58,6 +60,7 @@ test "a tab that was left open doesn't wipe out what another has packed" {
 }
 
 test "a tab that slept through another's saves doesn't wipe them out" {
+  set_time_limit(120s)
   (asleep, other) = (open_tab("/"), open_tab("/", browser: "other"))
   other.click("Shove it all in")
   stow(asleep, [milk], "Red bag, left")

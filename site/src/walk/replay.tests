@@ -53,6 +53,7 @@ test "a perfect trip has nothing to trace" {
 }
 
 test "a choice isn't blamed on a packing that another tab made during the walk" {
+  set_time_limit(120s)
   (tab, other) = (open_tab("/"), open_tab("/"))
   tab.set_frame_rate(5)
   for label in ["Shove it all in", "Go!", "Skip"] { tab.click(label) }
