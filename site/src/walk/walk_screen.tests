@@ -100,3 +100,13 @@ test "a can is drawn sinking as what's under it is crushed" {
   tab.type("Steps from the car", "4")
   expect tab.attribute(can, "transform")?.starts_with("translate(-60 40)") == true
 }
+
+test "while a bag falls, its finger's gauge shows more pull than grip" {
+  tab = open_tab("/")
+  for label in ["Shove it all in", "Go!"] { tab.click(label) }
+
+  // The blue bag weighs 4.2 kg, so the ninth step brings its cost to 756 g of grip.
+  tab.type("Steps from the car", "8.5")
+  expect tab.texts(css(".noise")) == ["CRASH!"]
+  expect tab.texts(css(".grip.right")) == ["Right finger pull 5.25 kg, grip 5.24 kg"]
+}
