@@ -1,4 +1,5 @@
 // A whole walk. Nothing in it is random, so it's worked out in full before any of it is shown.
+import ./arm { pull }
 import ./body { Side }
 import ./carry_laws
 import ./crush_laws
@@ -66,6 +67,22 @@ fn stepped(take walker: Walker, ground: Ground, toward: Side) -> Walker {
 // The bags swing each way for two steps, which lets a can roll from one wall to the other.
 fn lean(step: Int) -> Side {
   if step % 4 < 2 { :right } else { :left }
+}
+
+// The grams of pull on a finger, and of grip that it has to hold them with.
+pub data Tug { pull: Int, grip: Int }
+
+pub fn Trip.tug(self, step: Int, side: Side) -> Tug {
+  require 0 <= step < @route.size
+
+  spec before = carry_laws.threaded(@frames[step].body.arm(side))
+  spec after = carry_laws.threaded(@frames[step + 1].body.arm(side))
+
+  // Away from the door, the pull is more than the grip just when that arm drops a bag.
+  claim @route[step] == :door or (result.pull > result.grip) == (after.size < before.size)
+
+  held = @frames[step].body.arm(side)
+  Tug { pull: pull(held.finger, @route[step].swing), grip: held.grip }
 }
 
 pub fn Trip.items(self, fate: Fate) -> List<Item> { items_with(@endings, fate) }

@@ -1,9 +1,10 @@
 import icons { Icon }
 
 import ../game
-import ../rules/arm { fresh_grip, pull }
-import ../rules/body { Body, Side }
+import ../rules/arm { fresh_grip }
+import ../rules/body { Side }
 import ../rules/errands { Errand }
+import ../rules/trip { Trip }
 import ../rules/words { capitalized, kilos }
 import ../saved
 import ./film { Film, step_at }
@@ -31,7 +32,7 @@ pub view WalkScreen(film: Film) {
         if playback.mode is :tracing(index) {
           <Caption trail={film.clues} index={index}/>
         } else if playback.time < film.arrival() {
-          <Grips laden={@now.body} swing={film.ground(@step).swing}/>
+          <Grips trip={film.trip} step={@step}/>
         }
       </div>
       <Controls length={film.length()}/>
@@ -60,16 +61,16 @@ pub view WalkScreen(film: Film) {
 }
 
 // Each finger's grip shrinks toward the pull on it, and lets go when they meet.
-view Grips(laden: Body, swing: Int) {
+view Grips(trip: Trip, step: Int) {
   for side in Side.all {
-    (pulled, grip) = (pull(laden.arm(side).finger, swing), laden.arm(side).grip)
+    tug = trip.tug(step, side)
     <p class="grip {side.name}">
       <b>"{capitalized(side.name)} finger "</b>
       <span class="bar">
-        <i style.width="{grip * 100 / fresh_grip}%"></i>
-        <i class="pull" style.width="{min(100, pulled * 100 / fresh_grip)}%"></i>
+        <i style.width="{tug.grip * 100 / fresh_grip}%"></i>
+        <i class="pull" style.width="{min(100, tug.pull * 100 / fresh_grip)}%"></i>
       </span>
-      "pull {kilos(pulled)}, grip {kilos(grip)}"
+      "pull {kilos(tug.pull)}, grip {kilos(tug.grip)}"
     </p>
   }
 }
