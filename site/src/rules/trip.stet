@@ -81,8 +81,11 @@ pub fn Trip.tug(self, step: Int, side: Side) -> Tug {
   // Away from the door, the pull is more than the grip just when that arm drops a bag.
   claim @route[step] == :door or (result.pull > result.grip) == (after.size < before.size)
 
-  held = @frames[step].body.arm(side)
-  Tug { pull: pull(held.finger, @route[step].swing), grip: held.grip }
+  // A step tires the finger first, and then tries what grip is left.
+  Tug {
+    pull: pull(@frames[step].body.arm(side).finger, @route[step].swing),
+    grip: @frames[step + 1].body.arm(side).grip,
+  }
 }
 
 pub fn Trip.items(self, fate: Fate) -> List<Item> { items_with(@endings, fate) }

@@ -70,8 +70,8 @@ test "the receipt follows the walk, and lists each item once" {
   expect tab.texts(css(".noise")) == ["SQUISH!"]
     and tab.count(css("#carried-red .face-crushed")) == 2
 
-  // The bags weigh 1.95 kg and 4.2 kg, so eight steps have cost 312 g and 672 g of grip.
-  tab.type("Steps from the car", "8")
+  // The bags weigh 1.95 kg and 4.2 kg, so the eighth step brings their cost to 312 g and 672 g.
+  tab.type("Steps from the car", "7.5")
   expect tab.texts(css(".grip"))
     == ["Left finger pull 2.44 kg, grip 5.69 kg", "Right finger pull 5.25 kg, grip 5.33 kg"]
   tab.click("Skip")
