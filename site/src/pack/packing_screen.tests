@@ -118,3 +118,12 @@ test "things are drawn in their cells, and a gauge's bar shows its share" {
   expect style.contains("left: 33.3") and style.contains("bottom: 66.6")
   expect tab.attribute(css(".hook:nth-last-child(5) i"), "style")?.contains("width: 75%") == true
 }
+
+test "a hung bag can be taken down without dragging" {
+  tab = open_tab("/")
+  hang(tab, "red", "left elbow")
+  stow(tab, [milk], "Blue bag, left")
+  tab.click("Red bag, on the left elbow")
+  tab.click("Back in the car")
+  expect tab.texts(css(".open-bag small")) == ["not hung", "not hung"]
+}
