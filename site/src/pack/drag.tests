@@ -1,6 +1,6 @@
 import test_tabs { BrowserTab, css, open_tab }
 
-import ../playing { can, eggs, milk, peach, stow }
+import ../playing { can, eggs, hang, milk, peach, stow }
 
 with test_tabs
 
@@ -46,4 +46,38 @@ test "a drop where there's no room says so" {
   tab.drag(css("#loose-{milk}"), css("#bag-red"))
   expect tab.is_visible("There's no room for the milk there.") and tab.is_visible("7 TO PACK")
   expect tab.count(css(".dragged, .column")) == 0
+}
+
+// Presses Tab until the focus comes to a control, and then Enter.
+fn tab_to(tab: BrowserTab, target: Str, key: Str) {
+  for _ in 0..12 {
+    if tab.is_focused(target) { return tab.press("enter") }
+    tab.press(key)
+  }
+
+  panic("{key} never reached {target}")
+}
+
+// Each kind of thing, to each kind of place that takes it.
+test "whatever a drag can do, the keyboard can" {
+  set_time_limit(120s)
+  (thing, area, place, key) = each(
+    (css("#loose-{can}"), css("#bag-blue"), "Blue bag, middle", "tab"),
+    (css("#stowed-{milk}"), css("#bag-blue"), "Blue bag, middle", "tab"),
+    (css("#stowed-{milk}"), css(".trunk"), "Back in the trunk", "shift+tab"),
+    (css("#handle-blue"), css(".grab"), "Hang it on the left elbow", "tab"),
+    (css("#handle-red"), css(".trunk"), "Back in the car", "shift+tab"),
+  )
+  tab = open_tab("/")
+  stow(tab, [milk], "Red bag, left")
+  hang(tab, "red", "left elbow")
+  before = tab.screen()
+  tab.drag(thing, area)
+  dragged = tab.screen()
+  expect dragged != before
+
+  tab.click("Undo")
+  tab.press_in(thing, "enter")
+  tab_to(tab, place, key)
+  expect tab.screen() == dragged
 }
