@@ -15,6 +15,8 @@ pub view Trunk() {
     </ul>
     if hand.held_item is some(item) and game.packing.is_packed(item) {
       <button class="plate" on.click={hand.click_target(:car, event)}>"Back in the trunk"</button>
+    } else if hand.held is some(:bag(color)) and game.packing.spot_of(color) is not none {
+      <button class="plate" on.click={hand.click_target(:car, event)}>"Back in the car"</button>
     } else {
       <p class="plate">
         if game.packing.trunk().is_empty() {
