@@ -1,7 +1,9 @@
 import ./arm { Arm, Handle }
 import ./bag { Bag }
 import ./body { Body }
-import ./helpers { bag_of }
+import ./errands { Errand }
+import ./groceries { Kind }
+import ./helpers { bag_of, packing_of }
 
 fn on_fingers(left: [Bag], right: [Bag]) -> Walker {
   Walker(left + right, Body { left: holding(left), right: holding(right) })
@@ -62,4 +64,12 @@ test "the bags swing right for two steps and left for two, and only on rough gro
   trip = Trip(start, [:stairs, :cobbles, :cat, :stairs, :stairs, :path, :door, :lock, :hall])
   expect trip.frames.map(frame => frame.bags[0].contents[0].column)
     == [0, 1, 2, 1, 0, 1, 1, 1, 1, 1]
+}
+
+test "it makes no difference whether the jar went in before the cabbage in the next column" {
+  base: List<(Kind, Int)> = [(:potatoes, 0), (:peach, 2), (:can, 0)]
+  endings = [base + [(:cabbage, 0), (:pickles, 1)], base + [(:pickles, 1), (:cabbage, 0)]].map(
+    drops => packing_of([(:left, :elbow, drops)]).walk(Errand.walk_up.route())?.items(:crushed)
+  )
+  expect endings[0] == endings[1]
 }
