@@ -1,9 +1,12 @@
+import random
+
 import ./arm { Arm, Handle }
 import ./bag { Bag }
 import ./body { Body }
 import ./errands { Errand }
+import ./grid { grid_of }
 import ./groceries { Kind }
-import ./helpers { bag_of, packing_of }
+import ./helpers { bag_of, drawn_drops, packing_of }
 
 fn on_fingers(left: [Bag], right: [Bag]) -> Walker {
   Walker(left + right, Body { left: holding(left), right: holding(right) })
@@ -72,4 +75,34 @@ test "it makes no difference whether the jar went in before the cabbage in the n
     drops => packing_of([(:left, :elbow, drops)]).walk(Errand.walk_up.route())?.items(:crushed)
   )
   expect endings[0] == endings[1]
+}
+
+// Swaps things that were dropped in one after the other, where that leaves both in their places.
+fn reordered(take bag: Bag, edit rng: random.Rng) -> Bag {
+  for _ in 0..20 {
+    first = rng.below(bag.contents.size)
+    if first + 1 == bag.contents.size { continue }
+    var swapped = copy bag
+    swapped.contents.swap(first, first + 1)
+    if grid_of(swapped) == grid_of(bag) { bag = swapped }
+  }
+
+  bag
+}
+
+test "a walk depends on where things lie, and not on the order that they were put there" {
+  var rng = random.new(1)
+  for _ in 0..200 {
+    kinds = if rng.chance(0.5) { Kind.all.map(kind => kind) } else { [Kind.can, :pickles, :peach] }
+    bag = bag_of(drawn_drops(edit rng, kinds, false))
+    if bag.contents.is_empty() { continue }
+    way = Errand.all[rng.below(6)].route()
+    trip = Trip(on_fingers([bag], []), way)
+    twin = Trip(on_fingers([reordered(bag, edit rng)], []), way)
+    for index, frame in trip.frames {
+      expect grid_of(frame.bags[0]) == grid_of(twin.frames[index].bags[0])
+    }
+
+    expect Fate.all.all(fate => trip.items(fate) == twin.items(fate))
+  }
 }
