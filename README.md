@@ -68,6 +68,7 @@ frame follows from the one before by one step of the rules.
 **How it works**, on the page, has the main ones. These are the rest.
 
 - Nothing is random, so the same packing always gives the same walk.
+- In a swing, the round things in front roll first, and so make room for those behind.
 - Left and right are as you see them on the screen.
 - A hand's burden is what hangs on its finger. If the two are equal, the right hand takes the door.
 - An overloaded thing gives way in its fourth smooth step, or in its first rough one. Freeing a hand

@@ -56,15 +56,29 @@ pub fn swing(edit bag: Bag, toward: Side) {
     any was in old bag.contents { is_same_but_for_rolling(was, now) }
   }
 
-  for item in bag.items() {
-    if bag.items().find(item) is some(index) { roll(edit bag, index, toward) }
+  for item in rolling_order(bag, toward) {
+    roll(edit bag, bag.items().find(item) else panic("an item never leaves its bag"), toward)
   }
+}
+
+fn way(toward: Side) -> Int {
+  if toward == :left { -1 } else { 1 }
+}
+
+// Things nearer that side go first, and make room for those behind. In a column the lower is tried
+// first, while it's still covered, so only the top one rolls.
+fn rolling_order(bag: Bag, toward: Side) -> List<Item> {
+  pile = bag.pile()
+  List
+    .filled_by(pile.size, index => index)
+    .sorted_by(index => (-way(toward) * pile[index].left, pile[index].bottom))
+    .map(index => bag.contents[index].item)
 }
 
 fn roll(edit bag: Bag, index: Int, toward: Side) {
   require 0 <= index < bag.contents.size
 
-  column = bag.contents[index].column + (if toward == :left { -1 } else { 1 })
+  column = bag.contents[index].column + way(toward)
   if not can_roll(bag, index, column) { return }
 
   // It lands on whatever is in its new column, so it's now the last thing that was dropped in.

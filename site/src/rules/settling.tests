@@ -59,18 +59,25 @@ test "a can stays put if it's covered or fenced in, and cheese never rolls" {
   expect bag == packed
 }
 
+test "two cans side by side roll together, whichever went in first" {
+  var bag = bag_of(each([(Kind.can, 0), (:can, 1)], [(Kind.can, 1), (:can, 0)]))
+  swing(edit bag, :right)
+  expect bag.contents.map(packed => packed.column).sorted() == [1, 2]
+}
+
 // How it works: cans, jars and cabbages roll sideways, unless something is on them or in their way.
-// They go in the order that they were dropped in.
-fn swung_plainly(take bag: Bag, way: Int) -> Bag {
-  for item in bag.items() {
+// Each column's top thing is tried, starting from the wall that they roll toward.
+fn swung_plainly(take bag: Bag, shift: Int) -> Bag {
+  for column in if shift > 0 { [2, 1, 0] } else { [0, 1, 2] } {
     grid = grid_of(bag)
-    (column, bottom) = cells_of(grid, item).min() else panic("it's in the bag")
+    top = grid.keys().filter(cell => cell.0 == column).max() else continue
+    item = grid[top]
+    (_, bottom) = cells_of(grid, item).min() else panic("it's in the bag")
     is_round = item.kind is :can | :pickles | :cabbage
-    is_covered = grid.any((cell, _) => cell.0 == column and cell.1 >= bottom + 2)
-    is_fenced = grid.any((cell, _) => cell.0 == column + way and cell.1 >= bottom)
-    if is_round and not is_covered and not is_fenced and 0 <= column + way <= 2 {
+    is_fenced = grid.any((cell, _) => cell.0 == column + shift and cell.1 >= bottom)
+    if is_round and not is_fenced and 0 <= column + shift <= 2 {
       bag.contents.retain(packed => packed.item != item)
-      bag.contents.push(Packed { item, column: column + way })
+      bag.contents.push(Packed { item, column: column + shift })
     }
   }
 
@@ -81,8 +88,8 @@ test "a bag that's swung and squeezed agrees with a plain grid" (seed: u32) {
   var rng = random.new(seed)
   var bag = bag_of(drawn_drops(edit rng, Kind.all + [:can, :pickles, :cabbage], false))
   for _ in 0..6 {
-    (toward, way) = if rng.below(2) == 0 { (Side.left, -1) } else { (Side.right, 1) }
-    expected = swung_plainly(bag, way)
+    (toward, shift) = if rng.below(2) == 0 { (Side.left, -1) } else { (Side.right, 1) }
+    expected = swung_plainly(bag, shift)
     swing(edit bag, toward)
     expect bag == expected
     expect bag.pile().all(block => 0 <= block.left and block.right <= 3 and block.top <= 6)
