@@ -71,10 +71,23 @@ pub spec fn copies(bag: Bag, item: Item) -> Int {
   bag.contents.count(packed => packed.item == item)
 }
 
+// The things that can't roll, in the order that they were dropped in.
+pub spec fn unrolling(bag: Bag) -> [Item] { bag.items().filter(item => not item.kind.rolls) }
+
+// What's on top of what follows from the order of the contents, so only a roll may change that.
+pub spec fn keeps_order(before: Bag, ground: Ground, after: Bag) -> Bool {
+  if ground.swing > 100 {
+    unrolling(after) == unrolling(before)
+  } else {
+    after.items() == before.items()
+  }
+}
+
 // What a step does to a bag that's carried. Rolling reorders the contents, so each thing is looked
 // for among those that were there before.
 pub spec fn is_jostled(before: Bag, ground: Ground, after: Bag) -> Bool {
   after.color == before.color
+    and keeps_order(before, ground, after)
     and (every item: Item { copies(after, item) == copies(before, item) })
     and every now in after.contents {
       any index, was in before.contents {

@@ -50,6 +50,8 @@ pub fn swing(edit bag: Bag, toward: Side) {
   claim carry_laws.grams_in(bag) == carry_laws.grams_in(old bag)
   claim every item: Item { bag.count(item) == (old bag).count(item) }
 
+  claim crush_laws.unrolling(bag) == crush_laws.unrolling(old bag)
+
   // Rolling crushes nothing by itself, and mends nothing.
   claim every item: Item { count_crushed(bag, item) == count_crushed(old bag, item) }
   claim every now in bag.contents {
@@ -57,6 +59,12 @@ pub fn swing(edit bag: Bag, toward: Side) {
   }
 
   for item in rolling_order(bag, toward) {
+    invariant crush_laws.unrolling(bag) == crush_laws.unrolling(old bag)
+    invariant every other: Item { count_crushed(bag, other) == count_crushed(old bag, other) }
+    invariant every now in bag.contents {
+      any was in old bag.contents { is_same_but_for_rolling(was, now) }
+    }
+
     roll(edit bag, bag.items().find(item) else panic("an item never leaves its bag"), toward)
   }
 }
@@ -77,13 +85,20 @@ fn rolling_order(bag: Bag, toward: Side) -> List<Item> {
 
 fn roll(edit bag: Bag, index: Int, toward: Side) {
   require 0 <= index < bag.contents.size
+  claim crush_laws.unrolling(bag) == crush_laws.unrolling(old bag)
+  claim every item: Item { count_crushed(bag, item) == count_crushed(old bag, item) }
+  claim every item: Item { bag.count(item) == (old bag).count(item) }
+  claim carry_laws.grams_in(bag) == carry_laws.grams_in(old bag)
 
   column = bag.contents[index].column + way(toward)
   if not can_roll(bag, index, column) { return }
 
   // It lands on whatever is in its new column, so it's now the last thing that was dropped in.
+  spec items = bag.items()
   rolled = bag.contents.remove(index)
   bag.contents.push(Packed { ..rolled, column })
+  prove items == items[..index] + [rolled.item] + items[index + 1..]
+  prove bag.items() == items[..index] + items[index + 1..] + [rolled.item]
 }
 
 // A round thing rolls if it has nothing on top of it and nothing in its way.
