@@ -63,6 +63,12 @@ pub fn Packing.pack(edit self, item: Item, color: Color, column: Int) -> Bool {
     }
   }
 
+  // Everything else stays in its bag and its column, in the order that it had.
+  claim @bags.size == (old @bags).size and every index, bag in old @bags {
+    @bags[index].contents.filter(packed => packed.item != item)
+      == bag.contents.filter(packed => packed.item != item)
+  }
+
   if not @shopping.has(item) { return false }
   var bags = without(@bags, item)
   index = bags.find_where(bag => bag.color == color) else return false
