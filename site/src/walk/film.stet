@@ -21,6 +21,8 @@ pub type Film {
 }
 
 pub fn Film.new(trip: Trip) -> Film {
+  claim result.trip == trip
+
   trail = first_disaster(trip).map(found => found.events + [found.choice]) else []
   Film { trip, terrain: Terrain(trip.route), clues: trail }
 }
