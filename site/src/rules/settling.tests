@@ -59,6 +59,13 @@ test "a can stays put if it's covered or fenced in, and cheese never rolls" {
   expect bag == packed
 }
 
+test "a can doesn't roll into a gap that has a roof" {
+  packed = bag_of([(:milk, 0), (:peach, 1), (:eggs, 0), (:cheese, 2), (:can, 2)])
+  var bag = copy packed
+  swing(edit bag, :left)
+  expect bag == packed
+}
+
 test "two cans side by side roll together, whichever went in first" {
   var bag = bag_of(each([(Kind.can, 0), (:can, 1)], [(Kind.can, 1), (:can, 0)]))
   swing(edit bag, :right)
