@@ -14,6 +14,20 @@ It's written in Stet, whose pages are experimental. It has been tried only in Ch
     stet test           # runs the tests, many of them in Chromium
     stet prove          # proves the claims
 
+## Questions for the owner
+
+The brief doesn't settle these. Each says what the game does today.
+
+- **Is a hand burdened by the rest of its arm?** Only what's on the finger counts. So an empty finger
+  takes the door, however much hangs from its elbow and shoulder.
+- **Should freeing a hand at the door tire the fingers?** It doesn't, though How it works says that
+  each step does. If it counted as three steps, the first errand's tested solution would drop a bag.
+- **Should a can roll into a gap under something else?** It doesn't, though How it works says that
+  it rolls unless something is on it or in its way. A roof over the gap counts as in its way.
+- **If two mistakes would each have dropped a bag, should the replay name both?** It follows the last
+  bag to slide, so mending the choice that it names may not be enough.
+- **Should Undo outlast a reload?** It doesn't, so a packing is gone for good after Unpack and a reload.
+
 ## The rules that it keeps
 
 The proofs are about a whole trip, for any packing and any route. It's proved that the page shows
@@ -33,9 +47,11 @@ frame follows from the one before by one step of the rules.
   Each step adds strain to just those things: one for each smooth beat, or all four at a jolt.
 - Proved: a load is the weight of what lies on a thing, directly or through others, shared evenly
   among supports and rounded down. It's never more than the things higher up weigh. Nothing floats or
-  overlaps. Only cans, jars and cabbages roll, and only on rough ground.
+  overlaps. Only cans, jars and cabbages roll, and only on rough ground. Everything else keeps its
+  column and its place in the stack. Packing one thing doesn't rearrange the others.
 - Only tested: when a round thing rolls and where to, which is compared with a plain grid of cells,
-  and that a thing is let into a bag just if it fits.
+  and that a thing is let into a bag just if it fits. So is that two bags that look the same give
+  the same walk.
 
 **At a door the walker uses the less burdened hand.**
 - Proved: the hand with less weight on it is used, or the right one in a tie, and it ends up empty. Its
@@ -47,8 +63,9 @@ frame follows from the one before by one step of the rules.
 - Proved: away from the door, an arm's handles keep their order from shoulder to fingertip. Each hook
   keeps as many as it can hold, counting from the innermost, and the rest move one hook outward. A bag
   falls only from a finger whose pull is more than its grip. Each beat takes 2% of what a finger
-  carries from its grip, and the cat is two beats and the lock four.
-- Only tested: that falls are drawn in order.
+  carries from its grip, and the cat is two beats and the lock four. The figures for a finger's
+  gauge have more pull than grip just in the steps where it drops a bag, again away from the door.
+- Only tested: that falls are drawn in order, and that the gauges show those figures.
 
 **The replay traces the first disaster back to a packing choice.**
 - Only tested, by hand-worked cases and on thousands of drawn packings. There each sentence's step,
@@ -56,8 +73,8 @@ frame follows from the one before by one step of the rules.
 
 **Where the proofs stop.**
 - They take each grocery's size, weight and limit, and each ground's pull, from the game's own tables.
-- No claim says what's drawn. That the page hands over the packing on the screen and its errand's
-  route is only tested, as are the errands' solutions, the bagger, saving, the controls and the figures.
+- No claim says what's drawn or printed. That the page hands over the packing on the screen and its errand's
+  route is only tested, as are the errands' solutions, the bagger, saving, Undo and the controls.
   The scenery was checked by eye, and nobody has listened to the sounds.
 - They cover calls that return. That working out a trip or its replay never panics is only tested.
 - That an errand's bags differ in color is checked at run time, whenever a packing is made.
@@ -70,14 +87,15 @@ frame follows from the one before by one step of the rules.
 - Nothing is random, so the same packing always gives the same walk.
 - In a swing, the round things in front roll first, and so make room for those behind.
 - Left and right are as you see them on the screen.
-- A hand's burden is what hangs on its finger. If the two are equal, the right hand takes the door.
+- If the two hands carry the same, the right one takes the door.
 - An overloaded thing gives way in its fourth smooth step, or in its first rough one. Freeing a hand
-  at the door counts as three of those steps, though it tires no finger, and the lock as four.
+  at the door counts as three of those steps, and the lock as four.
 - A crushed thing stays in its bag, half as tall and just as heavy. If that bag then falls, the thing
   still counts as crushed.
 - If something is crushed and something falls in the same step, the replay traces the crush.
 - An empty bag stays in the car, even if it was hung.
-- Each errand has its own steps to undo, which last until the page is closed or reloaded.
+- Each errand has its own steps to undo.
+- A score counts once the bags are on the counter, whether you watch or skip to there.
 - Every tab shows the same packing of an errand, and Undo never takes back another tab's change.
   A best score never goes down.
 
