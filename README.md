@@ -48,7 +48,7 @@ frame follows from the one before by one step of the rules.
 - Proved: a load is the weight of what lies on a thing, directly or through others, shared evenly
   among supports and rounded down. It's never more than the things higher up weigh. Nothing floats or
   overlaps. Only cans, jars and cabbages roll, and only on rough ground. Everything else keeps its
-  column and its place in the stack. Packing one thing doesn't rearrange the others.
+  column and its place in the stack. Packing one thing leaves the rest in their bags and columns.
 - Only tested: when a round thing rolls and where to, which is compared with a plain grid of cells,
   and that a thing is let into a bag just if it fits. So is that two bags that look the same give
   the same walk.
@@ -74,8 +74,8 @@ frame follows from the one before by one step of the rules.
 **Where the proofs stop.**
 - They take each grocery's size, weight and limit, and each ground's pull, from the game's own tables.
 - No claim says what's drawn or printed. That the page hands over the packing on the screen and its errand's
-  route is only tested, as are the errands' solutions, the bagger, saving, Undo and the controls.
-  The scenery was checked by eye, and nobody has listened to the sounds.
+  route is only tested, as are the errands' solutions, the bagger, saving, Undo, the controls and the
+  other figures. The scenery was checked by eye, and nobody has listened to the sounds.
 - They cover calls that return. That working out a trip or its replay never panics is only tested.
 - That an errand's bags differ in color is checked at run time, whenever a packing is made.
 - The claim about which trips the page shows relies on Stet's experimental model of pages.
