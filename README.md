@@ -14,20 +14,6 @@ It's written in Stet, whose pages are experimental. It has been tried only in Ch
     stet test           # runs the tests, many of them in Chromium
     stet prove          # proves the claims
 
-## Questions for the owner
-
-The brief doesn't settle these. Each says what the game does today.
-
-- **Is a hand burdened by the rest of its arm?** Only what's on the finger counts. So an empty finger
-  takes the door, however much hangs from its elbow and shoulder.
-- **Should freeing a hand at the door tire the fingers?** It doesn't, though How it works says that
-  each step does. If it counted as three steps, the first errand's tested solution would drop a bag.
-- **Should a can roll into a gap under something else?** It doesn't, though How it works says that
-  it rolls unless something is on it or in its way. A roof over the gap counts as in its way.
-- **If two mistakes would each have dropped a bag, should the replay name both?** It follows the last
-  bag to slide, so mending the choice that it names may not be enough.
-- **Should Undo outlast a reload?** It doesn't, so a packing is gone for good after Unpack and a reload.
-
 ## The rules that it keeps
 
 The proofs are about a whole trip, for any packing and any route. It's proved that the page shows
@@ -82,22 +68,30 @@ frame follows from the one before by one step of the rules.
 
 ## Choices where the brief is silent
 
-**How it works**, on the page, has the main ones. These are the rest.
+These are settled. **How it works**, on the page, repeats a few of them and has the rest.
 
 - Nothing is random, so the same packing always gives the same walk.
 - In a swing, the round things in front roll first, and so make room for those behind.
+- A round thing doesn't roll into a gap that has a roof.
 - Left and right are as you see them on the screen.
+- Only what's on the finger counts as a hand's burden. So an empty finger takes the door from a laden
+  one, however much hangs from its elbow and shoulder.
 - If the two hands carry the same, the right one takes the door.
+- Freeing a hand at the door tires no finger. The route shows the lock after it, and says how much
+  the lock and the cat tire one.
 - An overloaded thing gives way in its fourth smooth step, or in its first rough one. Freeing a hand
   at the door counts as three of those steps, and the lock as four.
 - A crushed thing stays in its bag, half as tall and just as heavy. If that bag then falls, the thing
   still counts as crushed.
 - If something is crushed and something falls in the same step, the replay traces the crush.
+- The replay names one choice, even if a second would have lost the same bag. It follows the last bag
+  to slide, so mending that choice may not be enough.
 - An empty bag stays in the car, even if it was hung.
-- Each errand has its own steps to undo.
+- Each errand has its own steps to undo. Undo doesn't outlast a reload.
 - A score counts once the bags are on the counter, whether you watch or skip to there.
 - Every tab shows the same packing of an errand, and Undo never takes back another tab's change.
   A best score never goes down.
+- On a phone the trunk scrolls sideways, and has a sign on whichever side has more.
 
 ## The code
 
