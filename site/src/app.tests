@@ -12,10 +12,21 @@ test "each errand shows its shopping and its route" {
     "Stairs ×4 pull +25%",
     "Path 3 steps",
     "Front door one free hand",
+    "The lock tires like 4 steps",
     "Hall 7 steps",
   ]
   tab.click("3 The birthday")
   expect tab.is_visible("16 TO PACK") and tab.is_visible("pull +50%")
+  expect tab.texts(css(".route li")) == [
+    "Path 4 steps",
+    "The cat pull +50%, tires like 2 steps",
+    "Path 3 steps",
+    "Cobbles ×4 pull +10%",
+    "Path 3 steps",
+    "Front door one free hand",
+    "The lock tires like 4 steps",
+    "Hall 7 steps",
+  ]
 }
 
 test "the help gives the limits that the rules use" {

@@ -15,10 +15,14 @@ pub view Briefing(errand: Errand) {
     </hgroup>
     <ol class="route" aria-label="The way to the kitchen">
       for index, leg in errand.legs() key index {
-        // To the player, the lock is part of the door.
-        if leg.ground == :lock { continue }
         <li class.rough={leg.ground.is_rough()}>
-          <b>{name(leg)}</b>" "<small>{detail(leg)}</small>
+          <b>{name(leg)}</b>" "
+          <small>
+            for place, detail in details(leg) key place {
+              if place > 0 { ", " }
+              <span>{detail}</span>
+            }
+          </small>
         </li>
       }
     </ol>
@@ -33,7 +37,14 @@ fn name(leg: Leg) -> Text {
   }
 }
 
-fn detail(leg: Leg) -> Text {
-  if leg.ground == :door { return "one free hand" }
-  if leg.ground.is_rough() { "pull +{leg.ground.swing - 100}%" } else { "{leg.steps} steps" }
+fn details(leg: Leg) -> List<Text> {
+  pull = "pull +{leg.ground.swing - 100}%"
+  tiring = "tires like {leg.ground.beats} steps"
+  match leg.ground {
+    :path | :hall => ["{leg.steps} steps"]
+    :cobbles | :stairs => [pull]
+    :cat => [pull, tiring]
+    :door => ["one free hand"]
+    :lock => [tiring]
+  }
 }

@@ -32,6 +32,20 @@ test "two hands carry what one can't, until the door" {
   expect fates(start, [:door, :lock]) == [:delivered, :delivered, :dropped]
 }
 
+test "freeing a hand tires no finger, and the lock tires one like four steps" {
+  packing = packing_of([
+    (:right, :elbow, [(:cheese, 0), (:can, 0), (:can, 2), (:bread, 0)]),
+    (:left, :finger, [(:potatoes, 1), (:milk, 2), (:eggs, 0), (:peach, 0), (:peach, 1)]),
+  ])
+  expect packing.bags.map(bag => bag.grams()) == [2250, 3900]
+  trip = packing.walk(Errand.few_things.route()) else panic("something was left in the car")
+
+  // Each step costs the left finger 78 g, and there are 13 before the door.
+  expect trip.route[13..15] == [:door, :lock] and trip.frames[14].door_hand == :right
+  expect trip.frames[13..16].map(frame => frame.body.left.grip) == [4986, 4986, 4674]
+  expect trip.is_perfect()
+}
+
 test "an item ends by whichever comes first, the crush or the fall" {
   start = on_fingers([bag_of([(:peach, 0), (:melon, 0), (:soda, 2)])], [])
   expect fates(start, List.filled(20, Ground.path)) == [:crushed, :dropped, :dropped]
