@@ -40,6 +40,16 @@ test "the help gives the limits that the rules use" {
   expect tab.count(css("dialog")) == 0
 }
 
+test "the help says what a hand's burden is, what the door costs and what a roof does" {
+  tab = open_tab("/")
+  tab.click("How it works")
+  expect tab.has_text(css("dialog"), "The hand with less on its finger opens the door")
+  expect tab.has_text(css("dialog"), "Elbows and shoulders don't count.")
+  expect tab.has_text(css("dialog"), "in a tie the right hand does")
+  expect tab.has_text(css("dialog"), "Freeing a hand at the door tires no finger.")
+  expect tab.has_text(css("dialog"), "They don't roll into a gap that has a roof.")
+}
+
 test "the biggest errand can be packed by touch and watched on a phone" {
   tab = open_blank_tab()
   tab.add_touch_screen()

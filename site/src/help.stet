@@ -13,16 +13,16 @@ pub view Help(on.close) {
         "Only what rests on it counts. A wide thing shares its weight among what it touches, so a peach is safe under a bridge."
       </Rule>
       <Rule kind={:can} title="Cans don't stay put.">
-        "When a bag swings, cans, jars and cabbages roll sideways, unless something is on them or in their way."
+        "When a bag swings, cans, jars and cabbages roll sideways, unless something is on them or in their way. They don't roll into a gap that has a roof."
       </Rule>
       <Rule kind={:potatoes} title="Handles slip, outermost first.">
         "A shoulder holds {kilos(shoulder_hold)} and an elbow {kilos(elbow_hold)}. Swinging bags pull harder than they weigh. What slips goes from shoulder to elbow to finger to floor, and on each hook the last bag that you hung is the outermost."
       </Rule>
       <Rule kind={:melon} title="Fingers tire.">
-        "A finger starts with {kilos(fresh_grip)} of grip, and each step takes away {100 / stamina}% of the weight that it carries. The cat counts as two steps, and the lock as four."
+        "A finger starts with {kilos(fresh_grip)} of grip, and each step takes away {100 / stamina}% of the weight that it carries. The cat counts as two steps, and the lock as four. Freeing a hand at the door tires no finger."
       </Rule>
       <Rule kind={:eggs} mood={:worried} title="The door needs a free hand.">
-        "The hand with less on it opens the door. Its bags go on the outside of the other finger, and stay there."
+        "The hand with less on its finger opens the door, and in a tie the right hand does. Elbows and shoulders don't count. That finger's bags go on the outside of the other finger, and stay there."
       </Rule>
     </ul>
     <button class="primary" on.click={on.close()}>"I can carry it"</button>
