@@ -1,6 +1,10 @@
 // What can be seen of the packing screen, without scrolling.
 import test_tabs { BoundingBox, BrowserTab, css, open_tab }
 
+import ../playing { hang }
+import ../rules/bag { Color }
+import ../rules/errands { Errand }
+
 with test_tabs
 
 fn right(box: BoundingBox) -> F64 { box.x + box.width }
@@ -21,6 +25,32 @@ fn expect_in_view(tab: BrowserTab, width: Int, height: Int, things: Int, bags: I
   expect bottom(tab.bounding_box("Go!")) <= F64(height)
 }
 
+// Nothing was made to fit by cutting it off, by making it scroll or by shrinking it out of sight.
+fn expect_whole_and_readable(tab: BrowserTab, height: Int) {
+  expect bottom(tab.bounding_box(css("main"))) <= F64(height)
+  expect not tab.overflows_horizontally(css("html, .trunk ul, .open-bag p, .gauge"))
+  expect bottom(tab.bounding_box(css(".picture"))) <= bottom(tab.bounding_box(css("#porter")))
+  expect tab.bounding_boxes(css(".open-bag")).all(bag => bag.width >= 110.0)
+
+  // A line of 11-pixel type is 12 pixels high or more.
+  words = css(".route span, .trunk b, .open-bag b, .open-bag small, .gauge > span:last-child")
+  expect tab.bounding_boxes(words).all(line => line.height >= 12.0)
+}
+
+// The two least windows, then taller ones in steps, since the trunk's rows wrap as it grows.
+const windows: List<(Int, Int)> = [
+  (1366, 625), (1280, 720), (1366, 655), (1440, 685), (1536, 745), (1366, 768), (1280, 800),
+  (1680, 840), (1280, 1024), (2560, 1300),
+]
+
+fn expect_fit_in_every_window(tab: BrowserTab, things: Int, bags: Int) {
+  for (width, height) in windows {
+    tab.resize(width, height)
+    expect_in_view(tab, width, height, things, bags)
+    expect_whole_and_readable(tab, height)
+  }
+}
+
 test "a laptop shows all of the first errand" {
   tab = open_tab("/")
   tab.resize(1366, 625)
@@ -35,4 +65,19 @@ test "a laptop shows all of the big shop, before and after it's shoved in" {
   expect_in_view(tab, width, height, 25, 6)
   tab.click("Shove it all in")
   expect_in_view(tab, width, height, 0, 6)
+}
+
+test "every errand fits a laptop's window, and any larger one" {
+  set_time_limit(180s)
+  errand = Errand.all[each(0..6)]
+  tab = open_tab("/")
+  tab.click("{Int(errand) + 1} {errand.title}")
+  expect_fit_in_every_window(tab, errand.shopping().size, errand.bag_count)
+
+  // The words are at their longest with a best score, a lesson, and a hook that bears every bag.
+  tab.click("Shove it all in")
+  for color in Color.all[..errand.bag_count] { hang(tab, color.name, "right shoulder") }
+  for label in ["Go!", "Skip", "What went wrong?", "Repack"] { tab.click(label) }
+  expect tab.has_text(css(".hint"), "Last time:") and tab.has_text(css(".badge"), "Best:")
+  expect_fit_in_every_window(tab, 0, errand.bag_count)
 }
