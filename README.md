@@ -91,6 +91,8 @@ These are settled. **How it works**, on the page, repeats a few of them and has 
 - A score counts once the bags are on the counter, whether you watch or skip to there.
 - Every tab shows the same packing of an errand, and Undo never takes back another tab's change.
   A best score never goes down.
+- At 1366 by 625, at 1280 by 720 and in any larger window, the trunk, the bags and the hooks all show
+  without scrolling. Smaller windows may scroll.
 - On a phone the trunk scrolls sideways, and has a sign on whichever side has more.
 
 ## The code

@@ -92,6 +92,13 @@ button.pickable[aria-pressed=true] { background: #ffe27a; box-shadow: 0 0 0 2px 
   main * { animation: none !important; transition: none !important }
 }
 
+/* On a laptop or larger, the packing screen fits the window, and the driveway gets what's left of it. */
+@media (min-width: 1200px) {
+  main:has(.driveway) { display: grid; grid-template-rows: auto 1fr; min-height: min(100dvh, 800px) }
+  [role=tabpanel]:has(.driveway) { display: flex; flex-direction: column; min-width: 0 }
+  .masthead { padding-block: clamp(6px, 6dvh - 32px, 12px) }
+}
+
 @media (max-width: 600px) {
   main.light { padding: 0 10px }
   h1 { font-size: 1.4rem }

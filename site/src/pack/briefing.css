@@ -1,4 +1,4 @@
-.briefing { display: flex; flex-wrap: wrap; align-items: center; gap: 8px 24px; margin-bottom: 14px }
+.briefing { display: flex; flex-wrap: wrap; align-items: center; gap: 8px 24px; margin-bottom: 10px }
 hgroup { flex: 1 1 320px }
 h2 { margin: 0; font-size: 1.35rem; font-weight: 800 }
 .badge { margin-left: 10px; background: #efe1c6; vertical-align: middle }

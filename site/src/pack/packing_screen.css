@@ -22,6 +22,14 @@ footer {
 #go { margin-left: 8px; padding-inline: 36px; font-size: 1.3rem }
 .complaint { color: #b3261e }
 
+@media (min-width: 1200px) {
+  /* The walker's picture is as tall as its width makes it, so a short window narrows it. */
+  .driveway { flex: 1; grid-template-columns: minmax(0, 1fr) clamp(410px, 61dvh, 488px) }
+  .car { display: flex; flex-direction: column }
+  footer { padding-block: 4px 8px }
+  .hint { line-height: 1.3 }
+}
+
 @media (max-width: 900px) {
   .driveway { grid-template-columns: minmax(0, 1fr) }
   .hint { font-size: 13px }

@@ -49,6 +49,10 @@ svg { display: block; width: 100% }
 .over .gauge { background: #ffe0da; color: #a11d12 }
 .over i { background: var(--tomato) }
 
+@media (min-width: 1200px) {
+  .gauge { font-size: max(11px, 2.4cqw) }
+}
+
 @keyframes dangle {
   0% { rotate: 16deg }
   30% { rotate: -9deg }

@@ -31,6 +31,12 @@ text { fill: var(--ink); stroke: none; font-size: 15px; font-weight: 700; text-a
 
 @keyframes drop-in { from { translate: 0 -36px } }
 
+/* A bag is 140 wide to 170 high with its handle, and has 36 pixels of words below. */
+@media (min-width: 1200px) {
+  .shelf { flex: 1 0 170px; align-items: center; container-type: size }
+  .open-bag { flex-basis: min(190px, (100cqh - 36px) * 140 / 170) }
+}
+
 @media (max-width: 600px) {
   .shelf { flex-wrap: wrap }
   .open-bag { flex-basis: 31% }

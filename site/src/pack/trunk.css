@@ -65,6 +65,13 @@ small { height: 13px; color: #8a3324; font-size: inherit }
 
 button.plate { background: #ffcd6b; letter-spacing: 0 }
 
+/* In a short window the drawings shrink, and the words don't. */
+@media (min-width: 1200px) {
+  .trunk { --cell: clamp(27px, 4.2dvh, 33px); display: grid; flex: 1 0 auto; grid-template-rows: 1fr auto; padding: 8px 10px 6px }
+  .roomy { --cell: clamp(31px, 5dvh, 42px) }
+  ul { gap: 4px 7px; min-height: 0; padding: 10px 6px 4px }
+}
+
 @media (max-width: 600px) {
   .trunk { --cell: 26px; padding-inline: 6px }
   /* One row that scrolls sideways keeps the bags on the same screen. */
