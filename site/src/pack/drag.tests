@@ -4,6 +4,9 @@ import ../playing { can, eggs, hang, milk, peach, stow }
 
 with test_tabs
 
+// One of the two in The big shop.
+const baguette = 7
+
 fn lift(tab: BrowserTab, id: Int) {
   tab.point_at(css("#loose-{id}"), 20.0, 20.0)
   tab.pointer_down()
@@ -80,4 +83,36 @@ test "whatever a drag can do, the keyboard can" {
   tab.press_in(thing, "enter")
   tab_to(tab, place, key)
   expect tab.screen() == dragged
+}
+
+fn open_big_shop(width: Int, height: Int) -> BrowserTab {
+  tab = open_tab("/")
+  tab.resize(width, height)
+  tab.click("6 The big shop")
+  tab
+}
+
+fn drag_to_strip(tab: BrowserTab, thing: Str) {
+  tab.hover(thing)
+  tab.pointer_down()
+  tab.point_at(css("footer"), 50.0, 80.0)
+  tab.point_at(css("footer"), 30.0, 80.0)
+  expect tab.count(css(".dragged")) == 1
+}
+
+test "a thing that's let go over the strip stays in the trunk" {
+  tab = open_big_shop(390, 700)
+  drag_to_strip(tab, css("#loose-{baguette}"))
+  previews = tab.count(css(".preview"))
+  tab.pointer_up()
+  expect tab.is_visible("25 TO PACK") and tab.count(css(".stowed")) == 0 and tab.is_disabled("Undo")
+  expect previews == 0
+}
+
+test "a bag that's let go over the strip stays on its hook" {
+  tab = open_big_shop(390, 700)
+  tab.click("Shove it all in")
+  drag_to_strip(tab, "Lift the red bag")
+  tab.pointer_up()
+  expect tab.texts(css("#bag-red small")) == ["left finger"]
 }
