@@ -39,3 +39,20 @@ pub fn walk_perfectly(tab: BrowserTab) {
   tab.click("Go!")
   tab.click("Skip")
 }
+
+// Ends with the bagger's toast.
+pub fn leave_out_the_baguette(tab: BrowserTab) {
+  tab.click("2 Peach season")
+
+  // Something small at the bottom of every column leaves no room for the baguette.
+  small = [2, 3, 4, 5, 7, 8, 10, 11, 13]
+  for index, id in small {
+    stow(
+      tab,
+      [id],
+      "{["Red", "Blue", "Green"][index / 3]} bag, {["left", "middle", "right"][index % 3]}",
+    )
+  }
+
+  tab.click("Shove it all in")
+}

@@ -1,11 +1,13 @@
-import test_tabs { BrowserTab, css, open_tab }
+import random
+import test_tabs { BoundingBox, BrowserTab, css, open_tab }
 
-import ../playing { can, eggs, hang, milk, peach, stow }
+import ../playing { can, eggs, hang, leave_out_the_baguette, milk, peach, stow }
 
 with test_tabs
 
-// One of the two in The big shop.
+// These ids are from The big shop.
 const baguette = 7
+const berries = 10
 
 fn lift(tab: BrowserTab, id: Int) {
   tab.point_at(css("#loose-{id}"), 20.0, 20.0)
@@ -115,4 +117,86 @@ test "a bag that's let go over the strip stays on its hook" {
   drag_to_strip(tab, "Lift the red bag")
   tab.pointer_up()
   expect tab.texts(css("#bag-red small")) == ["left finger"]
+}
+
+fn strip_top(tab: BrowserTab) -> F64 { tab.bounding_box(css("footer")).y }
+
+// Scrolling stops at a whole pixel, so a part of one may be left over.
+fn is_in_sight(tab: BrowserTab, box: BoundingBox, width: Int) -> Bool {
+  box.x > -1.0
+    and box.x + box.width < F64(width) + 1.0
+    and box.y > -1.0
+    and box.y + box.height < strip_top(tab) + 1.0
+}
+
+// Takes the pointer to a point of the window, without scrolling.
+fn move_to(tab: BrowserTab, x: F64, y: F64) {
+  strip = tab.bounding_box(css("footer"))
+  tab.point_at(css("footer"), x - strip.x, y - strip.y)
+}
+
+// Each kind of thing is let go at points of a place that takes it, with the page scrolled so that
+// the place lies across the strip, or across the top or the bottom of the window. A test's pointer
+// can't leave the window, so the points are from the part that's inside.
+test "a drop counts just where the player can see, and what it moved is then in sight" {
+  set_time_limit(180s)
+  (width, height) = each((390, 500), (1000, 320))
+  (thing, place, landing) = each(
+    (css("#loose-{baguette}"), css("#bag-orange"), css("#bag-orange .inside")),
+    (css("#stowed-{berries}"), css(".trunk"), css("#loose-{berries}")),
+    (css("#handle-blue"), css("#hook-right-elbow"), "Blue bag, on the right elbow"),
+    (css("#handle-red"), css(".trunk"), css("#bag-red .inside")),
+  )
+  tab = open_big_shop(1280, 800)
+  stow(tab, [berries], "Red bag, left")
+  hang(tab, "red", "left elbow")
+  tab.resize(width, height)
+  before = tab.screen()
+
+  var rng = random.new(1), moves = 0, refusals = 0
+  for round in 0..9 {
+    tab.hover(thing)
+    tab.pointer_down()
+    move_to(tab, 2.0, 2.0)
+    edge = [strip_top(tab), 0.0, F64(height)][round % 3]
+    unscrolled = tab.bounding_box(place)
+    tab.scroll_by(css("footer"), 0.0, unscrolled.y + unscrolled.height / 2.0 - edge)
+    box = tab.bounding_box(place)
+    (top, bottom) = (max(box.y, 0.0), min(box.y + box.height, F64(height)))
+    y = top + (bottom - top) * (F64(round / 3) + 0.1 + 0.8 * rng.float()) / 3.0
+    move_to(tab, box.x + box.width * (0.1 + 0.8 * rng.float()), y)
+    can_be_seen = y < strip_top(tab)
+    if not can_be_seen { expect tab.count(css(".preview, .aimed")) == 0 }
+    tab.pointer_up()
+
+    expect (tab.screen() != before) == can_be_seen
+    if can_be_seen {
+      moves += 1
+      expect is_in_sight(tab, tab.bounding_box(landing), width)
+      tab.click("Undo")
+    } else {
+      refusals += 1
+    }
+  }
+
+  expect moves > 0 and refusals > 0
+}
+
+test "a thing that's let go over a toast doesn't reach the bag behind it" {
+  set_time_limit(120s)
+  tab = open_tab("/")
+  leave_out_the_baguette(tab)
+  tab.resize(390, 700)
+  (toast, bag) = (tab.bounding_box(css(".toast")), tab.bounding_box(css("#bag-blue")))
+  (x, y) = (bag.x + bag.width / 2.0, toast.y + toast.height / 2.0)
+  expect toast.x < x < toast.x + toast.width and bag.y < y < strip_top(tab)
+
+  // The bag would answer the baguette by saying that it has no room.
+  before = tab.screen()
+  tab.hover(css("#loose-0"))
+  tab.pointer_down()
+  move_to(tab, x, y)
+  expect tab.count(css(".dragged")) == 1
+  tab.pointer_up()
+  expect tab.screen() == before
 }

@@ -1,6 +1,6 @@
 import test_tabs { BrowserTab, css, open_tab }
 
-import ../playing { can, eggs, hang, milk, peach, potatoes, stow }
+import ../playing { can, eggs, hang, leave_out_the_baguette, milk, peach, potatoes, stow }
 
 with test_tabs
 
@@ -92,19 +92,7 @@ test "the bagger finishes the job, and leaves the player's choices alone" {
 
 test "the bagger says what he couldn't fit" {
   tab = open_tab("/")
-  tab.click("2 Peach season")
-
-  // Something small at the bottom of every column leaves no room for the baguette.
-  small = [2, 3, 4, 5, 7, 8, 10, 11, 13]
-  for index, id in small {
-    stow(
-      tab,
-      [id],
-      "{["Red", "Blue", "Green"][index / 3]} bag, {["left", "middle", "right"][index % 3]}",
-    )
-  }
-
-  tab.click("Shove it all in")
+  leave_out_the_baguette(tab)
   expect tab.has_text(css(".toast"), "There's no room left for the baguette")
 }
 
