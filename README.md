@@ -93,6 +93,9 @@ These are settled. **How it works**, on the page, repeats a few of them and has 
   A best score never goes down.
 - At 1366 by 625, at 1280 by 720 and in any larger window, the trunk, the bags and the hooks all show
   without scrolling. Smaller windows may scroll.
+- A drag never puts anything in a hidden place. What's let go over the strip with Undo and Go!, over
+  a toast or outside the window stays where it was. If a place is only partly in sight, the drop
+  counts, and the page scrolls just enough to show where it landed.
 - On a phone the trunk scrolls sideways, and has a sign on whichever side has more.
 
 ## The code

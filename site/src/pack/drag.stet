@@ -1,4 +1,5 @@
 // Dragging, which is another way to pick a thing up and put it down.
+import browser
 import page { Rect }
 import extra/sortable/dragging
 
@@ -23,11 +24,40 @@ pub live is_lifted = @gesture.is_lifted
 pub fn begin(thing: Thing, event: PointerEvent) { @gesture.begin(thing, event.handle) }
 
 fn release() {
-  if target() is some(place) { hand.put(place) }
+  if hand.held is some(thing) and target() is some(place) {
+    hand.put(place)
+    if hand.held is none { bring_into_sight(landing(thing, place)) }
+  }
+
   hand.give_up()
 }
 
+// A selector for where a thing is drawn, once it has been put in a place.
+fn landing(thing: Thing, place: Target) -> Text {
+  match (thing, place) {
+    (:item(_), :column(color, _)) => "#bag-{color.name} .inside"
+    (:item(item), _) => "#loose-{item.id}"
+    (:bag(color), :hook(_)) => "#hung-{color.name}"
+    (:bag(color), _) => "#bag-{color.name} .inside"
+  }
+}
+
+// A place may be only partly in sight, and a thing can land in the part that isn't.
+action bring_into_sight(selector: Text) {
+  restart if running
+
+  await next_draw()
+  landed = document.query_selector(selector) else return
+  landed.scroll_into_view(block: :nearest, inline: :nearest)
+
+  // The browser takes no account of the strip, whose height goes by its hint.
+  strip = page.rect("footer") else return
+  covered = landed.get_bounding_client_rect().bottom - strip.y
+  if covered > 0.0 { window.scroll_by(0, covered) }
+}
+
 fn target() -> Target? {
+  if not is_driveway_in_sight() { return none }
   match try hand.held {
     :item(item) => if is_over(".trunk") { :car } else { column_under(item) }
     :bag(_) => {
@@ -35,6 +65,12 @@ fn target() -> Target? {
       :hook(try spots.first_where(spot => is_over("#hook-{spot.side.name}-{spot.hook.name}")))
     }
   }
+}
+
+// Under the pointer it may be hidden by the strip or a toast, or lie outside the window.
+fn is_driveway_in_sight() -> Bool {
+  uppermost = document.element_from_point(@gesture.pointer.x, @gesture.pointer.y)
+  uppermost?.closest(".driveway") is not none
 }
 
 fn box_under_pointer(selector: Str) -> Rect? {
