@@ -115,3 +115,11 @@ test "a hung bag can be taken down without dragging" {
   tab.click("Back in the car")
   expect tab.texts(css(".open-bag small")) == ["not hung", "not hung"]
 }
+
+test "a thing stays under a pointer that rests on its bottom edge" {
+  tab = open_tab("/")
+  thing = css("#loose-{milk}")
+  box = tab.bounding_box(thing)
+  tab.point_at(thing, box.width / 2.0, box.height - 1.0)
+  expect tab.bounding_box(thing) == box
+}
