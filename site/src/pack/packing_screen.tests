@@ -116,10 +116,22 @@ test "a hung bag can be taken down without dragging" {
   expect tab.texts(css(".open-bag small")) == ["not hung", "not hung"]
 }
 
-test "a thing stays under a pointer that rests on its bottom edge" {
+test "whatever can be picked up stays under a pointer that rests on its bottom edge" {
+  set_time_limit(120s)
+
+  // A bag's rim lies over the last few pixels of its handle.
+  (thing, inset) = each(
+    (css("#loose-{milk}"), 1.0),
+    (css("#stowed-{can}"), 1.0),
+    (css("#handle-blue"), 4.0),
+    (css("#hung-red button"), 1.0),
+  )
   tab = open_tab("/")
-  thing = css("#loose-{milk}")
+  tab.set_reduced_motion(true)
+  stow(tab, [can], "Red bag, left")
+  hang(tab, "red", "left elbow")
+  tab.hover(css("h1"))
   box = tab.bounding_box(thing)
-  tab.point_at(thing, box.width / 2.0, box.height - 1.0)
+  tab.point_at(thing, box.width / 2.0, box.height - inset)
   expect tab.bounding_box(thing) == box
 }
