@@ -82,10 +82,11 @@ button.pickable {
   font: inherit;
   text-align: center;
   cursor: grab;
-  transition: translate 0.1s;
   user-select: none;
 }
-button.pickable:hover { translate: 0 -2px }
+/* Only what's in the button rises, so that it never moves out from under the pointer. */
+button.pickable > * { transition: translate 0.1s }
+button.pickable:hover > * { translate: 0 -2px }
 button.pickable[aria-pressed=true] { background: #ffe27a; box-shadow: 0 0 0 2px var(--ink) }
 
 @media (prefers-reduced-motion: reduce) {
