@@ -65,6 +65,26 @@ small { height: 13px; color: #8a3324; font-size: inherit }
 
 button.plate { background: #ffcd6b; letter-spacing: 0 }
 
+/* These signs are on the bumper, where they hide nothing that's in the trunk. */
+.more {
+  position: absolute;
+  bottom: 8px;
+  display: flex;
+  align-items: center;
+  gap: 3px;
+  margin: 0;
+  padding: 0 8px;
+  border-radius: 13px;
+  background: var(--ink);
+  color: #fff;
+  font-size: 14px;
+  font-weight: 800;
+  line-height: 26px;
+  pointer-events: none;
+}
+.more.left { left: 8px; flex-direction: row-reverse }
+.more.right { right: 8px }
+
 /* In a short window the drawings shrink, and the words don't. */
 @media (min-width: 1200px) {
   .trunk { --cell: clamp(27px, 4.2dvh, 33px); display: grid; flex: 1 0 auto; grid-template-rows: 1fr auto; padding: 8px 10px 6px }
