@@ -1,5 +1,5 @@
 import random
-import test_tabs { BoundingBox, BrowserTab, css, open_tab }
+import test_tabs { BoundingBox, BrowserTab, css, open_blank_tab, open_tab, wait }
 
 import ../playing { can, eggs, hang, leave_out_the_baguette, milk, peach, stow }
 
@@ -117,6 +117,22 @@ test "a bag that's let go over the strip stays on its hook" {
   drag_to_strip(tab, "Lift the red bag")
   tab.pointer_up()
   expect tab.texts(css("#bag-red small")) == ["left finger"]
+}
+
+test "a finger's drag shows a place over a bag, and none over the strip" {
+  tab = open_blank_tab()
+  tab.add_touch_screen()
+  tab.resize(390, 700)
+  tab.visit("/")
+  tab.tap("6 The big shop")
+  tab.finger_down(css("#loose-{baguette}"), 20.0, 40.0)
+  wait(1s)
+  tab.finger_move(css("#bag-red"), 50.0, 70.0)
+  expect tab.count(css(".preview")) == 1
+  tab.finger_move(css("footer"), 30.0, 80.0)
+  expect tab.count(css(".dragged")) == 1 and tab.count(css(".preview")) == 0
+  tab.finger_up()
+  expect tab.is_visible("25 TO PACK") and tab.is_disabled("Undo")
 }
 
 fn strip_top(tab: BrowserTab) -> F64 { tab.bounding_box(css("footer")).y }
