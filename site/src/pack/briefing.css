@@ -15,3 +15,8 @@ li {
 }
 li.rough { background: #ffcd6b }
 small { display: block; color: inherit; font-size: 11px }
+
+/* Each row of the route pushes the bags toward the strip. */
+@media (max-width: 600px) {
+  li { padding-inline: 14px 12px }
+}
