@@ -6,7 +6,7 @@ import ./rules/groceries { Kind }
 import ./rules/words { kilos }
 
 pub view Help(on.close) {
-  <dialog.Dialog aria-label="How it works" on.close={on.close()}>
+  <dialog.Dialog class="help" aria-label="How it works" on.close={on.close()}>
     <h2 tabindex="-1" autofocus>"How it works"</h2>
     <ul>
       <Rule kind={:peach} mood={:worried} title="Anything with a face can be crushed.">
@@ -22,7 +22,7 @@ pub view Help(on.close) {
         "A finger starts with {kilos(fresh_grip)} of grip, and each step takes away {100 / stamina}% of the weight that it carries. The cat counts as two steps, and the lock as four. Freeing a hand at the door tires no finger."
       </Rule>
       <Rule kind={:eggs} mood={:worried} title="The door needs a free hand.">
-        "The hand with less on its finger opens the door, and in a tie the right hand does. Elbows and shoulders don't count. That finger's bags go on the outside of the other finger, and stay there."
+        "The hand with less on its finger opens the door, and in a tie the right hand does. Elbows and shoulders don't count. The freed hand's bags go on the outside of the other finger, and stay there."
       </Rule>
     </ul>
     <button class="primary" on.click={on.close()}>"I can carry it"</button>
