@@ -40,8 +40,9 @@ frame follows from the one before by one step of the rules.
   the same walk.
 
 **At a door the walker uses the less burdened hand.**
-- Proved: the hand with less weight on it is used, or the right one in a tie, and it ends up empty. Its
-  bags go on the outside of the other finger, in their order, and nothing else on either arm changes.
+- Proved: the hand with less weight on its finger is used, or the right one in a tie, and it ends up
+  empty. Its bags go on the outside of the other finger, in their order, and nothing else on either
+  arm changes.
   In every frame a bag hangs in one place at most, and its handle weighs what its contents do.
 - Only tested: that each errand has one door.
 
@@ -62,6 +63,9 @@ frame follows from the one before by one step of the rules.
 - No claim says what's drawn or printed. That the page hands over the packing on the screen and its errand's
   route is only tested, as are the errands' solutions, the bagger, saving, Undo, the controls and the
   other figures. The scenery was checked by eye, and nobody has listened to the sounds.
+- What fits a window is only tested, for each errand at ten sizes and with one machine's fonts. So are
+  the trunk's signs, and that a drag puts nothing in a hidden place. No test lets go outside the
+  window, since a test's pointer can't go there.
 - They cover calls that return. That working out a trip or its replay never panics is only tested.
 - That an errand's bags differ in color is checked at run time, whenever a packing is made.
 - The claim about which trips the page shows relies on Stet's experimental model of pages.
