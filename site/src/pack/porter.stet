@@ -62,7 +62,12 @@ pub view Porter() {
 view Grab(color: Color, hanger: Hanger, spot: Spot) {
   live mouth = hanger.anchor + hanger.drop
 
-  <div id="hung-{color.name}" class="grab" style.left="{across(@mouth.x)}%" style.top="{down(@mouth.y)}%">
+  <div
+    id="hung-{color.name}"
+    class="grab"
+    style.left="{across(@mouth.x)}%"
+    style.top="{down(@mouth.y)}%"
+  >
     <Pickable thing={:bag(color)} aria-label="{capitalized(color.name)} bag, on the {spot.label()}">
       <span></span>
     </Pickable>
