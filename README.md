@@ -5,8 +5,9 @@ on a finger, an elbow or a shoulder, and press **Go!** Then watch the walk to th
 badly, **What went wrong?** rewinds from the first disaster to the packing choice that caused it.
 
 Drag things, or click a thing and then its place. Tab and Enter work too, and Escape puts a thing
-down. **Shove it all in** finishes the packing without a thought. There are six errands, and each can
-be done without a loss. The browser keeps your packings and best scores.
+down. **Shove it all in** finishes the packing without a thought. There are six errands, and **More** has
+9999 fresh ones in each of three sizes. Each can be done without a loss, and **Hint** shows a way
+home, one bag at a time. The browser keeps your packings, best scores and stars.
 
 It's written in Stet, whose pages are experimental. It has been tried only in Chromium.
 
@@ -70,6 +71,27 @@ frame follows from the one before by one step of the rules.
 - That an errand's bags differ in color is checked at run time, whenever a packing is made.
 - The claim about which trips the page shows relies on Stet's experimental model of pages.
 
+## Fresh errands and hints
+
+- A size and a number from 1 to 9999 alone settle an errand, in any browser and on any day. Any other
+  entry is refused. **Another** goes to the next number, and from 9999 to 1. More reopens the last
+  fresh errand that was played, at first Small errand 1.
+- Small has 8 to 12 things in 2 or 3 bags, Medium 13 to 18 in 4, and Large 19 to 25 in 5 or 6. The
+  things fill at least two thirds of the bags' cells, and weigh at least 2 kg for each bag. At least
+  a third have faces, and at least one rolls.
+- A route has two to six stretches, at least one of them rough, and 10 to 26 steps. Then it ends as
+  the six do. Shove it all in, from empty bags, never wins.
+- Among a size's first 200, no two have the same shopping, and every grocery turns up.
+- **Copy link** gives an address such as `/?errand=medium-42`. One that names an impossible errand
+  says so, opens the last one played, and saves nothing.
+- Each press of Hint packs and hangs one more bag as the way home has it, and is one step of Undo.
+  It takes things from the trunk before other bags, and never from a bag that's already right.
+  Whatever else was in its bag goes back to the trunk.
+- From any packing, hints reach a perfect one in no more presses than the errand has bags. If a
+  packing already gets everything home, Hint only says so, and that doesn't count as a hint.
+- After a hint, a perfect trip in that errand earns a hollow star, "Done with hints", and nothing makes
+  the game forget. A full star stays full. The first hint in an errand with no star asks first.
+
 ## Choices where the brief is silent
 
 These are settled. **How it works**, on the page, repeats a few of them and has the rest.
@@ -90,6 +112,7 @@ These are settled. **How it works**, on the page, repeats a few of them and has 
 - If something is crushed and something falls in the same step, the replay traces the crush.
 - The replay names one choice, even if a second would have lost the same bag. It follows the last bag
   to slide, so mending that choice may not be enough.
+- A bag that falls at the lock is said to fall "at the lock".
 - An empty bag stays in the car, even if it was hung.
 - Each errand has its own steps to undo. Undo doesn't outlast a reload.
 - A score counts once the bags are on the counter, whether you watch or skip to there.
