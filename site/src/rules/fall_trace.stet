@@ -67,12 +67,13 @@ fn leavers(trip: Trip, step: Int, spot: Spot) -> List<Color> {
 }
 
 table setting(ground: Ground) -> Str {
-  :path          => "on the path"
-  :cobbles       => "on the cobbles"
-  :stairs        => "on the stairs"
-  :cat           => "as you hopped over the cat"
-  :door or :lock => "at the door"
-  :hall          => "in the hall"
+  :path    => "on the path"
+  :cobbles => "on the cobbles"
+  :stairs  => "on the stairs"
+  :cat     => "as you hopped over the cat"
+  :door    => "at the door"
+  :lock    => "at the lock"
+  :hall    => "in the hall"
 }
 
 fn letting_go(trip: Trip, step: Int, spot: Spot) -> Clue {

@@ -42,7 +42,7 @@ table place(ground: Ground) -> Str {
   :stairs  => "on the stairs"
   :cat     => "as you hopped over the cat"
   :door    => panic("nothing slips while the bags are passed over")
-  :lock    => "at the door"
+  :lock    => "at the lock"
   :hall    => "in the hall"
 }
 

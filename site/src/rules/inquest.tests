@@ -59,7 +59,7 @@ test "a fall is traced through the door" {
     [:door, :lock],
   )
     == [
-      "1: The red bag fell from the right finger at the door. The pull was 6.4 kg, and its grip was down to 5.48 kg.",
+      "1: The red bag fell from the right finger at the lock. The pull was 6.4 kg, and its grip was down to 5.48 kg.",
       "0: The left hand had less on it, so it took the door and passed the red bag to the right.",
       "You hung 6.4 kg on your two fingers, and the door left you only one.",
     ]

@@ -1,6 +1,6 @@
 import test_tabs { BrowserTab, css, open_tab, wait }
 
-import ../playing { can, walk_perfectly }
+import ../playing { can, hang, pack_well, walk_perfectly }
 
 with test_tabs
 
@@ -63,4 +63,17 @@ test "a choice isn't blamed on a packing that another tab made during the walk" 
   expect tab.is_visible("9 TO PACK") and not tab.is_visible("Last time: {choice}")
   other.click("Undo")
   expect tab.is_visible("Last time: {choice}")
+}
+
+test "a bag that falls at the lock is said to, and the door is still the door" {
+  tab = open_tab("/")
+  pack_well(tab)
+  hang(tab, "red", "right finger")
+  hang(tab, "blue", "left finger")
+  for label in ["Go!", "Skip", "What went wrong?"] { tab.click(label) }
+
+  expect tab.texts(css(".trail li"))[..2] == [
+    "The first disaster The red bag fell from the left finger at the lock. The pull was 6.15 kg, and its grip was down to 4.49 kg.",
+    "Before that The right hand had less on it, so it took the door and passed the red bag to the left.",
+  ]
 }
