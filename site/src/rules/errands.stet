@@ -3,6 +3,7 @@ import ./bag { Color }
 import ./groceries { Item, Kind }
 import ./packing { Packing }
 import ./route { Ground, Leg }
+import ./way { Load, lay_out }
 
 pub table Errand | title: Str          | bag_count: Int {
   few_things     | "Just a few things" | 2
@@ -59,6 +60,62 @@ table approach(errand: Errand) -> List<(Ground, Size)> {
   :big_shop     => [(:path, 4), (:stairs, 4), (:path, 2), (:cobbles, 4)]
 }
 
+// Nothing slides in these, so it doesn't matter which of two bags on a hook is hung first.
+table loads(errand: Errand) -> List<Load> {
+  :few_things   => [
+    (:right, :elbow, [(:cheese, 0), (:can, 0), (:can, 2), (:bread, 0)]),
+    (:left, :finger, [(:potatoes, 1), (:milk, 2), (:eggs, 0), (:peach, 0), (:peach, 1)]),
+  ]
+  :peach_season => [
+    (
+      :right,
+      :finger,
+      [(:can, 1), (:cereal, 2), (:pickles, 0), (:pickles, 2), (:bread, 0), (:peach, 1)],
+    ),
+    (
+      :left,
+      :elbow,
+      [(:peach, 1), (:cabbage, 2), (:can, 2), (:peach, 2), (:berries, 0), (:chips, 1)],
+    ),
+    (:right, :elbow, [(:milk, 1), (:peach, 1), (:baguette, 0), (:can, 2), (:peach, 2)]),
+  ]
+  :birthday     => [
+    (:left, :elbow, [(:bananas, 1), (:soda, 0), (:chips, 2), (:berries, 0)]),
+    (:left, :finger, [(:cake, 0), (:soda, 2), (:pizza, 0)]),
+    (:right, :shoulder, [(:pickles, 1), (:chips, 2), (:peach, 2), (:berries, 1), (:baguette, 0)]),
+    (:right, :elbow, [(:milk, 0), (:cheese, 1), (:eggs, 1), (:pizza, 0)]),
+  ]
+  :walk_up      => [
+    (:right, :shoulder, [(:peach, 0), (:cereal, 1), (:chips, 0), (:bananas, 1)]),
+    (:right, :elbow, [(:potatoes, 1), (:cheese, 2), (:baguette, 0), (:bread, 1)]),
+    (:left, :shoulder, [(:cereal, 0), (:paper, 1), (:can, 1), (:berries, 2)]),
+    (:left, :elbow, [(:pickles, 1), (:can, 2), (:milk, 0), (:pizza, 0)]),
+    (
+      :left,
+      :finger,
+      [(:eggs, 0), (:peach, 0), (:cabbage, 2), (:chips, 1), (:milk, 2), (:peach, 0)],
+    ),
+  ]
+  :far_parking  => [
+    (:right, :shoulder, [(:milk, 2), (:bread, 0), (:chips, 1), (:peach, 2)]),
+    (:left, :elbow, [(:can, 0), (:potatoes, 1), (:cereal, 0), (:paper, 1)]),
+    (:right, :finger, [(:melon, 0)]),
+    (:right, :elbow, [(:soda, 2), (:cheese, 1), (:bananas, 0), (:eggs, 0), (:berries, 2)]),
+  ]
+  :big_shop     => [
+    (:right, :shoulder, [(:peach, 1), (:peach, 1), (:pickles, 0), (:berries, 0), (:cereal, 2)]),
+    (:left, :shoulder, [(:pizza, 0), (:cereal, 2), (:eggs, 0), (:bread, 0)]),
+    (
+      :left,
+      :elbow,
+      [(:cheese, 1), (:berries, 0), (:chips, 0), (:milk, 2), (:peach, 2), (:chips, 1)],
+    ),
+    (:left, :finger, [(:baguette, 0), (:melon, 1), (:peach, 2)]),
+    (:left, :elbow, [(:baguette, 0), (:paper, 1), (:bread, 1)]),
+    (:right, :elbow, [(:can, 0), (:can, 2), (:milk, 1), (:bananas, 1)]),
+  ]
+}
+
 pub fn Errand.shopping(self) -> List<Item> {
   bought = kinds(self)
   List.filled_by(bought.size, id => Item { id, kind: bought[id] })
@@ -71,3 +128,5 @@ pub fn Errand.legs(self) -> List<Leg> {
 pub fn Errand.route(self) -> List<Ground> { route.steps_of(@legs()) }
 
 pub fn Errand.unpacked(self) -> Packing { Packing(@shopping(), Color.all[..@bag_count]) }
+
+pub fn Errand.way(self) -> Packing { lay_out(@shopping(), loads(self)) }

@@ -1,10 +1,11 @@
 import random
 
 import ./bag { Bag, Color }
-import ./arm { Hook }
-import ./body { Side, Spot, spots }
+import ./body { Spot, spots }
+import ./errands { Errand }
 import ./groceries { Item, Kind }
 import ./packing { Packing }
+import ./way { Load }
 
 // Drops each kind into its column. The ids count up from 0 in a red bag, 10 in a blue one, and so
 // on.
@@ -16,9 +17,6 @@ pub fn bag_of(drops: [(Kind, Int)], color: Color = :red) -> Bag {
 
   bag
 }
-
-// Where a bag hangs, and the kinds that are dropped into its columns.
-pub type Load = (Side, Hook, List<(Kind, Int)>)
 
 // The bags are red, blue, green and so on, and are hung in that order.
 pub fn packing_of(loads: [Load]) -> Packing {
@@ -68,4 +66,19 @@ pub fn drawn_loads(edit rng: random.Rng, kinds: [Kind], is_careful: Bool) -> Lis
   }
 
   loads
+}
+
+// The errand's way uses every bag and delivers everything. No bag leaves its kind of hook, so the
+// order that they're hung in makes no difference.
+pub fn expect_a_way_home(errand: Errand) {
+  home = errand.way()
+  expect home.bags.map(bag => bag.color) == errand.unpacked().bags.map(bag => bag.color)
+  trip = home.walk(errand.route()) else panic("something was left in the car")
+  expect trip.items(:delivered) == errand.shopping()
+  for bag in home.bags {
+    expect not bag.contents.is_empty()
+    expect trip.frames.all(
+      frame => frame.body.spot_of(bag.color)?.hook == home.spot_of(bag.color)?.hook
+    )
+  }
 }

@@ -3,8 +3,9 @@ import ./bagger
 import ./body { Spot }
 import ./errands { Errand }
 import ./groceries { Kind }
-import ./helpers { Load, packing_of }
+import ./helpers { packing_of }
 import ./route { Ground }
+import ./way { Load }
 
 fn story(loads: [Load], route: [Ground]) -> List<Text> {
   trip = packing_of(loads).walk(route) else panic("not ready")
