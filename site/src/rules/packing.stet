@@ -207,3 +207,5 @@ pub fn Packing.walk(self, route: [Ground]) -> Trip? {
   proof harms.nothing_is_crushed_unloaded(trip)
   trip
 }
+
+pub fn Packing.gets_home(self, route: [Ground]) -> Bool { @walk(route)?.is_perfect() == true }
