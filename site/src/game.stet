@@ -6,7 +6,8 @@ import ./rules/bagger
 import ./rules/body { Spot }
 import ./rules/errands { Errand }
 import ./rules/groceries { Item }
-import ./rules/packing { Packing }
+import ./rules/hints
+import ./rules/packing { Hanging, Packing }
 import ./saved
 
 pub var errand = saved.latest_errand()
@@ -64,3 +65,10 @@ pub fn unpack(item: Item) { change(it => it.unpack(item)) }
 pub fn hang(color: Color, spot: Spot) { change(it => it.hang(color, spot)) }
 pub fn take_down(color: Color) { change(it => it.take_down(color)) }
 pub fn call_bagger() { change(it => bagger.finish(edit it)) }
+
+// Returns the bag that was packed and hung, or none if the packing already gets everything home.
+pub fn take_hint() -> Hanging? {
+  var hinted: Hanging? = none
+  change(it => if not it.gets_home(@errand.route()) { hinted = hints.give(edit it, @errand.way()) })
+  hinted
+}

@@ -7,6 +7,7 @@ import ../walk/playback
 import ./briefing { Briefing }
 import ./drag { Dragged }
 import ./hand
+import ./hinting { HintButton }
 import ./porter { Porter }
 import ./shelf { Shelf }
 import ./trunk { Trunk }
@@ -47,6 +48,7 @@ pub view PackingScreen() {
     >
       "Shove it all in"
     </button>
+    <HintButton/>
     <button
       id="go"
       class="primary"
@@ -76,6 +78,7 @@ fn hint() -> Text {
     none => {}
   }
 
+  if hinting.news is some(text) { return text }
   if playback.lesson is some(choice) { return "Last time: {choice.text}" }
   if not game.packing.trunk().is_empty() {
     return "Drag each thing into a bag, or tap it and then tap its place. Anything with a face can be crushed."

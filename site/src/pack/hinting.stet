@@ -1,0 +1,31 @@
+// The Hint button, and what it has to say.
+import icons { Icon }
+
+import ../game
+import ../rules/packing { Packing }
+import ./hand
+
+// What the last press said, with the packing that it's true of.
+var said: (Packing, Text)? = none
+
+pub live news: Text? = if @said is some((packed, text)) and packed == game.packing {
+  text
+} else {
+  none
+}
+
+pub view HintButton() {
+  <button class="ghost" data-tip="Packs and hangs one bag for you" on.click={ask()}>
+    <span class="wide-only"><Icon name={icons.lightbulb}/></span>"Hint"
+  </button>
+}
+
+fn ask() {
+  hand.let_go()
+  text = match game.take_hint() {
+    some(hung) => "Hint: the {hung.bag.name} bag is packed, and hangs on the {hung.spot.label()}."
+    none => "This packing already gets everything home. Press Go!"
+  }
+
+  @said = (game.packing, text)
+}
