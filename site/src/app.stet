@@ -1,4 +1,5 @@
 import icons { Icon }
+import widgets/dialog
 import widgets/tabs
 import widgets/toasts
 import widgets/tooltips
@@ -32,8 +33,8 @@ view Page() {
       >
         view label(errand) {
           "{Int(errand) + 1}"<span class="sr-only">" {errand.title}"</span>
-          if saved.is_mastered(errand) {
-            <span class="star" role="img" aria-label="Done in one trip">"★"</span>
+          if saved.star(errand) is some(star) {
+            <span class="star {star.name}" role="img" aria-label={star.label}>{star.symbol}</span>
           }
         }
       </tabs.Tabs>
@@ -58,6 +59,7 @@ view Page() {
       }
     </tabs.Panel>
     if @shows_help { <Help on.close={@shows_help = false}/> }
+    <dialog.ConfirmDialog/>
     <toasts.ToastList/>
     <tooltips.Tooltips/>
   </main>

@@ -66,9 +66,15 @@ pub fn hang(color: Color, spot: Spot) { change(it => it.hang(color, spot)) }
 pub fn take_down(color: Color) { change(it => it.take_down(color)) }
 pub fn call_bagger() { change(it => bagger.finish(edit it)) }
 
+pub fn would_hint_cost_star() -> Bool {
+  saved.catch_up()
+  saved.can_lose_full_star(@errand) and not @packing.gets_home(@errand.route())
+}
+
 // Returns the bag that was packed and hung, or none if the packing already gets everything home.
 pub fn take_hint() -> Hanging? {
   var hinted: Hanging? = none
   change(it => if not it.gets_home(@errand.route()) { hinted = hints.give(edit it, @errand.way()) })
+  if hinted is not none { saved.keep_hint(@errand) }
   hinted
 }

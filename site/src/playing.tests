@@ -1,6 +1,9 @@
 // Steps that the page tests share. The ids are those of the first errand's shopping.
 import test_tabs { BrowserTab, css }
 
+import ./rules/packing { Packing }
+import ./rules/words { capitalized }
+
 pub const peach = 0
 pub const eggs = 1
 pub const can = 2
@@ -21,6 +24,22 @@ pub fn stow(tab: BrowserTab, ids: [Int], place: Str) {
 pub fn hang(tab: BrowserTab, color: Str, spot: Str) {
   tab.click("Lift the {color} bag")
   tab.click("Hang it on the {spot}")
+}
+
+pub fn pack_like(tab: BrowserTab, packing: Packing) {
+  for bag in packing.bags {
+    for packed in bag.contents {
+      column = ["left", "middle", "right"][packed.column]
+      stow(tab, [packed.item.id], "{capitalized(bag.color.name)} bag, {column}")
+    }
+  }
+
+  for hanging in packing.hangings { hang(tab, hanging.bag.name, hanging.spot.label()) }
+}
+
+// The symbol and the name of the page's one star, if it has any.
+pub fn stars(tab: BrowserTab) -> List<Text> {
+  tab.texts(css(".star")).map(symbol => "{symbol} {tab.name_of(css(".star"))}")
 }
 
 // Nothing is crushed in these bags. The red one weighs 2.25 kg, and the blue one 3.9 kg.

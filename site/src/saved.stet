@@ -4,11 +4,8 @@ import storage
 
 import ./rules/errands { Errand }
 import ./rules/packing { Packing }
-import ./rules/plan { Move }
-
-// `best` is the most items that any trip has delivered.
-data Record { moves: List<Move> = [], best: Int? = none }
-Record is Json
+import ./rules/plan
+import ./rules/record { Record, Star }
 
 // Errands are known here by their names.
 data Progress { latest: Text = "", records: Map<Text, Record> = Map(), is_muted: Bool = false }
@@ -25,11 +22,15 @@ pub fn toggle_sound() { @progress.change(it => it.is_muted = not it.is_muted) }
 
 pub fn latest_errand() -> Errand { Errand.from_name(@progress.value.latest) else :few_things }
 
-fn record(errand: Errand) -> Record { @progress.value.records.get(errand.name) else Record {} }
+fn record_of(errand: Errand) -> Record { @progress.value.records.get(errand.name) else Record {} }
 
-pub fn packing_for(errand: Errand) -> Packing { plan.replay(errand, record(errand).moves) }
-pub fn best(errand: Errand) -> Int? { record(errand).best }
-pub fn is_mastered(errand: Errand) -> Bool { best(errand) == errand.shopping().size }
+pub fn packing_for(errand: Errand) -> Packing { plan.replay(errand, record_of(errand).moves) }
+pub fn best(errand: Errand) -> Int? { record_of(errand).best }
+pub fn star(errand: Errand) -> Star? { record_of(errand).star(errand.shopping().size) }
+
+pub fn can_lose_full_star(errand: Errand) -> Bool {
+  record_of(errand).can_lose_full_star(errand.shopping().size)
+}
 
 pub fn keep_errand(errand: Errand) { @progress.change(it => it.latest = errand.name) }
 
@@ -40,8 +41,11 @@ pub fn keep_packing(errand: Errand, packing: Packing) {
 }
 
 pub fn keep_score(errand: Errand, delivered: Int) {
-  @progress.change(it => {
-    edit kept = it.records.get_or_insert(errand.name, Record {})
-    kept.best = max(kept.best else 0, delivered)
-  })
+  @progress.change(it => it.records.get_or_insert(errand.name, Record {}).note_trip(delivered))
+}
+
+pub fn keep_hint(errand: Errand) {
+  @progress.change(
+    it => it.records.get_or_insert(errand.name, Record {}).note_hint(errand.shopping().size)
+  )
 }

@@ -1,6 +1,6 @@
 import test_tabs { css, open_tab }
 
-import ./playing { can, hang, milk, potatoes, stow, walk_perfectly }
+import ./playing { can, hang, milk, potatoes, stars, stow, walk_perfectly }
 
 with test_tabs
 
@@ -89,4 +89,17 @@ test "an Unpack can be undone after a look at another errand" {
   }
 
   expect tab.texts(css(".open-bag b")) == ["Red, 1.95 kg", "Blue, 4.2 kg"]
+}
+
+test "what was saved before there were hints is all kept" {
+  tab = open_tab("/")
+  tab.store(
+    :local,
+    "progress",
+    `{"latest":"peach_season","records":{"few_things":{"moves":[],"best":9},"peach_season":{"moves":[{"pack":[1,"blue",2]},{"hang":["blue","left","elbow"]}],"best":11}},"is_muted":true}`,
+  )
+  tab.reload()
+  expect tab.is_visible("Best: 11 of 17") and stars(tab) == ["★ Done in one trip"]
+  expect tab.texts(css("#bag-blue b, #bag-blue small")) == ["Blue, 1 kg", "left elbow"]
+  expect tab.is_visible("Unmute")
 }

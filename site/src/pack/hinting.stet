@@ -1,5 +1,6 @@
 // The Hint button, and what it has to say.
 import icons { Icon }
+import widgets/dialog
 
 import ../game
 import ../rules/packing { Packing }
@@ -15,13 +16,23 @@ pub live news: Text? = if @said is some((packed, text)) and packed == game.packi
 }
 
 pub view HintButton() {
-  <button class="ghost" data-tip="Packs and hangs one bag for you" on.click={ask()}>
+  <button class="ghost" data-tip="Packs and hangs one bag for you" on.click={await ask()}>
     <span class="wide-only"><Icon name={icons.lightbulb}/></span>"Hint"
   </button>
 }
 
 fn ask() {
   hand.let_go()
+  if game.would_hint_cost_star() {
+    is_accepted = await dialog.confirm(
+      "Take a hint?",
+      detail: "Once you do, a perfect trip in this errand earns a hollow star in place of a full one. Undo won't change that.",
+      accept: "Take the hint",
+      decline: "Not now",
+    )
+    if not is_accepted { return }
+  }
+
   text = match game.take_hint() {
     some(hung) => "Hint: the {hung.bag.name} bag is packed, and hangs on the {hung.spot.label()}."
     none => "This packing already gets everything home. Press Go!"

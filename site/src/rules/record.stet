@@ -1,0 +1,29 @@
+// What the game remembers of one errand.
+import json { Json }
+
+import ./plan { Move }
+
+pub table Star | label: Str         | symbol: Str {
+  full         | "Done in one trip" | "★"
+  hollow       | "Done with hints"  | "☆"
+}
+
+// `best` is the most items that any trip has delivered. `is_hinted` says that a hint was taken
+// before the first perfect trip.
+pub data Record { moves: List<Move> = [], best: Int? = none, is_hinted: Bool = false }
+pub Record is Json
+
+// `bought` is how many things the errand has.
+pub fn Record.star(self, bought: Int) -> Star? {
+  if @best != bought { none } else if @is_hinted { :hollow } else { :full }
+}
+
+pub fn Record.can_lose_full_star(self, bought: Int) -> Bool {
+  @star(bought) is none and not @is_hinted
+}
+
+pub fn Record.note_hint(edit self, bought: Int) {
+  if @star(bought) is none { @is_hinted = true }
+}
+
+pub fn Record.note_trip(edit self, delivered: Int) { @best = max(@best else 0, delivered) }
