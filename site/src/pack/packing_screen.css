@@ -34,6 +34,14 @@ footer {
   .driveway { grid-template-columns: minmax(0, 1fr) }
   .hint { font-size: 13px }
   #go { margin: 0; padding-inline: 18px }
-  .ghost { padding-inline: 7px }
+  footer :global(.ghost) { padding-inline: 7px }
   footer { border-top: 1px solid #3b2b2a33 }
+}
+
+/* A second row of buttons would hide more of the bags. */
+@media (max-width: 400px) {
+  footer { column-gap: 2px }
+  footer :global(.ghost) { padding-inline: 5px }
+  .hint { flex-basis: 100% }
+  #go { padding-inline: 14px }
 }
