@@ -8,7 +8,7 @@ import ./game
 import ./help { Help }
 import ./pack/hand
 import ./pack/packing_screen { PackingScreen }
-import ./rules/errands { Errand }
+import ./rules/classics { Classic }
 import ./rules/packing { Packing }
 import ./saved
 import ./walk/film { Film }
@@ -27,13 +27,15 @@ view Page() {
       <tabs.Tabs
         id="errands"
         aria-label="Errands"
-        items={Errand.all}
-        selected={game.errand}
-        on.select={playback.leave_for(value)}
+        items={Classic.all}
+        selected={match game.errand.origin {
+          :classic(classic) => classic
+        }}
+        on.select={playback.leave_for(value.errand())}
       >
-        view label(errand) {
-          "{Int(errand) + 1}"<span class="sr-only">" {errand.title}"</span>
-          if saved.star(errand) is some(star) {
+        view label(classic) {
+          "{Int(classic) + 1}"<span class="sr-only">" {classic.title}"</span>
+          if saved.star(classic.errand()) is some(star) {
             <span class="star {star.name}" role="img" aria-label={star.label}>{star.symbol}</span>
           }
         }
@@ -55,7 +57,7 @@ view Page() {
       if playback.showing is some(film) {
         <WalkScreen film={film}/>
       } else {
-        <PackingScreen key={game.errand}/>
+        <PackingScreen key={game.errand.name()}/>
       }
     </tabs.Panel>
     if @shows_help { <Help on.close={@shows_help = false}/> }

@@ -18,11 +18,12 @@ pub live packing = saved.packing_for(@errand)
 // This tab's changes to one errand, and the packing that they left.
 type Steps { history: undo.History<Packing> = undo.History<Packing>.new(), left_as: Packing }
 
-var steps = Map<Errand, Steps>()
+// These are kept by the errand's name.
+var steps = Map<Text, Steps>()
 
 // Once another tab has changed the packing, Undo would erase that tab's work.
 pub live can_undo =
-  @steps.get(@errand) is some(made) and made.left_as == @packing and made.history.can_undo()
+  @steps.get(@errand.name()) is some(made) and made.left_as == @packing and made.history.can_undo()
 
 pub fn choose(errand: Errand) {
   @errand = errand
@@ -34,8 +35,8 @@ fn change(make: fn(edit Packing)) {
   var next = copy @packing
   make(edit next)
   if next == @packing { return }
-  if not @can_undo { @steps[@errand] = Steps { left_as: @packing } }
-  @steps[@errand].history.record(@packing)
+  if not @can_undo { @steps[@errand.name()] = Steps { left_as: @packing } }
+  @steps[@errand.name()].history.record(@packing)
   keep(next)
 }
 
@@ -43,12 +44,12 @@ pub fn take_back() {
   saved.catch_up()
   if not @can_undo { return }
   var earlier = copy @packing
-  @steps[@errand].history.undo(edit earlier)
+  @steps[@errand.name()].history.undo(edit earlier)
   keep(earlier)
 }
 
 fn keep(next: Packing) {
-  @steps[@errand].left_as = next
+  @steps[@errand.name()].left_as = next
   saved.keep_packing(@errand, next)
 }
 
@@ -74,7 +75,7 @@ pub fn would_hint_cost_star() -> Bool {
 // Returns the bag that was packed and hung, or none if the packing already gets everything home.
 pub fn take_hint() -> Hanging? {
   var hinted: Hanging? = none
-  change(it => if not it.gets_home(@errand.route()) { hinted = hints.give(edit it, @errand.way()) })
+  change(it => if not it.gets_home(@errand.route()) { hinted = hints.give(edit it, @errand.way) })
   if hinted is not none { saved.keep_hint(@errand) }
   hinted
 }

@@ -3,6 +3,7 @@ import random
 import test_tabs { BrowserTab, css, open_tab }
 
 import ./playing
+import ./rules/classics { Classic }
 import ./rules/body { spots }
 import ./rules/words { capitalized, kilos }
 
@@ -56,7 +57,7 @@ test "every tab shows and changes the one latest packing, and undoes only its ow
   set_time_limit(180s)
   var rng = random.new(each(1, 2))
   tabs = [open_tab("/"), open_tab("/")]
-  var latest = Errand.few_things.unpacked()
+  var latest = Classic.few_things.errand().unpacked()
   var made: List<List<Change>> = [[], []]
   for _ in 0..30 {
     (turn, chore) = (rng.below(2), Chore.all[rng.below(Chore.all.size)])
@@ -94,7 +95,7 @@ test "Undo goes back through every packing that was made, wherever the player ha
   set_time_limit(180s)
   var rng = random.new(3)
   tab = open_tab("/")
-  var latest = Errand.few_things.unpacked(), earlier = List<Packing>()
+  var latest = Classic.few_things.errand().unpacked(), earlier = List<Packing>()
   for detour in detours {
     for _ in 0..2 {
       after = do_chore(tab, [Chore.pack, :hang, :shove, :unpack][rng.below(4)], latest, edit rng)

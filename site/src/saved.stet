@@ -2,6 +2,7 @@
 import json { Json }
 import storage
 
+import ./rules/classics { Classic }
 import ./rules/errands { Errand }
 import ./rules/packing { Packing }
 import ./rules/plan
@@ -20,9 +21,11 @@ pub fn catch_up() { @progress.read_again() }
 
 pub fn toggle_sound() { @progress.change(it => it.is_muted = not it.is_muted) }
 
-pub fn latest_errand() -> Errand { Errand.from_name(@progress.value.latest) else :few_things }
+pub fn latest_errand() -> Errand {
+  (Classic.from_name(@progress.value.latest) else :few_things).errand()
+}
 
-fn record_of(errand: Errand) -> Record { @progress.value.records.get(errand.name) else Record {} }
+fn record_of(errand: Errand) -> Record { @progress.value.records.get(errand.name()) else Record {} }
 
 pub fn packing_for(errand: Errand) -> Packing { plan.replay(errand, record_of(errand).moves) }
 pub fn best(errand: Errand) -> Int? { record_of(errand).best }
@@ -32,20 +35,20 @@ pub fn can_lose_full_star(errand: Errand) -> Bool {
   record_of(errand).can_lose_full_star(errand.shopping().size)
 }
 
-pub fn keep_errand(errand: Errand) { @progress.change(it => it.latest = errand.name) }
+pub fn keep_errand(errand: Errand) { @progress.change(it => it.latest = errand.name()) }
 
 pub fn keep_packing(errand: Errand, packing: Packing) {
   @progress.change(
-    it => it.records.get_or_insert(errand.name, Record {}).moves = plan.moves_of(packing)
+    it => it.records.get_or_insert(errand.name(), Record {}).moves = plan.moves_of(packing)
   )
 }
 
 pub fn keep_score(errand: Errand, delivered: Int) {
-  @progress.change(it => it.records.get_or_insert(errand.name, Record {}).note_trip(delivered))
+  @progress.change(it => it.records.get_or_insert(errand.name(), Record {}).note_trip(delivered))
 }
 
 pub fn keep_hint(errand: Errand) {
   @progress.change(
-    it => it.records.get_or_insert(errand.name, Record {}).note_hint(errand.shopping().size)
+    it => it.records.get_or_insert(errand.name(), Record {}).note_hint(errand.shopping().size)
   )
 }

@@ -1,5 +1,5 @@
 // What the errand is, and what lies between the car and the kitchen.
-import ../rules/errands { Errand, story }
+import ../rules/errands { Errand }
 import ../rules/route { Leg }
 import ../saved
 
@@ -7,14 +7,14 @@ pub view Briefing(errand: Errand) {
   <div class="briefing">
     <hgroup>
       <h2>
-        {errand.title} if saved.best(errand) is some(best) {
+        {errand.title()} if saved.best(errand) is some(best) {
           <span class="badge">"Best: {best} of {errand.shopping().size}"</span>
         }
       </h2>
-      <p>{story(errand)}</p>
+      <p>{errand.story()}</p>
     </hgroup>
     <ol class="route" aria-label="The way to the kitchen">
-      for index, leg in errand.legs() key index {
+      for index, leg in errand.legs key index {
         <li class.rough={leg.ground.is_rough()}>
           <b>{name(leg)}</b>" "
           <small>

@@ -1,7 +1,7 @@
 import test_tabs { BrowserTab, css, open_tab }
 
 import ../playing { hang, milk, pack_like, pack_well, stars, stow }
-import ../rules/errands { Errand }
+import ../rules/classics { Classic }
 
 with test_tabs
 
@@ -91,7 +91,7 @@ test "a hint in one tab makes the star hollow in both, and in that errand alone"
   for each_tab in [tab, other] { each_tab.click("2 Peach season") }
   for label in ["Hint", "Take the hint", "Undo"] { tab.click(label) }
 
-  pack_like(other, Errand.peach_season.way())
+  pack_like(other, Classic.peach_season.errand().way)
   for label in ["Go!", "Skip"] { other.click(label) }
 
   expect stars(tab) == ["☆ Done with hints"] and stars(other) == ["☆ Done with hints"]
@@ -104,7 +104,7 @@ test "if another tab finishes the packing while the warning is up, no hint is co
   set_time_limit(120s)
   (tab, other) = (open_tab("/"), open_tab("/"))
   tab.click("Hint")
-  pack_like(other, Errand.few_things.way())
+  pack_like(other, Classic.few_things.errand().way)
   tab.click("Take the hint")
   expect tab.is_visible(is_home)
   for label in ["Go!", "Skip"] { tab.click(label) }

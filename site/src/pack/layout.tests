@@ -3,7 +3,7 @@ import test_tabs { BoundingBox, BrowserTab, css, open_tab }
 
 import ../playing { hang }
 import ../rules/bag { Color }
-import ../rules/errands { Errand }
+import ../rules/classics { Classic }
 
 with test_tabs
 
@@ -69,15 +69,16 @@ test "a laptop shows all of the big shop, before and after it's shoved in" {
 
 test "every errand fits a laptop's window, and any larger one" {
   set_time_limit(180s)
-  errand = Errand.all[each(0..6)]
+  classic = Classic.all[each(0..6)]
+  errand = classic.errand()
   tab = open_tab("/")
-  tab.click("{Int(errand) + 1} {errand.title}")
-  expect_fit_in_every_window(tab, errand.shopping().size, errand.bag_count)
+  tab.click("{Int(classic) + 1} {classic.title}")
+  expect_fit_in_every_window(tab, errand.shopping().size, errand.way.bags.size)
 
   // The words are at their longest with a best score, a lesson, and a hook that bears every bag.
   tab.click("Shove it all in")
-  for color in Color.all[..errand.bag_count] { hang(tab, color.name, "right shoulder") }
+  for color in Color.all[..errand.way.bags.size] { hang(tab, color.name, "right shoulder") }
   for label in ["Go!", "Skip", "What went wrong?", "Repack"] { tab.click(label) }
   expect tab.has_text(css(".hint"), "Last time:") and tab.has_text(css(".badge"), "Best:")
-  expect_fit_in_every_window(tab, 0, errand.bag_count)
+  expect_fit_in_every_window(tab, 0, errand.way.bags.size)
 }

@@ -1,132 +1,67 @@
-// The six shopping trips, from easiest to hardest.
-import ./bag { Color }
+// A shopping trip: what was bought, the route to the kitchen, and a way to get it all there.
+import ./classics { Classic, story }
 import ./groceries { Item, Kind }
 import ./packing { Packing }
 import ./route { Ground, Leg }
 import ./way { Load, lay_out }
 
-pub table Errand | title: Str          | bag_count: Int {
-  few_things     | "Just a few things" | 2
-  peach_season   | "Peach season"      | 3
-  birthday       | "The birthday"      | 4
-  walk_up        | "House on the hill" | 5
-  far_parking    | "Parked miles away" | 4
-  big_shop       | "The big shop"      | 6
-}
+pub type Origin = classic(Classic)
 
-pub table story(errand: Errand) -> Str {
-  :few_things   => "You only went in for milk. Now get it all from the car to the kitchen, without going back."
-  :peach_season => "Cans, jars and cabbages roll on rough ground, unless they're covered or fenced in."
-  :birthday     => "Nothing may touch the top of the cake. The cat is very pleased to see you."
-  :walk_up      => "A bag that slips off a shoulder lands on an elbow that was already busy."
-  :far_parking  => "Fingers are the strongest hooks you have, for about as long as it takes to say so."
-  :big_shop     => "A sensible person would make two trips."
+pub type Errand {
+  pub readonly origin: Origin,
+  pub readonly legs: List<Leg>,
+  pub readonly way: Packing,
 }
-
-table kinds(errand: Errand) -> List<Kind> {
-  :few_things   => [:peach, :eggs, :can, :bread, :milk, :peach, :potatoes, :can, :cheese]
-  :peach_season => [
-    :baguette, :milk, :peach, :peach, :can, :pickles, :cereal, :peach, :can, :bread, :cabbage,
-    :peach, :chips, :berries, :can, :peach, :pickles,
-  ]
-  :birthday     => [
-    :pizza, :cake, :soda, :eggs, :chips, :berries, :berries, :pickles, :soda, :chips, :milk,
-    :pizza, :baguette, :bananas, :cheese, :peach,
-  ]
-  :walk_up      => [
-    :paper, :cereal, :pizza, :potatoes, :milk, :eggs, :can, :peach, :baguette, :chips, :chips,
-    :bread, :bananas, :milk, :cabbage, :can, :berries, :peach, :cereal, :pickles, :cheese,
-    :peach,
-  ]
-  :far_parking  => [
-    :melon, :soda, :bananas, :berries, :paper, :milk, :eggs, :can, :potatoes, :chips, :bread,
-    :peach, :cheese, :cereal,
-  ]
-  :big_shop     => [
-    :melon, :chips, :pizza, :paper, :milk, :eggs, :peach, :baguette, :bread, :can, :berries,
-    :milk, :cereal, :chips, :bread, :peach, :bananas, :pickles, :cheese, :can, :peach,
-    :baguette, :cereal, :berries, :peach,
-  ]
-}
+  // Every errand can be done without a loss.
+  claim @way.gets_home(route.steps_of(@legs))
 
 const way_in: List<(Ground, Size)> = [(:path, 3), (:door, 1), (:lock, 1), (:hall, 7)]
 
-table approach(errand: Errand) -> List<(Ground, Size)> {
-  :few_things   => [(:path, 6), (:stairs, 4)]
-  :peach_season => [(:path, 4), (:cobbles, 6), (:path, 2), (:stairs, 4)]
-  :birthday     => [(:path, 4), (:cat, 1), (:path, 3), (:cobbles, 4)]
-  :walk_up      => [(:path, 4), (:stairs, 6), (:path, 2), (:stairs, 6), (:path, 2), (:stairs, 6)]
-  :far_parking  => [(:path, 20), (:cobbles, 4)]
-  :big_shop     => [(:path, 4), (:stairs, 4), (:path, 2), (:cobbles, 4)]
+// Walks the loads home, and returns none if anything is lost.
+pub fn checked(
+  origin: Origin,
+  bought: [Kind],
+  approach: [(Ground, Size)],
+  loads: [Load],
+) -> Errand? {
+  legs = (approach + way_in).map(((ground, steps)) => Leg { ground, steps })
+  way = lay_out(List.filled_by(bought.size, id => Item { id, kind: bought[id] }), loads)
+  if way.gets_home(route.steps_of(legs)) { Errand { origin, legs, way } } else { none }
 }
 
-// Nothing slides in these, so it doesn't matter which of two bags on a hook is hung first.
-table loads(errand: Errand) -> List<Load> {
-  :few_things   => [
-    (:right, :elbow, [(:cheese, 0), (:can, 0), (:can, 2), (:bread, 0)]),
-    (:left, :finger, [(:potatoes, 1), (:milk, 2), (:eggs, 0), (:peach, 0), (:peach, 1)]),
-  ]
-  :peach_season => [
-    (
-      :right,
-      :finger,
-      [(:can, 1), (:cereal, 2), (:pickles, 0), (:pickles, 2), (:bread, 0), (:peach, 1)],
-    ),
-    (
-      :left,
-      :elbow,
-      [(:peach, 1), (:cabbage, 2), (:can, 2), (:peach, 2), (:berries, 0), (:chips, 1)],
-    ),
-    (:right, :elbow, [(:milk, 1), (:peach, 1), (:baguette, 0), (:can, 2), (:peach, 2)]),
-  ]
-  :birthday     => [
-    (:left, :elbow, [(:bananas, 1), (:soda, 0), (:chips, 2), (:berries, 0)]),
-    (:left, :finger, [(:cake, 0), (:soda, 2), (:pizza, 0)]),
-    (:right, :shoulder, [(:pickles, 1), (:chips, 2), (:peach, 2), (:berries, 1), (:baguette, 0)]),
-    (:right, :elbow, [(:milk, 0), (:cheese, 1), (:eggs, 1), (:pizza, 0)]),
-  ]
-  :walk_up      => [
-    (:right, :shoulder, [(:peach, 0), (:cereal, 1), (:chips, 0), (:bananas, 1)]),
-    (:right, :elbow, [(:potatoes, 1), (:cheese, 2), (:baguette, 0), (:bread, 1)]),
-    (:left, :shoulder, [(:cereal, 0), (:paper, 1), (:can, 1), (:berries, 2)]),
-    (:left, :elbow, [(:pickles, 1), (:can, 2), (:milk, 0), (:pizza, 0)]),
-    (
-      :left,
-      :finger,
-      [(:eggs, 0), (:peach, 0), (:cabbage, 2), (:chips, 1), (:milk, 2), (:peach, 0)],
-    ),
-  ]
-  :far_parking  => [
-    (:right, :shoulder, [(:milk, 2), (:bread, 0), (:chips, 1), (:peach, 2)]),
-    (:left, :elbow, [(:can, 0), (:potatoes, 1), (:cereal, 0), (:paper, 1)]),
-    (:right, :finger, [(:melon, 0)]),
-    (:right, :elbow, [(:soda, 2), (:cheese, 1), (:bananas, 0), (:eggs, 0), (:berries, 2)]),
-  ]
-  :big_shop     => [
-    (:right, :shoulder, [(:peach, 1), (:peach, 1), (:pickles, 0), (:berries, 0), (:cereal, 2)]),
-    (:left, :shoulder, [(:pizza, 0), (:cereal, 2), (:eggs, 0), (:bread, 0)]),
-    (
-      :left,
-      :elbow,
-      [(:cheese, 1), (:berries, 0), (:chips, 0), (:milk, 2), (:peach, 2), (:chips, 1)],
-    ),
-    (:left, :finger, [(:baguette, 0), (:melon, 1), (:peach, 2)]),
-    (:left, :elbow, [(:baguette, 0), (:paper, 1), (:bread, 1)]),
-    (:right, :elbow, [(:can, 0), (:can, 2), (:milk, 1), (:bananas, 1)]),
-  ]
+// What the errand is saved as.
+pub fn Errand.name(self) -> Text {
+  match @origin {
+    :classic(classic) => classic.name
+  }
 }
 
-pub fn Errand.shopping(self) -> List<Item> {
-  bought = kinds(self)
-  List.filled_by(bought.size, id => Item { id, kind: bought[id] })
+pub fn Errand.title(self) -> Text {
+  match @origin {
+    :classic(classic) => classic.title
+  }
 }
 
-pub fn Errand.legs(self) -> List<Leg> {
-  (approach(self) + way_in).map(((ground, steps)) => Leg { ground, steps })
+pub fn Errand.story(self) -> Str {
+  match @origin {
+    :classic(classic) => story(classic)
+  }
 }
 
-pub fn Errand.route(self) -> List<Ground> { route.steps_of(@legs()) }
+// The one of the six whose time of day it is.
+pub fn Errand.sky(self) -> Classic {
+  match @origin {
+    :classic(classic) => classic
+  }
+}
 
-pub fn Errand.unpacked(self) -> Packing { Packing(@shopping(), Color.all[..@bag_count]) }
+// The errand that a perfect trip leads on to.
+pub fn Errand.next(self) -> Errand? {
+  match @origin {
+    :classic(classic) => Classic.all.get(Int(classic) + 1).map(next => next.errand())
+  }
+}
 
-pub fn Errand.way(self) -> Packing { lay_out(@shopping(), loads(self)) }
+pub fn Errand.shopping(self) -> [Item] { @way.shopping }
+pub fn Errand.route(self) -> List<Ground> { route.steps_of(@legs) }
+pub fn Errand.unpacked(self) -> Packing { Packing(@shopping(), @way.bags.map(bag => bag.color)) }

@@ -2,6 +2,7 @@ import random
 
 import ./bagger
 import ./body { spots }
+import ./classics { Classic }
 import ./errands { Errand }
 
 // Where each kind lies in a bag. The code compares columns, and this compares heights.
@@ -55,7 +56,7 @@ fn checked_hint(before: Packing, way: Packing) -> Packing {
 // Takes hints until everything gets home, which is within a press for each bag.
 pub fn expect_hints_lead_home(take packing: Packing, errand: Errand) {
   for _ in 0..packing.bags.size {
-    if not packing.gets_home(errand.route()) { packing = checked_hint(packing, errand.way()) }
+    if not packing.gets_home(errand.route()) { packing = checked_hint(packing, errand.way) }
   }
 
   expect packing.walk(errand.route())?.items(:delivered) == errand.shopping()
@@ -63,7 +64,7 @@ pub fn expect_hints_lead_home(take packing: Packing, errand: Errand) {
 
 // Empty bags, shoved ones or the way itself, after some moves at random.
 pub fn drawn_packing(edit rng: random.Rng, errand: Errand) -> Packing {
-  var packing = if rng.chance(0.5) { errand.way() } else { errand.unpacked() }
+  var packing = if rng.chance(0.5) { errand.way } else { errand.unpacked() }
   if rng.chance(0.3) { bagger.finish(edit packing) }
   for _ in 0..rng.below(if rng.chance(0.5) { 6 } else { 80 }) {
     item = packing.shopping[rng.below(packing.shopping.size)]
@@ -79,7 +80,8 @@ pub fn drawn_packing(edit rng: random.Rng, errand: Errand) -> Packing {
   packing
 }
 
-test "hints lead home from any packing" (errand: Errand, seed: u32) {
+test "hints lead home from any packing" (classic: Classic, seed: u32) {
+  errand = classic.errand()
   var rng = random.new(seed)
   for _ in 0..5 {
     expect_hints_lead_home(drawn_packing(edit rng, errand), errand)
@@ -87,7 +89,7 @@ test "hints lead home from any packing" (errand: Errand, seed: u32) {
 }
 
 test "a bag that looks right is left alone, whichever peach is where and whatever went in first" {
-  errand = Errand.few_things
+  errand = Classic.few_things.errand()
   var packing = errand.unpacked()
   for (id, column) in [(6, 1), (1, 0), (5, 1), (0, 0), (4, 2)] {
     expect packing.pack(errand.shopping()[id], :blue, column)
@@ -95,16 +97,16 @@ test "a bag that looks right is left alone, whichever peach is where and whateve
 
   packing.hang(:blue, spots[2])
   blue = packing.bag(:blue)
-  expect give(edit packing, errand.way()).bag == :red
+  expect give(edit packing, errand.way).bag == :red
   expect packing.bag(:blue) == blue and packing.gets_home(errand.route())
 }
 
 test "a hint takes the trunk's can before one in a bag, and puts back what doesn't belong" {
-  errand = Errand.peach_season
+  errand = Classic.peach_season.errand()
   (milk, can, other_can) = (errand.shopping()[1], errand.shopping()[4], errand.shopping()[8])
   var packing = errand.unpacked()
   expect packing.pack(can, :green, 0) and packing.pack(milk, :red, 0)
-  expect give(edit packing, errand.way()).bag == :red
+  expect give(edit packing, errand.way).bag == :red
   expect items_in(packing, :green) == [can] and items_in(packing, :red).has(other_can)
   expect packing.trunk().has(milk)
 }

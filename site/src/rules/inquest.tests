@@ -1,7 +1,7 @@
 import ./bag { Color }
 import ./bagger
 import ./body { Spot }
-import ./errands { Errand }
+import ./classics { Classic }
 import ./groceries { Kind }
 import ./helpers { packing_of }
 import ./route { Ground }
@@ -96,10 +96,11 @@ test "of a crush and a fall in the same step, the crush is traced" {
 }
 
 test "any loss has a trace, which starts at the first loss" (
-  errand: Errand,
+  classic: Classic,
   drops: List<(u8, Color, u8)>,
   hangs: List<(Color, Spot)>,
 ) {
+  errand = classic.errand()
   var packing = errand.unpacked()
   for (pick, color, column) in drops {
     _ = packing.pack(errand.shopping()[Int(pick) % packing.shopping.size], color, column % 3)

@@ -1,6 +1,8 @@
 import ./bagger
+import ./classics { Classic }
 
-test "any packing is the same after it's saved and read" (errand: Errand, moves: List<Move>) {
+test "any packing is the same after it's saved and read" (classic: Classic, moves: List<Move>) {
+  errand = classic.errand()
   var packing = replay(errand, moves)
   bagger.finish(edit packing)
   packing.unpack(errand.shopping()[0])

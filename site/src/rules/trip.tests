@@ -3,7 +3,7 @@ import random
 import ./arm { Arm, Handle }
 import ./bag { Bag }
 import ./body { Body }
-import ./errands { Errand }
+import ./classics { Classic, classics }
 import ./grid { grid_of }
 import ./groceries { Kind }
 import ./helpers { bag_of, drawn_drops, packing_of }
@@ -38,7 +38,8 @@ test "freeing a hand tires no finger, and the lock tires one like four steps" {
     (:left, :finger, [(:potatoes, 1), (:milk, 2), (:eggs, 0), (:peach, 0), (:peach, 1)]),
   ])
   expect packing.bags.map(bag => bag.grams()) == [2250, 3900]
-  trip = packing.walk(Errand.few_things.route()) else panic("something was left in the car")
+  trip =
+    packing.walk(Classic.few_things.errand().route()) else panic("something was left in the car")
 
   // Each step costs the left finger 78 g, and there are 13 before the door.
   expect trip.route[13..15] == [:door, :lock] and trip.frames[14].door_hand == :right
@@ -86,7 +87,9 @@ test "the bags swing right for two steps and left for two, and only on rough gro
 test "it makes no difference whether the jar went in before the cabbage in the next column" {
   base: List<(Kind, Int)> = [(:potatoes, 0), (:peach, 2), (:can, 0)]
   endings = [base + [(:cabbage, 0), (:pickles, 1)], base + [(:pickles, 1), (:cabbage, 0)]].map(
-    drops => packing_of([(:left, :elbow, drops)]).walk(Errand.walk_up.route())?.items(:crushed)
+    drops => packing_of([(:left, :elbow, drops)])
+      .walk(Classic.walk_up.errand().route())
+      ?.items(:crushed)
   )
   expect endings[0] == endings[1]
 }
@@ -110,7 +113,7 @@ test "a walk depends on where things lie, and not on the order that they were pu
     kinds = if rng.chance(0.5) { Kind.all.map(kind => kind) } else { [Kind.can, :pickles, :peach] }
     bag = bag_of(drawn_drops(edit rng, kinds, false))
     if bag.contents.is_empty() { continue }
-    way = Errand.all[rng.below(6)].route()
+    way = classics[rng.below(6)].route()
     trip = Trip(on_fingers([bag], []), way)
     twin = Trip(on_fingers([reordered(bag, edit rng)], []), way)
     for index, frame in trip.frames {

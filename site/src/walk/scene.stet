@@ -19,7 +19,7 @@ pub view Scene(film: Film, time: F64, clue: Clue?) {
   live center = camera.center(film, time)
 
   <svg
-    class="scene ink sky-{game.errand.name}"
+    class="scene ink sky-{game.errand.sky().name}"
     viewBox="-470 -315 940 630"
     preserveAspectRatio="xMidYMid slice"
     role="img"

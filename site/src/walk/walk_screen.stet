@@ -3,7 +3,6 @@ import icons { Icon }
 import ../game
 import ../rules/arm { fresh_grip }
 import ../rules/body { Side }
-import ../rules/errands { Errand }
 import ../rules/trip { Trip }
 import ../rules/words { capitalized, kilos }
 import ../saved
@@ -41,12 +40,10 @@ pub view WalkScreen(film: Film) {
       if playback.mode is :tracing(index) {
         <Trail trail={film.clues} current={index}/>
       } else {
-        <Receipt title={game.errand.title} endings={@now.endings()} is_final={@is_over}/>
+        <Receipt title={game.errand.title()} endings={@now.endings()} is_final={@is_over}/>
       }
       <div class="choices">
-        if @is_over
-            and film.trip.is_perfect()
-            and Errand.all.get(Int(game.errand) + 1) is some(next) {
+        if @is_over and film.trip.is_perfect() and game.errand.next() is some(next) {
           <button class="primary" on.click={playback.leave_for(next)}>"Next errand"</button>
         }
         if not film.clues.is_empty() and playback.clue is none and @step > film.clues[0].step {
