@@ -30,6 +30,7 @@ view Page() {
         items={Classic.all}
         selected={match game.errand.origin {
           :classic(classic) => classic
+          :fresh(_) => :few_things
         }}
         on.select={playback.leave_for(value.errand())}
       >

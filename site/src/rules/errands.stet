@@ -1,11 +1,13 @@
 // A shopping trip: what was bought, the route to the kitchen, and a way to get it all there.
 import ./classics { Classic, story }
+import ./fresh { Fresh }
 import ./groceries { Item, Kind }
 import ./packing { Packing }
 import ./route { Ground, Leg }
+import ./shopper
 import ./way { Load, lay_out }
 
-pub type Origin = classic(Classic)
+pub type Origin = classic(Classic) | fresh(Fresh)
 
 pub type Errand {
   pub readonly origin: Origin,
@@ -15,7 +17,7 @@ pub type Errand {
   // Every errand can be done without a loss.
   claim @way.gets_home(route.steps_of(@legs))
 
-const way_in: List<(Ground, Size)> = [(:path, 3), (:door, 1), (:lock, 1), (:hall, 7)]
+pub const way_in: List<(Ground, Size)> = [(:path, 3), (:door, 1), (:lock, 1), (:hall, 7)]
 
 // Walks the loads home, and returns none if anything is lost.
 pub fn checked(
@@ -33,18 +35,21 @@ pub fn checked(
 pub fn Errand.name(self) -> Text {
   match @origin {
     :classic(classic) => classic.name
+    :fresh(fresh) => fresh.name()
   }
 }
 
 pub fn Errand.title(self) -> Text {
   match @origin {
     :classic(classic) => classic.title
+    :fresh(fresh) => fresh.title()
   }
 }
 
 pub fn Errand.story(self) -> Str {
   match @origin {
     :classic(classic) => story(classic)
+    :fresh(_) => "There is a way to get it all home."
   }
 }
 
@@ -52,6 +57,7 @@ pub fn Errand.story(self) -> Str {
 pub fn Errand.sky(self) -> Classic {
   match @origin {
     :classic(classic) => classic
+    :fresh(fresh) => Classic.all[fresh.number % Classic.all.size]
   }
 }
 
@@ -59,6 +65,7 @@ pub fn Errand.sky(self) -> Classic {
 pub fn Errand.next(self) -> Errand? {
   match @origin {
     :classic(classic) => Classic.all.get(Int(classic) + 1).map(next => next.errand())
+    :fresh(fresh) => shopper.make(fresh.next())
   }
 }
 
