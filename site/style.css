@@ -44,6 +44,7 @@ h1 em {
   color: var(--ink);
   font-weight: 800;
 }
+[role=tab]:last-child { width: 62px; border-radius: 20px }
 [role=tab][aria-selected=true] { background: var(--ink); color: #fff }
 .star { position: absolute; top: -9px; right: -8px; color: #ffc400; font-size: 26px; line-height: 1; -webkit-text-stroke: 0.7px var(--ink) }
 .star.hollow { color: #d98a00; -webkit-text-stroke: 1px #d98a00 }

@@ -4,11 +4,12 @@ import widgets/tabs
 import widgets/toasts
 import widgets/tooltips
 
+import ./chooser { Chooser }
+import ./errand_tabs { ErrandTabs }
 import ./game
 import ./help { Help }
 import ./pack/hand
 import ./pack/packing_screen { PackingScreen }
-import ./rules/classics { Classic }
 import ./rules/packing { Packing }
 import ./saved
 import ./walk/film { Film }
@@ -24,23 +25,8 @@ view Page() {
   <main class="light" on.keydown.escape={hand.let_go()}>
     <header class="masthead">
       <h1>"All in "<em>"One"</em>" Trip"</h1>
-      <tabs.Tabs
-        id="errands"
-        aria-label="Errands"
-        items={Classic.all}
-        selected={match game.errand.origin {
-          :classic(classic) => classic
-          :fresh(_) => :few_things
-        }}
-        on.select={playback.leave_for(value.errand())}
-      >
-        view label(classic) {
-          "{Int(classic) + 1}"<span class="sr-only">" {classic.title}"</span>
-          if saved.star(classic.errand()) is some(star) {
-            <span class="star {star.name}" role="img" aria-label={star.label}>{star.symbol}</span>
-          }
-        }
-      </tabs.Tabs>
+      <ErrandTabs/>
+      if game.errand.origin is :fresh(fresh) { <Chooser fresh={fresh}/> }
       <div class="extras">
         <button class="ghost" on.click={@shows_help = true}>
           <Icon name={icons.book_open}/>"How it works"

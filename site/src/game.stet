@@ -8,9 +8,15 @@ import ./rules/errands { Errand }
 import ./rules/groceries { Item }
 import ./rules/hints
 import ./rules/packing { Hanging, Packing }
+import ./rules/shopper
 import ./saved
 
 pub var errand = saved.latest_errand()
+
+live latest_fresh = shopper.make(saved.latest_fresh)
+
+// The errand that the More tab stands for.
+pub live more = if @errand.origin is :fresh(_) { @errand } else { @latest_fresh }
 
 // The saved packing is the only copy, so that every tab has the same one.
 pub live packing = saved.packing_for(@errand)

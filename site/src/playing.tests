@@ -14,6 +14,15 @@ pub const potatoes = 6
 pub const other_can = 7
 pub const cheese = 8
 
+pub fn choose(tab: BrowserTab, size: Str, number: Str) {
+  tab.click(css("[role=tab]:last-child"))
+  tab.type("Size", size)
+  tab.type("Number", number)
+  tab.press("enter")
+}
+
+pub fn title(tab: BrowserTab) -> Text { tab.texts(css(".briefing h2")).join("") }
+
 pub fn stow(tab: BrowserTab, ids: [Int], place: Str) {
   for id in ids {
     tab.click(css("#loose-{id}"))

@@ -11,7 +11,7 @@ pub view Briefing(errand: Errand) {
           <span class="badge">"Best: {best} of {errand.shopping().size}"</span>
         }
       </h2>
-      <p>{errand.story()}</p>
+      if errand.story() is some(story) { <p>{story}</p> }
     </hgroup>
     <ol class="route" aria-label="The way to the kitchen">
       for index, leg in errand.legs key index {

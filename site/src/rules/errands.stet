@@ -31,6 +31,11 @@ pub fn checked(
   if way.gets_home(route.steps_of(legs)) { Errand { origin, legs, way } } else { none }
 }
 
+pub fn Errand.from_name(name: Str) -> Errand? {
+  if Classic.from_name(name) is some(classic) { return classic.errand() }
+  shopper.make(try Fresh.from_name(name))
+}
+
 // What the errand is saved as.
 pub fn Errand.name(self) -> Text {
   match @origin {
@@ -46,10 +51,10 @@ pub fn Errand.title(self) -> Text {
   }
 }
 
-pub fn Errand.story(self) -> Str {
+pub fn Errand.story(self) -> Str? {
   match @origin {
     :classic(classic) => story(classic)
-    :fresh(_) => "There is a way to get it all home."
+    :fresh(_) => none
   }
 }
 

@@ -15,3 +15,24 @@ pub fn Fresh.title(self) -> Text { "{@size.label} errand {@number}" }
 pub fn Fresh.name(self) -> Text { "{@size.name}-{@number}" }
 
 pub fn Fresh.next(self) -> Fresh { Fresh { ..self, number: @number % last_number + 1 } }
+
+pub fn parse_number(text: Str) -> Number? { Number.of(try text.parse_digits(10)) }
+
+pub fn Fresh.from_name(name: Str) -> Fresh? {
+  (size, number) = name.cut('-')
+  Fresh { size: try Haul.from_name(size), number: try parse_number(try number) }
+}
+
+expect ["1", "0042", "9999"].filter_map(parse_number) == [1, 42, 9999]
+
+expect ["0", "10000", "2.5", "abc", "", "-1", "1e3", "4 2", "9".repeat(30)].all(
+  text => parse_number(text) is none
+)
+
+expect ["small", "small-", "-1", "huge-1", "small-0", "small-1-1"].all(
+  name => Fresh.from_name(name) is none
+)
+
+test "an errand is found again by its name" (fresh: Fresh) {
+  expect Fresh.from_name(fresh.name()) == fresh
+}
