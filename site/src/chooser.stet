@@ -1,4 +1,5 @@
 // Chooses a fresh errand by its size and number.
+import ./link { copy_link }
 import ./rules/fresh { Fresh, Haul, last_number, parse_number }
 import ./rules/shopper
 import ./walk/playback
@@ -38,6 +39,7 @@ pub view Chooser(fresh: Fresh) {
       on.change={enter(value)}
     />
     <button on.click={open(fresh.next())}>"Another"</button>
+    <button class="ghost" on.click={await copy_link(fresh)}>"Copy link"</button>
     if refuse.running {
       <p role="alert">"The number must be from 1 to {last_number}, and whole."</p>
     }
