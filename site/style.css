@@ -47,7 +47,8 @@ h1 em {
 [role=tab]:last-child { width: 62px; border-radius: 20px }
 [role=tab][aria-selected=true] { background: var(--ink); color: #fff }
 .star { position: absolute; top: -9px; right: -8px; color: #ffc400; font-size: 26px; line-height: 1; -webkit-text-stroke: 0.7px var(--ink) }
-.star.hollow { color: #d98a00; -webkit-text-stroke: 1px #d98a00 }
+.star.hollow { isolation: isolate; color: var(--ink); -webkit-text-stroke: 0 }
+.star.hollow::before { content: "★"; position: absolute; z-index: -1; color: #fff }
 [role=tabpanel] { margin: 0; padding: 0 }
 
 button.primary { min-height: 44px; border: var(--outline); box-shadow: 0 3px 0 var(--ink); font-weight: 800 }

@@ -16,12 +16,14 @@ pub live news: Text? = if @said is some((packed, text)) and packed == game.packi
 }
 
 pub view HintButton() {
-  <button class="ghost" data-tip="Packs and hangs one bag for you" on.click={await ask()}>
+  <button class="ghost" data-tip="Packs and hangs one bag for you" on.click={ask()}>
     <span class="wide-only"><Icon name={icons.lightbulb}/></span>"Hint"
   </button>
 }
 
-fn ask() {
+action ask() {
+  skip if running
+
   hand.let_go()
   if game.would_hint_cost_star() {
     is_accepted = await dialog.confirm(
