@@ -16,6 +16,12 @@ li {
 li.rough { background: #ffcd6b }
 small { display: block; color: inherit; font-size: 11px }
 
+/* A fresh errand's route can be long. To keep it beside the title, the score may go below that. */
+.storyless hgroup { flex-basis: 220px }
+.storyless h2 { display: flex; flex-wrap: wrap; align-items: center; column-gap: 10px }
+.storyless .badge { margin: 0 }
+.storyless li { padding-inline: 14px 12px }
+
 /* Each row of the route pushes the bags toward the strip. */
 @media (max-width: 600px) {
   li { padding-inline: 14px 12px }

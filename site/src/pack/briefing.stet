@@ -4,7 +4,7 @@ import ../rules/route { Leg }
 import ../saved
 
 pub view Briefing(errand: Errand) {
-  <div class="briefing">
+  <div class="briefing" class.storyless={errand.story() is none}>
     <hgroup>
       <h2>
         {errand.title()} if saved.best(errand) is some(best) {

@@ -4,6 +4,9 @@ import test_tabs { BoundingBox, BrowserTab, css, open_tab }
 import ../playing { hang }
 import ../rules/bag { Color }
 import ../rules/classics { Classic }
+import ../rules/errands { Errand }
+import ../rules/fresh { Fresh }
+import ../rules/shopper
 
 with test_tabs
 
@@ -22,7 +25,7 @@ fn expect_in_view(tab: BrowserTab, width: Int, height: Int, things: Int, bags: I
   }
 
   expect tab.bounding_boxes(css(".picture .gauge")).size == 6
-  expect bottom(tab.bounding_box("Go!")) <= F64(height)
+  for label in ["Hint", "Go!"] { expect bottom(tab.bounding_box(label)) <= F64(height) }
 }
 
 // Nothing was made to fit by cutting it off, by making it scroll or by shrinking it out of sight.
@@ -67,18 +70,69 @@ test "a laptop shows all of the big shop, before and after it's shoved in" {
   expect_in_view(tab, width, height, 0, 6)
 }
 
-test "every errand fits a laptop's window, and any larger one" {
-  set_time_limit(180s)
-  classic = Classic.all[each(0..6)]
-  errand = classic.errand()
-  tab = open_tab("/")
-  tab.click("{Int(classic) + 1} {classic.title}")
+fn expect_fit_before_and_after(tab: BrowserTab, errand: Errand, pack_it_all: fn()) {
   expect_fit_in_every_window(tab, errand.shopping().size, errand.way.bags.size)
 
   // The words are at their longest with a best score, a lesson, and a hook that bears every bag.
-  tab.click("Shove it all in")
+  pack_it_all()
   for color in Color.all[..errand.way.bags.size] { hang(tab, color.name, "right shoulder") }
   for label in ["Go!", "Skip", "What went wrong?", "Repack"] { tab.click(label) }
   expect tab.has_text(css(".hint"), "Last time:") and tab.has_text(css(".badge"), "Best:")
   expect_fit_in_every_window(tab, 0, errand.way.bags.size)
+}
+
+test "each of the six fits a laptop's window, and any larger one" {
+  set_time_limit(180s)
+  classic = Classic.all[each(0..6)]
+  tab = open_tab("/")
+  tab.click("{Int(classic) + 1} {classic.title}")
+  expect_fit_before_and_after(tab, classic.errand(), () => tab.click("Shove it all in"))
+}
+
+test "a laptop shows all of the first twenty large errands" {
+  set_time_limit(180s)
+  (width, height) = each((1366, 625), (1280, 720))
+  tab = open_tab("/?errand=large-1")
+  tab.resize(width, height)
+  for number in 1..=20 {
+    errand = shopper.make(Fresh { size: :large, number })
+    expect tab.is_visible(errand.title())
+    expect_in_view(tab, width, height, errand.shopping().size, errand.way.bags.size)
+    expect_whole_and_readable(tab, height)
+    tab.click("Another")
+  }
+}
+
+// Of all the errands, the first two come nearest to a third row in the trunk, and the third has the
+// tallest rows. The last two have the longest route, and one of them a long title too.
+test "the fresh errands that need the most room fit a laptop's window, and any larger one" {
+  set_time_limit(5m)
+  name = each("large-3145", "large-78", "medium-9897", "large-8042", "medium-9403")
+  tab = open_tab("/?errand={name}")
+  errand = Errand.from_name(name) else panic("no such errand")
+
+  // The bagger may leave some of a fresh errand in the trunk.
+  expect_fit_before_and_after(tab, errand, () => {
+    for label in ["Hint", "Take the hint"] { tab.click(label) }
+    for _ in 1..errand.way.bags.size { tab.click("Hint") }
+  })
+}
+
+test "a phone reaches More's controls and Hint, without scrolling sideways" {
+  width = each(390, 360)
+  tab = open_tab("/?errand=medium-9403")
+  tab.resize(width, 700)
+  tab.type("Number", "abc")
+  tab.press("enter")
+  expect tab.count(css(".chooser p")) == 1 and not tab.overflows_horizontally(css("html"))
+  boxes = [css("[role=tab]:last-child"), "Size", "Number", "Another", "Copy link", "Hint"].map(
+    target => tab.bounding_box(target)
+  )
+  for index, box in boxes {
+    expect box.x >= 0.0 and right(box) <= F64(width) and box.y >= 0.0 and bottom(box) <= 700.0
+    expect not boxes[..index].any(other => other.overlaps(box))
+  }
+
+  // The strip's buttons are still in one row.
+  expect tab.bounding_box("Go!").y < bottom(tab.bounding_box("Undo"))
 }
