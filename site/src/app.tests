@@ -50,6 +50,17 @@ test "the help says what a hand's burden is, what the door costs and what a roof
   expect tab.has_text(css("dialog"), "They don't roll into a gap that has a roof.")
 }
 
+test "the help explains fresh errands and hints, and a laptop shows all of it" {
+  tab = open_tab("/")
+  tab.resize(1366, 625)
+  tab.click("How it works")
+  expect tab.has_text(css("dialog"), "Small, Medium or Large and a number from 1 to 9999")
+  expect tab.has_text(css("dialog"), "Each press of Hint packs and hangs one more bag")
+  expect tab.has_text(css("dialog"), "a perfect trip in that errand earns a hollow star")
+  (whole, button) = (tab.bounding_box(css("dialog")), tab.bounding_box("I can carry it"))
+  expect whole.y >= 0.0 and button.y + button.height <= whole.y + whole.height <= 625.0
+}
+
 test "the biggest errand can be packed by touch and watched on a phone" {
   tab = open_blank_tab()
   tab.add_touch_screen()
@@ -69,7 +80,7 @@ test "the biggest errand can be packed by touch and watched on a phone" {
 
 test "no run of clicks breaks the page" {
   set_time_limit(120s)
-  tab = open_tab("/")
+  tab = open_tab(each("/", "/?errand=small-1"))
   tab.set_frame_rate(2)
   tab.click("Shove it all in")
   if each(true, false) { tab.click("Go!") }

@@ -4,3 +4,10 @@ li { display: grid; grid-template-columns: 60px 1fr; align-items: center; gap: 1
 p { margin: 0 }
 b { display: block }
 .help { width: 38rem }
+
+/* Two columns let a laptop show all of it. */
+@media (min-width: 1200px) {
+  .help { width: 68rem; max-width: none }
+  ul { display: block; columns: 2; column-gap: 28px; margin-bottom: 2px }
+  li { padding-bottom: 14px; break-inside: avoid }
+}

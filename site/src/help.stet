@@ -2,6 +2,7 @@ import widgets/dialog
 
 import ./art/grocery { GroceryIcon, Mood }
 import ./rules/arm { elbow_hold, fresh_grip, shoulder_hold, stamina }
+import ./rules/fresh { last_number }
 import ./rules/groceries { Kind }
 import ./rules/words { kilos }
 
@@ -23,6 +24,12 @@ pub view Help(on.close) {
       </Rule>
       <Rule kind={:eggs} mood={:worried} title="The door needs a free hand.">
         "The hand with less on its finger opens the door, and in a tie the right hand does. Elbows and shoulders don't count. The freed hand's bags go on the outside of the other finger, and stay there."
+      </Rule>
+      <Rule kind={:paper} title="There's always more shopping.">
+        "Under More, choose Small, Medium or Large and a number from 1 to {last_number}, or press Another. The same size and number always give the same errand, and it can be done without a loss. Copy link shares the errand, and not your packing."
+      </Rule>
+      <Rule kind={:cake} title="A hint makes the star hollow.">
+        "Each press of Hint packs and hangs one more bag of a way home, and may take things from your other bags. After a hint, a perfect trip in that errand earns a hollow star, even if you press Undo. A full star that you've earned stays full."
       </Rule>
     </ul>
     <button class="primary" on.click={on.close()}>"I can carry it"</button>
