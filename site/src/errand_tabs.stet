@@ -11,9 +11,12 @@ type Tab = classic(Classic) | more
 
 const all_tabs: List<Tab> = Classic.all.map(classic => Tab.classic(classic)) + [Tab.more]
 
+// Making an errand takes a walk, so these are made just once.
+live the_six = Classic.all.map(classic => classic.errand())
+
 fn errand_behind(tab: Tab) -> Errand {
   match tab {
-    :classic(classic) => classic.errand()
+    :classic(classic) => @the_six[Int(classic)]
     :more => game.more
   }
 }
@@ -24,9 +27,19 @@ fn open(tab: Tab) {
 }
 
 pub view ErrandTabs() {
-  live selected: Tab = if game.errand.origin is :classic(classic) { :classic(classic) } else { :more }
+  live selected: Tab = if game.errand.origin is :classic(classic) {
+    :classic(classic)
+  } else {
+    :more
+  }
 
-  <tabs.Tabs id="errands" aria-label="Errands" items={all_tabs} selected={@selected} on.select={open(value)}>
+  <tabs.Tabs
+    id="errands"
+    aria-label="Errands"
+    items={all_tabs}
+    selected={@selected}
+    on.select={open(value)}
+  >
     view label(tab) {
       match tab {
         :classic(classic) => {

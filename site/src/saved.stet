@@ -16,6 +16,7 @@ data Progress {
   records: Map<Text, Record> = Map(),
   is_muted: Bool = false,
 }
+
 Progress is Json
 
 live progress = storage.slot("progress", Progress {})

@@ -113,9 +113,7 @@ table loads(classic: Classic) -> List<Load> {
   ]
 }
 
-pub const classics: List<Errand> = Classic.all.map(
-  classic => errands.checked(:classic(classic), kinds(classic), approach(classic), loads(classic))
+pub fn Classic.errand(self) -> Errand {
+  errands.checked(:classic(self), kinds(self), approach(self), loads(self))
     else panic("each of the six has a way home")
-)
-
-pub fn Classic.errand(self) -> read Errand { classics[Int(self)] }
+}

@@ -1,10 +1,12 @@
 import ./bagger
 import ./helpers { expect_a_way_home }
 
-test "every errand can be done without a loss" { expect_a_way_home(classics[each(0..6)]) }
+test "every errand can be done without a loss" {
+  expect_a_way_home(Classic.all[each(0..6)].errand())
+}
 
 test "the bagger fits everything in, and never gets it all home" {
-  errand = classics[each(0..6)]
+  errand = Classic.all[each(0..6)].errand()
   var packing = errand.unpacked()
   bagger.finish(edit packing)
   trip = packing.walk(errand.route()) else panic("something was left in the car")
@@ -13,12 +15,14 @@ test "the bagger fits everything in, and never gets it all home" {
 
 // The replay and the film both take it that there's one door.
 test "every errand has one door, with its lock straight after" {
-  way = classics[each(0..6)].route()
+  way = Classic.all[each(0..6)].errand().route()
   expect way.count(ground => ground == :door) == 1 and way.count(ground => ground == :lock) == 1
   expect way.find(:door).map(door => door + 1) == way.find(:lock)
 }
 
 test "the six have the things and the bags that they always had" {
-  expect classics.map(errand => (errand.shopping().size, errand.unpacked().bags.size))
+  expect Classic.all
+      .map(classic => classic.errand())
+      .map(errand => (errand.shopping().size, errand.unpacked().bags.size))
     == [(9, 2), (17, 3), (16, 4), (22, 5), (14, 4), (25, 6)]
 }

@@ -1,7 +1,7 @@
 // Each sentence of a crush's replay is worked out again here, from the frames and a plain grid.
 import random
 
-import ./classics { classics }
+import ./classics { Classic }
 import ./grid { grid_of, share }
 import ./groceries { Kind }
 import ./helpers { drawn_loads, packing_of }
@@ -76,7 +76,7 @@ fn check_drawn_trip(edit rng: random.Rng) -> Cause? {
   kinds = if rng.chance(0.5) { rolling_stock } else { Kind.all.map(kind => kind) }
   is_careful = rng.chance(0.7)
   packing = packing_of(drawn_loads(edit rng, kinds, is_careful))
-  trip = packing.walk(classics[rng.below(6)].route()) else panic("not ready")
+  trip = packing.walk(Classic.all[rng.below(6)].errand().route()) else panic("not ready")
   found = try first_disaster(trip)
   step = found.events[0].step
   if not trip.frames[step + 1].endings().any(ending => ending.fate == :crushed) { return none }

@@ -2,7 +2,7 @@
 import random
 
 import ./body { spots }
-import ./classics { classics }
+import ./classics { Classic }
 import ./groceries { Kind }
 import ./helpers { drawn_loads, packing_of }
 import ./inquest { first_disaster }
@@ -154,7 +154,7 @@ fn check_drawn_trip(edit rng: random.Rng) -> List<Twist> {
   )
 
   // No errand is rough after its door, but a later one might be.
-  var way = classics[rng.below(6)].route()
+  var way = Classic.all[rng.below(6)].errand().route()
   if rng.chance(0.5) { rng.shuffle(edit way) }
   trip = packing.walk(way) else panic("not ready")
   found = first_disaster(trip)

@@ -24,30 +24,112 @@ fn is_right(bag: Bag, packing: Packing, way: Packing) -> Bool {
   is_packed_right(bag, way) and packing.spot_of(bag.color) == way.spot_of(bag.color)
 }
 
+spec fn count_wrong(packing: Packing, way: Packing) -> Int {
+  packing.bags.count(bag => not is_right(bag, packing, way))
+}
+
 // Packs and hangs the first bag that isn't as the way has it, and returns where that now hangs.
 pub fn give(edit packing: Packing, way: Packing) -> Hanging {
+  // Each hint leaves fewer bags wrong, so there can't be more hints in a row than there are bags.
+  claim count_wrong(packing, way) < count_wrong(old packing, way)
+  claim packing.bag(result.bag) is some(bag) and is_right(bag, packing, way)
+  claim packing.spot_of(result.bag) == result.spot
+
+  // It never spoils a bag that was packed right, and moves no other bag's handle.
+  claim every index, bag in old packing.bags {
+    if bag.color != result.bag and is_packed_right(bag, way) { packing.bags[index] == bag }
+  }
+
+  claim every color: Color {
+    color == result.bag or packing.spot_of(color) == (old packing).spot_of(color)
+  }
+
   bag = packing.bags.first_where(bag => not is_right(bag, packing, way))
     else panic("a packing that looks like the way needs no hint")
   model = way.bag(bag.color) else panic("the way has every bag")
   spot = way.spot_of(bag.color) else panic("the way hangs every bag")
 
   // The bags that are packed right have only their own share of each kind, so the rest is enough.
-  others =
-    packing.bags.filter(other => other.color != bag.color and not is_packed_right(other, way))
-  spare = bag.items() + packing.trunk() + others.flat_map(other => other.items())
-  for item in bag.items() { packing.unpack(item) }
-  fill(edit packing, model, spare)
+  lenders = packing.bags
+    .filter(other => other.color != bag.color and not is_packed_right(other, way))
+    .map(other => other.color)
+  prove every other in packing.bags {
+    not is_packed_right(other, way) or not lenders.has(other.color)
+  }
+
+  packing.tip_out(bag.color)
+  fill(edit packing, model, lenders)
   packing.hang(bag.color, spot)
+  prove every index, was in old packing.bags {
+    if was.color == bag.color or is_right(was, old packing, way) {
+      is_right(packing.bags[index], packing, way)
+    }
+  }
+
   Hanging { bag: bag.color, spot }
 }
 
-// Copies the model into the empty bag of its color, with the first spare things of the right kinds.
-fn fill(edit packing: Packing, model: Bag, take spare: List<Item>) {
-  for wanted in model.contents {
-    index = spare.find_where(item => item.kind == wanted.item.kind)
-      else panic("the way has the same shopping")
-    if not packing.pack(spare.remove(index), model.color, wanted.column) {
-      panic("what fits the way's bag fits this one")
+// The bag of this color has gained these drops, and no other but a lender has changed.
+spec fn is_filled(
+  before: Packing,
+  after: Packing,
+  color: Color,
+  gained: [(Kind, Int)],
+  lenders: [Color],
+) -> Bool {
+  after.hangings == before.hangings
+    and after.bags.size == before.bags.size
+    and every index, bag in before.bags {
+      now = after.bags[index]
+      now.color == bag.color
+        and if bag.color == color {
+          drops(now) == drops(bag) + gained
+        } else {
+          lenders.has(bag.color) or now == bag
+        }
+    }
+}
+
+// Drops what the model has into the bag of its color.
+fn fill(edit packing: Packing, model: Bag, lenders: [Color]) {
+  proved require not lenders.has(model.color)
+  claim is_filled(old packing, packing, model.color, drops(model), lenders)
+
+  wanted = drops(model)
+  for done, (kind, column) in wanted {
+    invariant is_filled(old packing, packing, model.color, wanted[..done], lenders)
+
+    fetch(edit packing, kind, model.color, column, lenders)
+  }
+}
+
+fn fetch(edit packing: Packing, kind: Kind, color: Color, column: Int, lenders: [Color]) {
+  proved require not lenders.has(color)
+  claim is_filled(old packing, packing, color, [(kind, column)], lenders)
+
+  item = find_spare(packing, kind, lenders)
+  prove every bag in packing.bags {
+    lenders.has(bag.color) or bag.contents.filter(packed => packed.item != item) == bag.contents
+  }
+
+  if not packing.pack(item, color, column) { panic("what fits the way's bag fits this one") }
+}
+
+fn find_spare(packing: Packing, kind: Kind, lenders: [Color]) -> Item {
+  claim result.kind == kind
+  claim every bag in packing.bags { lenders.has(bag.color) or bag.count(result) == 0 }
+
+  // The trunk comes first.
+  claim not packing.is_packed(result)
+    or every item in packing.shopping { item.kind != kind or packing.is_packed(item) }
+
+  if packing.trunk().first_where(item => item.kind == kind) is some(item) { return item }
+  for bag in packing.bags {
+    if lenders.has(bag.color)
+        and bag.contents.first_where(packed => packed.item.kind == kind) is some(packed) {
+      return packed.item
     }
   }
+
+  panic("the way has the same shopping")
 }

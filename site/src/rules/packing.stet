@@ -1,6 +1,6 @@
 // The player's choices: what goes in which bag, and where each bag hangs.
 import ./arm { Arm, Handle }
-import ./bag { Bag, Color }
+import ./bag { Bag, Color, Packed }
 import ./body { Body, Side, Spot }
 import ./carry_laws
 import ./groceries { Item }
@@ -69,9 +69,20 @@ pub fn Packing.pack(edit self, item: Item, color: Color, column: Int) -> Bool {
       == bag.contents.filter(packed => packed.item != item)
   }
 
+  // The item ends up on top in that bag, and in no other.
+  claim if result {
+    every index, bag in old @bags {
+      rest = bag.contents.filter(packed => packed.item != item)
+      @bags[index].color == bag.color
+        and @bags[index].contents
+          == if bag.color == color { rest + [Packed { item, column }] } else { rest }
+    }
+  }
+
   if not @shopping.has(item) { return false }
   var bags = without(@bags, item)
   index = bags.find_where(bag => bag.color == color) else return false
+  prove every other, bag in bags { (bag.color == color) == (other == index) }
   if not bags[index].add(item, column) { return false }
   @bags = bags
   true
@@ -79,10 +90,25 @@ pub fn Packing.pack(edit self, item: Item, color: Color, column: Int) -> Bool {
 
 pub fn Packing.unpack(edit self, item: Item) { @bags = without(@bags, item) }
 
+// Puts all that's in a bag back in the trunk.
+pub fn Packing.tip_out(edit self, color: Color) {
+  claim @hangings == old @hangings and @bags.size == (old @bags).size
+  claim every index, bag in old @bags {
+    @bags[index] == if bag.color == color { Bag { color } } else { bag }
+  }
+
+  index = @bags.find_where(bag => bag.color == color) else return
+  @bags[index].contents.clear()
+}
+
 fn without(take bags: List<Bag>, item: Item) -> List<Bag> {
   claim result.sum(bag => bag.count(item)) == 0
   claim every other: Item {
     other == item or result.sum(bag => bag.count(other)) == (old bags).sum(bag => bag.count(other))
+  }
+
+  claim result.size == (old bags).size and every index, bag in old bags {
+    result[index] == Bag { ..bag, contents: bag.contents.filter(packed => packed.item != item) }
   }
 
   for index in 0..bags.size { bags[index].remove(item) }
@@ -99,6 +125,9 @@ pub fn Packing.hang(edit self, color: Color, spot: Spot) {
   claim @hangings
     == (old @hangings).filter(other => other.bag != color) + [Hanging { bag: color, spot }]
   claim @bags == old @bags
+  claim every other: Color {
+    @spot_of(other) == if other == color { some(spot) } else { (old self).spot_of(other) }
+  }
 
   @take_down(color)
   @hangings.push(Hanging { bag: color, spot })

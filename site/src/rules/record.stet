@@ -23,7 +23,24 @@ pub fn Record.can_lose_full_star(self, bought: Int) -> Bool {
 }
 
 pub fn Record.note_hint(edit self, bought: Int) {
+  // A hint takes away no star, score or packing, and no full star can be earned after it.
+  claim @star(bought) == (old self).star(bought) and @best == old @best and @moves == old @moves
+  claim @is_hinted == ((old self).star(bought) != :full)
+
   if @star(bought) is none { @is_hinted = true }
 }
 
-pub fn Record.note_trip(edit self, delivered: Int) { @best = max(@best else 0, delivered) }
+pub fn Record.note_trip(edit self, delivered: Int) {
+  claim @is_hinted == old @is_hinted
+
+  // Only a perfect trip earns a star, and no later trip changes it.
+  claim every bought: Int {
+    if 0 < bought and delivered <= bought and (old @best else 0) <= bought {
+      earned: Star? = if delivered < bought { none } else if @is_hinted { :hollow } else { :full }
+      @star(bought)
+        == if (old self).star(bought) is none { earned } else { (old self).star(bought) }
+    }
+  }
+
+  @best = max(@best else 0, delivered)
+}

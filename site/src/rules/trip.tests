@@ -3,7 +3,7 @@ import random
 import ./arm { Arm, Handle }
 import ./bag { Bag }
 import ./body { Body }
-import ./classics { Classic, classics }
+import ./classics { Classic }
 import ./grid { grid_of }
 import ./groceries { Kind }
 import ./helpers { bag_of, drawn_drops, packing_of }
@@ -113,7 +113,7 @@ test "a walk depends on where things lie, and not on the order that they were pu
     kinds = if rng.chance(0.5) { Kind.all.map(kind => kind) } else { [Kind.can, :pickles, :peach] }
     bag = bag_of(drawn_drops(edit rng, kinds, false))
     if bag.contents.is_empty() { continue }
-    way = classics[rng.below(6)].route()
+    way = Classic.all[rng.below(6)].errand().route()
     trip = Trip(on_fingers([bag], []), way)
     twin = Trip(on_fingers([reordered(bag, edit rng)], []), way)
     for index, frame in trip.frames {
