@@ -95,12 +95,7 @@ fn fill(edit packing: Packing, model: Bag, lenders: [Color]) {
   proved require not lenders.has(model.color)
   claim is_filled(old packing, packing, model.color, drops(model), lenders)
 
-  wanted = drops(model)
-  for done, (kind, column) in wanted {
-    invariant is_filled(old packing, packing, model.color, wanted[..done], lenders)
-
-    fetch(edit packing, kind, model.color, column, lenders)
-  }
+  for (kind, column) in drops(model) { fetch(edit packing, kind, model.color, column, lenders) }
 }
 
 fn fetch(edit packing: Packing, kind: Kind, color: Color, column: Int, lenders: [Color]) {
