@@ -111,3 +111,16 @@ test "if another tab finishes the packing while the warning is up, no hint is co
 
   expect stars(tab) == ["★ Done in one trip"]
 }
+
+test "a hint's words give way to the lesson of a later walk" {
+  set_time_limit(120s)
+  tab = open_tab("/")
+  pack_well(tab)
+  hang(tab, "blue", "right elbow")
+  for label in ["Hint", "Take the hint"] { tab.click(label) }
+
+  expect tab.has_text(css(".hint"), "Hint: the red bag")
+  for label in ["Go!", "Skip", "What went wrong?", "Repack"] { tab.click(label) }
+
+  expect tab.has_text(css(".hint"), "Last time:")
+}
