@@ -124,3 +124,23 @@ test "a hint's words give way to the lesson of a later walk" {
 
   expect tab.has_text(css(".hint"), "Last time:")
 }
+
+test "a tab that slept through a hint doesn't forget it, or warn again" {
+  set_time_limit(120s)
+  (asleep, other) = (open_tab("/"), open_tab("/", browser: "other"))
+  pack_like(asleep, Classic.few_things.errand().way)
+  for label in ["Hint", "Take the hint"] { other.click(label) }
+
+  is_walking = each(true, false)
+  if is_walking {
+    for label in ["Go!", "Pause"] { asleep.click(label) }
+  }
+
+  asleep.store(:local, "progress", other.stored(:local, "progress"), is_heard: false)
+  if not is_walking {
+    for label in ["Hint", "Go!"] { asleep.click(label) }
+  }
+
+  asleep.click("Skip")
+  expect stars(asleep) == ["☆ Done with hints"]
+}
