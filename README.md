@@ -17,7 +17,7 @@ It's written in Stet, whose pages are experimental. It has been tried only in Ch
 
 ## The rules that it keeps
 
-The proofs are about a whole trip, for any packing and any route. It's proved that the page shows
+The proofs of the walk are about a whole trip, for any packing and any route. It's proved that the page shows
 only a packing's own trip, that this starts with the bags as they were packed and hung, and that each
 frame follows from the one before by one step of the rules.
 
@@ -59,14 +59,35 @@ frame follows from the one before by one step of the rules.
 - Only tested, by hand-worked cases and on thousands of drawn packings. There each sentence's step,
   bags, items and weights are worked out again from the packing and the frames.
 
+**Every errand can be done without a loss, and a size and a number always give the same one.**
+- Checked whenever an errand is made: its way home is walked, and has to deliver everything. It's
+  proved that no errand is made without passing that check.
+- Only tested, but on all 29,997 fresh errands: that making one comes to an end, that it keeps the
+  limits below, that the bagger loses it, and that it hasn't changed. The page's JavaScript is
+  compared with that for nine of them.
+- Timed by hand: the errands that take longest to make load in about a quarter of a second.
+
+**From any packing, hints reach a perfect one in no more presses than the errand has bags.**
+- Proved: a hint leaves fewer bags that differ from the way's, in how they look or where they hang.
+  The bag that it names is then right, and hangs where it says. Any other bag that was packed right is
+  untouched, and no other bag changes its hook. It takes from a bag only if the trunk has none of that kind.
+- Only tested: that a hint always finds its things and room for them, that bags which all look like
+  the way's get home, and that the button asks first, counts the hint and is one step of Undo.
+
+**A hint makes the star hollow, and a full star stays full.**
+- Proved, of one errand's record: a hint changes no star or score, and a first perfect trip after
+  it earns a hollow star. Only a perfect trip earns a star, and no later trip changes it.
+- Only tested: that the page keeps that record through Undo, a reload and other tabs, and shows its star.
+
 **Where the proofs stop.**
 - They take each grocery's size, weight and limit, and each ground's pull, from the game's own tables.
 - No claim says what's drawn or printed. That the page hands over the packing on the screen and its errand's
-  route is only tested, as are the errands' solutions, the bagger, saving, Undo, the controls and the
-  other figures. The scenery was checked by eye, and nobody has listened to the sounds.
-- What fits a window is only tested, for each errand at ten sizes and with one machine's fonts. So are
-  the trunk's signs, and that a drag puts nothing in a hidden place. No test lets go outside the
-  window, since a test's pointer can't go there.
+  route is only tested, as are the bagger, saving, links, Undo, the controls and the other
+  figures. The scenery was checked by eye, and nobody has listened to the sounds.
+- What fits a window is only tested, with one machine's fonts: the six and the five fresh errands that
+  need the most room at ten sizes, and Large 1 to 20 at two. So are the trunk's signs, and that a drag
+  puts nothing in a hidden place. No test lets go outside the window, since a test's pointer can't go
+  there.
 - They cover calls that return. That working out a trip or its replay never panics is only tested.
 - That an errand's bags differ in color is checked at run time, whenever a packing is made.
 - The claim about which trips the page shows relies on Stet's experimental model of pages.
@@ -124,6 +145,19 @@ These are settled. **How it works**, on the page, repeats a few of them and has 
   a toast or outside the window stays where it was. If a place is only partly in sight, the drop
   counts, and the page scrolls just enough to show where it landed.
 - On a phone the trunk scrolls sideways, and has a sign on whichever side has more.
+- A fresh route starts on the path, has one cat at most, and never has the same ground twice running.
+  Fresh shopping has at most five of a kind, and no more than two rows of a laptop's trunk can show.
+- A number counts at Enter, or when you leave its field. Changing the size keeps the number.
+- The last errand played is the last that was opened, in any tab, by a link or otherwise. The More
+  tab wears the star of the errand that it opens.
+- While a fresh errand is open, the address is its link, so a reload stays with it.
+- After a perfect trip, Next errand leads from a fresh errand to the next number. The big shop still
+  leads nowhere.
+- Hints go through the bags from red to orange. A bag is right if it has the same kinds in the same
+  places as the way's bag of its color, and is on the same hook. Nothing slides in a way home, so the
+  order on a hook doesn't matter. One that's packed right and hung wrong isn't taken from either.
+- A star's kind is settled when the bags reach the counter, so a hint in another tab during the walk
+  makes it hollow. A hollow star never turns full.
 
 ## The code
 
@@ -135,7 +169,13 @@ The files rules/*_laws.stet state the rules a second time, for claims to cite, a
 says what must never happen to a player. Keep them apart from the code that they check, even where
 the two look alike. To change a rule, change both.
 
+An errand holds its way home. The six's ways are in rules/classics.stet. rules/shopper.stet makes a
+fresh errand by packing bags at random, from a seed, and then shuffling what's in them. Links and
+saved packings depend on every number that it draws, and on the groceries' table and the walk's rules,
+so a test holds a fingerprint of all the errands.
+
 The page uses Stet's look, tabs, dialog, toasts, tooltips, icons, extra/undo and the dragging of
 extra/sortable. It leaves out sortable's lists, since a bag is a pile in two dimensions. It leaves out
 extra/data_table, since the receipt is three groups of pictures, extra/zoomable, since the replay aims
-the camera itself, and widgets/shortcuts, since Escape is the only key of its own.
+the camera itself, widgets/shortcuts, since Escape is the only key of its own, and
+widgets/menus and combobox, since three sizes fit a plain select.
