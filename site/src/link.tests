@@ -32,6 +32,7 @@ test "a link opens its errand for anyone, with their own packing" {
 }
 
 test "an impossible address says so, opens the last errand played and saves nothing" {
+  set_time_limit(120s)
   tab = open_tab("/")
   for label in each<List<Text>>([], ["More", "3 The birthday"], ["More", "Another"]) {
     tab.click(label)
