@@ -113,6 +113,23 @@ frame follows from the one before by one step of the rules.
 - After a hint, a perfect trip in that errand earns a hollow star, "Done with hints", and nothing makes
   the game forget. A full star stays full. The first hint in an errand with no star asks first.
 
+## Knots
+
+- Each bag has a **Tie** button, which becomes **Untie**. Either is one step of Undo. An empty bag can't
+  be tied.
+- Nothing goes into a bag or comes out of it while it's tied. A try says "The red bag is tied.", and
+  leaves nothing to undo. A tied bag can still be lifted, hung elsewhere or taken down.
+- Unpack empties and takes down only the bags that aren't tied, and is disabled when it would change
+  nothing. Tied bags stay on their hooks, in their order.
+- Shove it all in passes over a tied bag, but hangs it if it isn't hung.
+- Knots are saved with an errand's packing. They make no difference to the walk, the receipt or the
+  replay, whose "Last time" stays up while bags are tied and untied.
+- **A hint may untie a bag.** The ticket for knots doesn't mention Hint, and hints have to reach a
+  perfect packing from any other, even one with a bad bag tied shut. So a hint goes to a bag that it
+  can put right without touching a knot. Only if there's none does it untie what it needs, and it says
+  which bags. They stay untied, and the hint's one step of Undo ties them again. A bag that's packed as
+  the way has it is never untied.
+
 ## Choices where the brief is silent
 
 These are settled. **How it works**, on the page, repeats a few of them and has the rest.
@@ -153,9 +170,12 @@ These are settled. **How it works**, on the page, repeats a few of them and has 
 - While a fresh errand is open, the address is its link, so a reload stays with it.
 - After a perfect trip, Next errand leads from a fresh errand to the next number. The big shop still
   leads nowhere.
-- Hints go through the bags from red to orange. A bag is right if it has the same kinds in the same
-  places as the way's bag of its color, and is on the same hook. Nothing slides in a way home, so the
-  order on a hook doesn't matter. One that's packed right and hung wrong isn't taken from either.
+- Hints go through the bags from red to orange, but first to those that need the fewest knots untied.
+  A bag is right if it has the same kinds in the same places as the way's bag of its color, and is on
+  the same hook. Nothing slides in a way home, so the order on a hook doesn't matter. One that's packed
+  right and hung wrong isn't taken from either.
+- A thing in a tied bag can't be picked up, so the game says that its bag is tied at the click, or as
+  the drag starts. A thing that a tied bag refuses stays in the hand, as it does where there's no room.
 - A star's kind is settled when the bags reach the counter, so a hint in another tab during the walk
   makes it hollow. A hollow star never turns full.
 
