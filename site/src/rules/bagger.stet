@@ -2,10 +2,14 @@
 import ./bag { columns }
 import ./body { spots }
 import ./groceries { Item }
+import ./harms
 import ./packing { Packing }
 
 // Finishes the job, and leaves alone what the player has done. What won't fit stays in the trunk.
 pub fn finish(edit packing: Packing) {
+  claim packing.knots == old packing.knots
+  claim harms.spares_bags(old packing, packing, packing.knots)
+
   for item in packing.trunk() { shove_in(edit packing, item) }
 
   for bag in packing.unhung() {

@@ -1,14 +1,22 @@
-// What must never happen to a player, said of a whole trip.
+// What must never happen to a player, said of a whole trip or of any change to a packing.
 import ./arm { Arm }
 import ./bag { Color }
 import ./carry_laws { burden, times_hung }
 import ./crush_laws { is_overloaded }
 import ./groceries { Item }
+import ./packing { Packing }
 import ./route { Ground }
 import ./trip { Trip }
 import ./walker { Walker }
 
 part proofs/harms
+
+// The bags of these colors hold just what they held, and each thing lies where it lay.
+pub spec fn spares_bags(before: Packing, after: Packing, colors: Set<Color>) -> Bool {
+  after.bags.size == before.bags.size and every index, bag in before.bags {
+    after.bags[index].color == bag.color and (not colors.has(bag.color) or after.bags[index] == bag)
+  }
+}
 
 pub spec fn is_overloaded_in(frame: Walker, item: Item) -> Bool {
   any bag in frame.bags {

@@ -1,4 +1,4 @@
-// The player's choices: what goes in which bag, and where each bag hangs.
+// The player's choices: what goes in which bag, where each bag hangs, and which are tied shut.
 import ./arm { Arm, Handle }
 import ./bag { Bag, Color, Packed }
 import ./body { Body, Side, Spot }
@@ -14,10 +14,12 @@ import ./walker { Walker }
 pub data Hanging { bag: Color, spot: Spot }
 
 // `hangings` is in the order that the bags were hung, so on any one hook the later is the outer.
+// The knots are kept apart from the bags, so that a walk never sees them.
 pub type Packing {
   pub readonly shopping: List<Item>,
   pub readonly bags: List<Bag>,
   pub readonly hangings: List<Hanging>,
+  pub readonly knots: Set<Color> = Set(),
 }
   // The bags hold only what was bought, and none of it twice.
   claim every item: Item {
@@ -30,6 +32,12 @@ pub type Packing {
   claim every bag in @bags {
     every packed in bag.contents { packed.strain == 0 }
   }
+  // No empty bag is tied.
+  claim every bag in @bags { not (@knots.has(bag.color) and bag.contents.is_empty()) }
+  // Nothing goes into a bag or comes out of it while it's tied, and no knot comes or goes by
+  // itself.
+  claim every method { harms.spares_bags(old self, self, old @knots) }
+  claim every method except [tie, untie] { @knots == old @knots }
 
 pub fn Packing.new(shopping: [Item], colors: [Color]) -> Packing {
   require colors.all(color => colors.count(other => other == color) == 1)
@@ -43,14 +51,49 @@ pub fn Packing.is_packed(self, item: Item) -> Bool { @bags.sum(bag => bag.count(
 
 pub fn Packing.trunk(self) -> List<Item> { @shopping.filter(item => not @is_packed(item)) }
 
-// Where an item would land if it were moved to this column, or none if there's no room.
+pub fn Packing.is_tied(self, color: Color) -> Bool { @knots.has(color) }
+
+// The tied bag that an item is in, if it's in one.
+pub fn Packing.knot_around(self, item: Item) -> Color? {
+  @bags.first_where(bag => @is_tied(bag.color) and bag.count(item) > 0)?.color
+}
+
+// The tied bag that would keep an item from moving to this one.
+pub fn Packing.knot_against(self, item: Item, color: Color) -> Color? {
+  if @is_tied(color) { color } else { @knot_around(item) }
+}
+
+// An empty bag stays untied.
+pub fn Packing.tie(edit self, color: Color) {
+  claim @bags == old @bags and @hangings == old @hangings and @shopping == old @shopping
+  claim every other: Color {
+    @is_tied(other)
+      == ((old self).is_tied(other)
+        or (other == color and any bag in @bags { bag.color == color and bag.contents.size > 0 }))
+  }
+
+  if @bag(color) is some(bag) and not bag.contents.is_empty() { @knots.add(color) }
+}
+
+pub fn Packing.untie(edit self, color: Color) {
+  claim @bags == old @bags and @hangings == old @hangings and @shopping == old @shopping
+  claim every other: Color {
+    @is_tied(other) == ((old self).is_tied(other) and other != color)
+  }
+
+  @knots.swap_remove(color)
+}
+
+// Where an item would land if it were moved to this column, or none if it can't go there.
 pub fn Packing.landing(self, item: Item, color: Color, column: Int) -> Block? {
+  if @knot_against(item, color) is not none { return none }
   var bag = try @bag(color)
   bag.remove(item)
   bag.landing(item, column)
 }
 
-// Moves an item to a bag from wherever it is. Returns false if there's no room.
+// Moves an item to a bag from wherever it is. Returns false if there's no room, or a knot is in
+// the way.
 pub fn Packing.pack(edit self, item: Item, color: Color, column: Int) -> Bool {
   claim result or identical(self, old self)
   claim @hangings == old @hangings and @shopping == old @shopping
@@ -79,7 +122,7 @@ pub fn Packing.pack(edit self, item: Item, color: Color, column: Int) -> Bool {
     }
   }
 
-  if not @shopping.has(item) { return false }
+  if not @shopping.has(item) or @knot_against(item, color) is not none { return false }
   var bags = without(@bags, item)
   index = bags.find_where(bag => bag.color == color) else return false
   prove every other, bag in bags { (bag.color == color) == (other == index) }
@@ -88,10 +131,14 @@ pub fn Packing.pack(edit self, item: Item, color: Color, column: Int) -> Bool {
   true
 }
 
-pub fn Packing.unpack(edit self, item: Item) { @bags = without(@bags, item) }
+// Puts an item back in the trunk, unless it's in a tied bag.
+pub fn Packing.unpack(edit self, item: Item) {
+  if @knot_around(item) is none { @bags = without(@bags, item) }
+}
 
 // Puts all that's in a bag back in the trunk.
 pub fn Packing.tip_out(edit self, color: Color) {
+  require not @is_tied(color)
   claim @hangings == old @hangings and @bags.size == (old @bags).size
   claim every index, bag in old @bags {
     @bags[index] == if bag.color == color { Bag { color } } else { bag }

@@ -51,3 +51,34 @@ test "an empty bag stays in the car, even if it was hung" {
   trip = packing.walk([:path]) else panic("not ready")
   expect trip.frames[0].body.left.elbow.map(handle => handle.bag) == [:red, :blue]
 }
+
+test "nothing goes into a tied bag, comes out of it or moves in it, until it's untied" {
+  var packing = packed()
+  packing.tie(:red)
+  tied = copy packing
+  for (item, color) in [(soda, Color.red), (peach, Color.green), (peach, Color.red)] {
+    expect packing.knot_against(item, color) == :red and packing.landing(item, color, 2) is none
+    expect not packing.pack(item, color, 2)
+  }
+
+  packing.unpack(milk)
+  expect packing == tied
+  expect packing.pack(soda, :green, 0)
+  packing.untie(:red)
+  expect packing.pack(soda, :red, 2) and packing.pack(peach, :green, 0)
+}
+
+test "an empty bag can't be tied, and nor can one that the errand doesn't have" {
+  var packing = packed()
+  for color in [Color.green, Color.orange] { packing.tie(color) }
+
+  expect packing == packed()
+}
+
+test "the order of tying doesn't matter" {
+  var one = packed(), other = packed()
+  for color in [Color.red, Color.blue] { one.tie(color) }
+  for color in [Color.blue, Color.red, Color.blue] { other.tie(color) }
+
+  expect one == other and one != packed()
+}
