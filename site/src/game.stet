@@ -59,7 +59,7 @@ fn keep(next: Packing) {
   saved.keep_packing(@errand, next)
 }
 
-pub fn start_over() { change(it => it = @errand.unpacked()) }
+pub fn start_over() { change(it => it.start_over()) }
 
 // Returns false if there's no room.
 pub fn pack(item: Item, color: Color, column: Int) -> Bool {

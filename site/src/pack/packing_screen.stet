@@ -33,11 +33,7 @@ pub view PackingScreen() {
     <button class="ghost" disabled={not game.can_undo} on.click={game.take_back()}>
       <Icon name={icons.undo_2}/>"Undo"
     </button>
-    <button
-      class="ghost"
-      disabled={game.packing == game.errand.unpacked()}
-      on.click={game.start_over()}
-    >
+    <button class="ghost" disabled={not game.packing.can_start_over()} on.click={game.start_over()}>
       "Unpack"
     </button>
     <button

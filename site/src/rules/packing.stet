@@ -148,6 +148,24 @@ pub fn Packing.tip_out(edit self, color: Color) {
   @bags[index].contents.clear()
 }
 
+// Empties and takes down every bag that isn't tied.
+pub fn Packing.start_over(edit self) {
+  claim @hangings == (old @hangings).filter(hanging => @is_tied(hanging.bag))
+  claim every bag in @bags { bag.contents.is_empty() == not @is_tied(bag.color) }
+
+  for color in @bags.map(bag => bag.color) {
+    if not @is_tied(color) { @tip_out(color) }
+  }
+
+  @hangings = @hangings.filter(hanging => @is_tied(hanging.bag))
+}
+
+// Whether starting over would change anything.
+pub fn Packing.can_start_over(self) -> Bool {
+  @bags.any(bag => not @is_tied(bag.color) and not bag.contents.is_empty())
+    or @hangings.any(hanging => not @is_tied(hanging.bag))
+}
+
 fn without(take bags: List<Bag>, item: Item) -> List<Bag> {
   claim result.sum(bag => bag.count(item)) == 0
   claim every other: Item {

@@ -82,3 +82,22 @@ test "the order of tying doesn't matter" {
 
   expect one == other and one != packed()
 }
+
+test "starting over leaves the tied bags packed, and on their hooks in their order" {
+  var packing = packed()
+  for color in [Color.blue, Color.green, Color.red] { packing.hang(color, left_elbow) }
+  for color in [Color.red, Color.blue] { packing.tie(color) }
+
+  // Only the empty green bag is left to take down.
+  expect packing.can_start_over()
+  packing.start_over()
+  expect packing.bags == packed().bags and not packing.can_start_over()
+  expect packing.hangings.map(hanging => hanging.bag) == [:blue, :red]
+
+  packing.untie(:red)
+  packing.start_over()
+  expect packing.trunk() == [peach, milk] and packing.spot_of(:red) is none
+  packing.untie(:blue)
+  packing.start_over()
+  expect packing == Packing([peach, milk, soda], [:red, :blue, :green])
+}
