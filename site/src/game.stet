@@ -6,8 +6,8 @@ import ./rules/bagger
 import ./rules/body { Spot }
 import ./rules/errands { Errand }
 import ./rules/groceries { Item }
-import ./rules/hints
-import ./rules/packing { Hanging, Packing }
+import ./rules/hints { Hint }
+import ./rules/packing { Packing }
 import ./rules/shopper
 import ./saved
 
@@ -78,9 +78,9 @@ pub fn would_hint_cost_star() -> Bool {
   saved.can_lose_full_star(@errand) and not @packing.gets_home(@errand.route())
 }
 
-// Returns the bag that was packed and hung, or none if the packing already gets everything home.
-pub fn take_hint() -> Hanging? {
-  var hinted: Hanging? = none
+// Returns what the hint did, or none if the packing already gets everything home.
+pub fn take_hint() -> Hint? {
+  var hinted: Hint? = none
   change(it => if not it.gets_home(@errand.route()) { hinted = hints.give(edit it, @errand.way) })
   if hinted is not none { saved.keep_hint(@errand) }
   hinted

@@ -1,7 +1,12 @@
 // Leads any packing to an errand's way home, one bag at a time.
 import ./bag { Bag, Color, columns }
+import ./body { Spot }
 import ./groceries { Item, Kind }
-import ./packing { Hanging, Packing }
+import ./harms
+import ./packing { Packing }
+
+// The bag that a hint put right, where that now hangs, and the bags that had to be untied.
+pub data Hint { bag: Color, spot: Spot, untied: List<Color> }
 
 // Each thing's kind and leftmost column, in the order that they were dropped in.
 fn drops(bag: Bag) -> List<(Kind, Int)> {
@@ -28,8 +33,9 @@ spec fn count_wrong(packing: Packing, way: Packing) -> Int {
   packing.bags.count(bag => not is_right(bag, packing, way))
 }
 
-// Packs and hangs the first bag that isn't as the way has it, and returns where that now hangs.
-pub fn give(edit packing: Packing, way: Packing) -> Hanging {
+// Packs and hangs a bag that isn't as the way has it: the first of those that cost the fewest
+// knots.
+pub fn give(edit packing: Packing, way: Packing) -> Hint {
   // Each hint leaves fewer bags wrong, so there can't be more hints in a row than there are bags.
   claim count_wrong(packing, way) < count_wrong(old packing, way)
   claim packing.bag(result.bag) is some(bag) and is_right(bag, packing, way)
@@ -44,21 +50,25 @@ pub fn give(edit packing: Packing, way: Packing) -> Hanging {
     color == result.bag or packing.spot_of(color) == (old packing).spot_of(color)
   }
 
-  bag = packing.bags.first_where(bag => not is_right(bag, packing, way))
-    else panic("a packing that looks like the way needs no hint")
-  model = way.bag(bag.color) else panic("the way has every bag")
-  spot = way.spot_of(bag.color) else panic("the way hangs every bag")
-
-  // The bags that are packed right have only their own share of each kind, so the rest is enough.
-  lenders = packing.bags
-    .filter(other => other.color != bag.color and not is_packed_right(other, way))
-    .map(other => other.color)
-  prove every other in packing.bags {
-    not is_packed_right(other, way) or not lenders.has(other.color)
+  // A bag that's still tied has what it had. Every knot that went is named, and wasn't on a bag
+  // that was packed right.
+  claim harms.spares_bags(old packing, packing, packing.knots)
+  claim every color: Color {
+    (old packing).is_tied(color) == (packing.is_tied(color) or result.untied.has(color))
+      and not (packing.is_tied(color) and result.untied.has(color))
   }
 
-  packing.tip_out(bag.color)
-  fill(edit packing, model, lenders)
+  claim every bag in old packing.bags {
+    not (is_packed_right(bag, way) and result.untied.has(bag.color))
+  }
+
+  bag = packing.bags
+      .filter(bag => not is_right(bag, packing, way))
+      .min_by(bag => knots_lost(packing, bag, way))
+    else panic("a packing that looks like the way needs no hint")
+  spot = way.spot_of(bag.color) else panic("the way hangs every bag")
+  tied = Color.all.filter(color => packing.is_tied(color))
+  repack(edit packing, bag, way)
   packing.hang(bag.color, spot)
   prove every index, was in old packing.bags {
     if was.color == bag.color or is_right(was, old packing, way) {
@@ -66,7 +76,33 @@ pub fn give(edit packing: Packing, way: Packing) -> Hanging {
     }
   }
 
-  Hanging { bag: bag.color, spot }
+  Hint { bag: bag.color, spot, untied: tied.filter(color => not packing.is_tied(color)) }
+}
+
+fn knots_lost(packing: Packing, bag: Bag, way: Packing) -> Int {
+  var tried = copy packing
+  repack(edit tried, bag, way)
+  packing.knots.size - tried.knots.size
+}
+
+// Packs a bag as the way has it, and unties any bag before changing what's in it.
+fn repack(edit packing: Packing, bag: Bag, way: Packing) {
+  if packing.is_tied(bag.color) and is_packed_right(bag, way) { return }
+  model = way.bag(bag.color) else panic("the way has every bag")
+
+  // The bags that are packed right have only their own share of each kind, so the rest is enough.
+  // Those that are tied lend last.
+  lenders = packing.bags
+    .filter(other => other.color != bag.color and not is_packed_right(other, way))
+    .map(other => other.color)
+    .sorted_by(color => packing.is_tied(color))
+  prove every other in packing.bags {
+    not is_packed_right(other, way) or not lenders.has(other.color)
+  }
+
+  packing.untie(bag.color)
+  packing.tip_out(bag.color)
+  fill(edit packing, model, lenders)
 }
 
 // The bag of this color has gained these drops, and no other but a lender has changed.
@@ -107,6 +143,7 @@ fn fetch(edit packing: Packing, kind: Kind, color: Color, column: Int, lenders: 
     lenders.has(bag.color) or bag.contents.filter(packed => packed.item != item) == bag.contents
   }
 
+  if packing.knot_around(item) is some(lender) { packing.untie(lender) }
   if not packing.pack(item, color, column) { panic("what fits the way's bag fits this one") }
 }
 
@@ -119,8 +156,8 @@ fn find_spare(packing: Packing, kind: Kind, lenders: [Color]) -> Item {
     or every item in packing.shopping { item.kind != kind or packing.is_packed(item) }
 
   if packing.trunk().first_where(item => item.kind == kind) is some(item) { return item }
-  for bag in packing.bags {
-    if lenders.has(bag.color)
+  for lender in lenders {
+    if packing.bag(lender) is some(bag)
         and bag.contents.first_where(packed => packed.item.kind == kind) is some(packed) {
       return packed.item
     }

@@ -30,6 +30,45 @@ fn count_of(kind: Kind, items: [Item]) -> Int { items.count(item => item.kind ==
 
 fn items_in(packing: Packing, color: Color) -> List<Item> { packing.bag(color)?.items() else [] }
 
+// Whether a bag can be packed as the way has it, from what isn't behind a knot.
+fn needs_no_untying(packing: Packing, color: Color, way: Packing) -> Bool {
+  if packing.is_tied(color) { return picture(packing, color) == picture(way, color) }
+  Kind.all.all(kind => lack(packing, color, kind, way) <= 0)
+}
+
+// How many of a kind a bag would have to take from other bags that are tied.
+fn lack(packing: Packing, color: Color, kind: Kind, way: Packing) -> Int {
+  open = packing.bags.filter(
+    bag => bag.color == color
+      or (not packing.is_tied(bag.color) and picture(packing, bag.color) != picture(way, bag.color))
+  )
+  at_hand = packing.trunk() + open.flat_map(bag => bag.items())
+  count_of(kind, items_in(way, color)) - count_of(kind, at_hand)
+}
+
+fn expect_knots_respected(before: Packing, hinted: Hint, after: Packing, way: Packing) {
+  colors = before.bags.map(bag => bag.color)
+  for color in colors {
+    is_changed = after.bag(color) != before.bag(color)
+    expect hinted.untied.has(color) == (before.is_tied(color) and is_changed)
+    expect after.is_tied(color) == (before.is_tied(color) and not is_changed)
+  }
+
+  // If any hint can be given without untying, it's the first of those.
+  wrong = colors.filter(color => not right_bags(before, way).has(color))
+  if wrong.first_where(color => needs_no_untying(before, color, way)) is some(color) {
+    expect hinted.bag == color and hinted.untied.is_empty()
+  }
+
+  lenders = hinted.untied.filter(color => color != hinted.bag)
+  for kind in Kind.all {
+    taken = lenders.sum(
+      color => count_of(kind, items_in(before, color)) - count_of(kind, items_in(after, color))
+    )
+    expect taken == max(0, lack(before, hinted.bag, kind, way))
+  }
+}
+
 // Gives one hint, and checks it against the ticket's words.
 fn checked_hint(before: Packing, way: Packing) -> Packing {
   var after = copy before
@@ -50,6 +89,7 @@ fn checked_hint(before: Packing, way: Packing) -> Packing {
       == max(0, at_hand - count_of(kind, items_in(way, hinted.bag)))
   }
 
+  expect_knots_respected(before, hinted, after, way)
   after
 }
 
@@ -62,7 +102,7 @@ pub fn expect_hints_lead_home(take packing: Packing, errand: Errand) {
   expect packing.walk(errand.route())?.items(:delivered) == errand.shopping()
 }
 
-// Empty bags, shoved ones or the way itself, after some moves at random.
+// Empty bags, shoved ones or the way itself, after some moves at random. Half have knots.
 pub fn drawn_packing(edit rng: random.Rng, errand: Errand) -> Packing {
   var packing = if rng.chance(0.5) { errand.way } else { errand.unpacked() }
   if rng.chance(0.3) { bagger.finish(edit packing) }
@@ -74,6 +114,12 @@ pub fn drawn_packing(edit rng: random.Rng, errand: Errand) -> Packing {
       1 => packing.take_down(color)
       2 | 3 => packing.hang(color, spots[rng.below(spots.size)])
       else => _ = packing.pack(item, color, rng.below(columns))
+    }
+  }
+
+  if rng.chance(0.5) {
+    for color in Color.all {
+      if rng.chance(0.6) { packing.tie(color) }
     }
   }
 
@@ -109,4 +155,39 @@ test "a hint takes the trunk's can before one in a bag, and puts back what doesn
   expect give(edit packing, errand.way).bag == :red
   expect items_in(packing, :green) == [can] and items_in(packing, :red).has(other_can)
   expect packing.trunk().has(milk)
+}
+
+test "a hint passes over a tied bag while it can, and then unties it" {
+  errand = Classic.few_things.errand()
+  var packing = errand.unpacked()
+
+  // The way has the cheese in the red bag, but on the left.
+  expect packing.pack(errand.shopping()[8], :red, 2)
+  packing.tie(:red)
+  first = give(edit packing, errand.way)
+  expect first.bag == :blue and first.untied.is_empty() and packing.is_tied(:red)
+  second = give(edit packing, errand.way)
+  expect second.bag == :red and second.untied == [:red] and packing.gets_home(errand.route())
+}
+
+test "a tied bag that's packed right is hung with its knot" {
+  errand = Classic.few_things.errand()
+  var packing = copy errand.way
+  packing.tie(:red)
+  packing.take_down(:red)
+  expect give(edit packing, errand.way).untied.is_empty()
+  expect packing.is_tied(:red) and packing.gets_home(errand.route())
+}
+
+test "of two hints that both need untying, the one that unties less is given" {
+  errand = Classic.few_things.errand()
+  var packing = errand.unpacked()
+
+  // Both cans belong in the red bag, so it would cost both knots, and the blue bag only its own.
+  expect packing.pack(errand.shopping()[2], :red, 1)
+    and packing.pack(errand.shopping()[7], :blue, 0)
+  for color in [Color.red, Color.blue] { packing.tie(color) }
+
+  hinted = give(edit packing, errand.way)
+  expect hinted.bag == :blue and hinted.untied == [:blue] and packing.is_tied(:red)
 }
