@@ -72,6 +72,7 @@ button.primary { min-height: 44px; border: var(--outline); box-shadow: 0 3px 0 v
 .weave { stroke: var(--cloth); stroke-dasharray: 2 6; opacity: 0.35 }
 .strap { stroke: var(--cloth); stroke-width: 7 }
 .strap.thin { stroke-width: 4.5 }
+.knot { fill: var(--cloth) }
 .ring { fill: #fff04d; stroke: #fff04d; stroke-width: 5; animation: throb 0.6s infinite alternate }
 @keyframes throb { to { stroke-width: 11 } }
 

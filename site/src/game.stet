@@ -61,7 +61,7 @@ fn keep(next: Packing) {
 
 pub fn start_over() { change(it => it.start_over()) }
 
-// Returns false if there's no room.
+// Returns false if there's no room, or a knot is in the way.
 pub fn pack(item: Item, color: Color, column: Int) -> Bool {
   var fits = false
   change(it => fits = it.pack(item, color, column))
@@ -71,6 +71,8 @@ pub fn pack(item: Item, color: Color, column: Int) -> Bool {
 pub fn unpack(item: Item) { change(it => it.unpack(item)) }
 pub fn hang(color: Color, spot: Spot) { change(it => it.hang(color, spot)) }
 pub fn take_down(color: Color) { change(it => it.take_down(color)) }
+pub fn tie(color: Color) { change(it => it.tie(color)) }
+pub fn untie(color: Color) { change(it => it.untie(color)) }
 pub fn call_bagger() { change(it => bagger.finish(edit it)) }
 
 pub fn would_hint_cost_star() -> Bool {

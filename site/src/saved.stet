@@ -35,7 +35,11 @@ pub fn latest_errand() -> Errand {
 
 fn record_of(errand: Errand) -> Record { @progress.value.records.get(errand.name()) else Record {} }
 
-pub fn packing_for(errand: Errand) -> Packing { plan.replay(errand, record_of(errand).moves) }
+pub fn packing_for(errand: Errand) -> Packing {
+  record = record_of(errand)
+  plan.replay(errand, record.moves, record.knots)
+}
+
 pub fn best(errand: Errand) -> Int? { record_of(errand).best }
 pub fn star(errand: Errand) -> Star? { record_of(errand).star(errand.shopping().size) }
 
@@ -51,9 +55,11 @@ pub fn keep_errand(errand: Errand) {
 }
 
 pub fn keep_packing(errand: Errand, packing: Packing) {
-  @progress.change(
-    it => it.records.get_or_insert(errand.name(), Record {}).moves = plan.moves_of(packing)
-  )
+  @progress.change(it => {
+    edit record = it.records.get_or_insert(errand.name(), Record {})
+    record.moves = plan.moves_of(packing)
+    record.knots = packing.knots.keys()
+  })
 }
 
 pub fn keep_score(errand: Errand, delivered: Int) {

@@ -34,8 +34,17 @@ pub view Cloth() {
   <path class="weave" d="M-20 4V120M20 4V120M-61 40H61M-61 80H61"/>
 }
 
+// A cord across a bag's mouth, and its bow.
+pub view Knot() {
+  <g class="knot">
+    <path d="M-67-4H67V3H-67Z"/>
+    <path d="M0 0L-13 12L-7 14ZM0 0L13 12L7 14ZM0 0C-34-26-36 12 0 0C36 12 34-26 0 0Z"/>
+    <circle r="5.5"/>
+  </g>
+}
+
 // A bag that's drawn from the top of its handle, with its mouth at `drop`.
-pub view Tote(color: Color, contents: [Piece], drop: Point, ringed: [Item] = []) {
+pub view Tote(color: Color, contents: [Piece], drop: Point, ringed: [Item] = [], is_tied: Bool = false) {
   <g class="tote bag-{color.name}">
     <path
       class="strap thin"
@@ -46,6 +55,7 @@ pub view Tote(color: Color, contents: [Piece], drop: Point, ringed: [Item] = [])
       for piece in contents key piece.item.id {
         <Content piece={piece} is_ringed={ringed.has(piece.item)}/>
       }
+      if is_tied { <Knot/> }
     </g>
   </g>
 }

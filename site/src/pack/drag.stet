@@ -105,6 +105,7 @@ pub view Dragged() {
               color={color}
               contents={game.packing.bag(color).map(pieces) else []}
               drop={point(0.0, 50.0)}
+              is_tied={game.packing.is_tied(color)}
             />
           </svg>
         }

@@ -1,9 +1,26 @@
 .shelf { display: flex; justify-content: center; gap: 4px 10px }
-.open-bag { flex: 0 1 190px; min-width: 0 }
+.open-bag { position: relative; flex: 0 1 190px; min-width: 0 }
 svg { display: block; width: 100%; overflow: visible }
 p { margin: 4px 0 0; font-size: 13px; line-height: 1.25; text-align: center }
 small { display: block; color: var(--soft-ink); font-size: 12px }
 text { fill: var(--ink); stroke: none; font-size: 15px; font-weight: 700; text-anchor: middle }
+
+/* A laptop has no height to spare, so this is a tag on the handle. */
+.tie {
+  position: absolute;
+  top: 0;
+  right: 0;
+  width: 40px;
+  height: 26px;
+  min-height: 0;
+  padding: 0;
+  border: 2px solid var(--cloth);
+  border-radius: 8px;
+  background: #fff;
+  font-size: 12px;
+  font-weight: 700;
+}
+.tied { position: absolute; top: 0; pointer-events: none }
 
 .sack { position: relative; container-type: inline-size }
 
@@ -35,6 +52,12 @@ text { fill: var(--ink); stroke: none; font-size: 15px; font-weight: 700; text-a
 @media (min-width: 1200px) {
   .shelf { flex: 1 0 170px; align-items: center; container-type: size }
   .open-bag { flex-basis: min(190px, (100cqh - 36px) * 140 / 170) }
+}
+
+/* Here six bags in a row are so narrow that the tag would hide the handle. */
+@media (600px < width < 1200px) {
+  .open-bag { padding-bottom: 30px }
+  .tie { inset: auto calc(50% - 20px) 0 auto }
 }
 
 @media (max-width: 600px) {

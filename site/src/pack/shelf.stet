@@ -1,6 +1,6 @@
 // The open bags, where the packing is done.
 import ../art/grocery { GroceryIcon }
-import ../art/tote { Cloth }
+import ../art/tote { Cloth, Knot }
 import ../game
 import ../rules/bag { Bag, Color, columns, levels_per_row, rows }
 import ../rules/groceries { Item }
@@ -18,6 +18,8 @@ pub view Shelf() {
 }
 
 view OpenBag(bag: Bag) {
+  live is_tied = game.packing.is_tied(bag.color)
+
   <div id="bag-{bag.color.name}" class="open-bag bag-{bag.color.name}">
     <Pickable
       thing={:bag(bag.color)}
@@ -26,9 +28,10 @@ view OpenBag(bag: Bag) {
     >
       <svg class="ink" viewBox="-70 -44 140 44" aria-hidden="true">
         <path class="strap" d="M-38 2C-38-52 38-52 38 2"/>
-        if hand.held_item is none { <text y="-11">"Lift"</text> }
+        if hand.held_item is none { <text y={if @is_tied { -16 } else { -11 }}>"Lift"</text> }
       </svg>
     </Pickable>
+    <TieButton bag={bag} is_tied={@is_tied}/>
     <div class="sack">
       <svg class="ink" viewBox="-70 0 140 126" aria-hidden="true"><Cloth/></svg>
       <div class="inside">
@@ -38,12 +41,28 @@ view OpenBag(bag: Bag) {
         }
         if hand.held_item is some(item) { <Columns item={item} color={bag.color}/> }
       </div>
+      if @is_tied { <svg class="ink tied" viewBox="-70 0 140 126" aria-hidden="true"><Knot/></svg> }
     </div>
     <p>
       <b>"{capitalized(bag.color.name)}, {kilos(bag.grams())}"</b>
       <small>{whereabouts(bag.color)}</small>
     </p>
   </div>
+}
+
+// It's the same button either way, so it keeps the focus. Tab skips it while something is held.
+view TieButton(bag: Bag, is_tied: Bool) {
+  live verb = if is_tied { "Untie" } else { "Tie" }
+
+  <button
+    class="tie"
+    tabindex={if hand.held is none { 0 } else { -1 }}
+    disabled={bag.contents.is_empty()}
+    aria-label="{@verb} the {bag.color.name} bag"
+    on.click={if is_tied { game.untie(bag.color) } else { game.tie(bag.color) }}
+  >
+    {@verb}
+  </button>
 }
 
 fn whereabouts(color: Color) -> Text {

@@ -1,5 +1,5 @@
-// A packing as it's saved, which is the moves that make it. Replaying those through the rules means
-// that no saved text, however it was written, can give a packing that breaks them.
+// A packing as it's saved, which is the moves that make it and its knots. Replaying those through
+// the rules means that no saved text, however it was written, can give a packing that breaks them.
 import json { Json }
 
 import ./arm { Hook }
@@ -19,8 +19,8 @@ pub fn moves_of(packing: Packing) -> List<Move> {
     + packing.hangings.map(hanging => Move.hang(hanging.bag, hanging.spot.side, hanging.spot.hook))
 }
 
-// A move that the rules refuse is skipped, which leaves its item in the trunk.
-pub fn replay(errand: Errand, moves: [Move]) -> Packing {
+// A move that the rules refuse is skipped, which leaves its item in the trunk. So is such a knot.
+pub fn replay(errand: Errand, moves: [Move], knots: [Color]) -> Packing {
   var packing = errand.unpacked()
   for move in moves {
     match move {
@@ -32,6 +32,8 @@ pub fn replay(errand: Errand, moves: [Move]) -> Packing {
       }
     }
   }
+
+  for color in knots { packing.tie(color) }
 
   packing
 }

@@ -1,6 +1,7 @@
 // What the game remembers of one errand.
 import json { Json }
 
+import ./bag { Color }
 import ./plan { Move }
 
 pub table Star | label: Str         | symbol: Str {
@@ -8,9 +9,10 @@ pub table Star | label: Str         | symbol: Str {
   hollow       | "Done with hints"  | "☆"
 }
 
-// `best` is the most items that any trip has delivered. `is_hinted` says that a hint was taken
+// `knots` has the bags that are tied once the moves are made. As a move, a knot would make the whole
+// save unreadable to a tab that still runs an older version. `best` is the most items that any trip has delivered. `is_hinted` says that a hint was taken
 // before the first perfect trip.
-pub data Record { moves: List<Move> = [], best: Int? = none, is_hinted: Bool = false }
+pub data Record { moves: List<Move> = [], best: Int? = none, is_hinted: Bool = false, knots: List<Color> = [] }
 pub Record is Json
 
 // `bought` is how many things the errand has.
@@ -25,6 +27,7 @@ pub fn Record.can_lose_full_star(self, bought: Int) -> Bool {
 pub fn Record.note_hint(edit self, bought: Int) {
   // A hint takes away no star, score or packing, and no full star can be earned after it.
   claim @star(bought) == (old self).star(bought) and @best == old @best and @moves == old @moves
+  claim @knots == old @knots
   claim @is_hinted == ((old self).star(bought) != :full)
 
   if @star(bought) is none { @is_hinted = true }

@@ -1,0 +1,145 @@
+// Tying bags on the page.
+import test_tabs { BrowserTab, css, open_blank_tab, open_tab }
+
+import ../playing { choose, eggs, stars, stow }
+
+with test_tabs
+
+fn bags(tab: BrowserTab) -> List<Text> { tab.texts(css(".open-bag b, .open-bag small")) }
+
+// The bags that show a knot. Just those offer Untie.
+fn tied(tab: BrowserTab) -> List<Text> {
+  colors: List<Text> = ["red", "blue", "green", "yellow", "purple", "orange"]
+  knotted = colors.filter(color => tab.count(css("#bag-{color} .knot")) == 1)
+  expect colors.filter(color => tab.texts(css("#bag-{color} .tie")) == ["Untie"]) == knotted
+  knotted
+}
+
+fn tie(tab: BrowserTab, colors: [Str]) {
+  for color in colors { tab.click("Tie the {color} bag") }
+}
+
+test "tying and untying are each one step of Undo, and an empty bag can't be tied" {
+  tab = open_tab("/")
+  expect tab.is_disabled("Tie the red bag") and tab.is_disabled("Tie the blue bag")
+  stow(tab, [eggs], "Red bag, left")
+  tie(tab, ["red"])
+  expect tied(tab) == ["red"] and tab.is_visible(css("#stowed-{eggs}"))
+  tab.click("Untie the red bag")
+  expect tied(tab) == []
+  tab.click("Undo")
+  expect tied(tab) == ["red"]
+  tab.click("Undo")
+  expect tied(tab) == [] and tab.is_visible("Red, 0.6 kg")
+}
+
+test "the bagger passes over a tied bag, but hangs it" {
+  tab = open_tab("/")
+  stow(tab, [eggs], "Red bag, left")
+  tie(tab, ["red"])
+  tab.click("Shove it all in")
+  expect bags(tab) == ["Red, 0.6 kg", "left finger", "Blue, 2.5 kg", "right finger"]
+  expect tied(tab) == ["red"] and tab.is_visible("3 TO PACK")
+  expect tab.has_text(
+    css(".toast"),
+    "There's no room left for the potatoes, the can and the cheese. Move something.",
+  )
+  for label in ["Untie the red bag", "Shove it all in"] { tab.click(label) }
+
+  expect tab.is_visible("Red, 3.65 kg") and tab.is_visible("ALL PACKED")
+}
+
+test "Unpack leaves the tied bags on their hooks, and one Undo brings back the rest" {
+  set_time_limit(120s)
+  tab = open_tab("/")
+  for label in ["6 The big shop", "Shove it all in"] { tab.click(label) }
+
+  tie(tab, ["green", "red"])
+  for color in ["red", "blue"] { playing.hang(tab, color, "left elbow") }
+
+  before = tab.screen()
+  tab.click("Unpack")
+  expect bags(tab) == [
+    "Red, 4 kg", "left elbow, outer", "Blue, 0 kg", "not hung", "Green, 2.7 kg", "left elbow",
+    "Yellow, 0 kg", "not hung", "Purple, 0 kg", "not hung", "Orange, 0 kg", "not hung",
+  ]
+  expect tied(tab) == ["red", "green"] and tab.count(css("#porter .knot")) == 2
+  expect tab.is_visible("17 TO PACK") and tab.is_disabled("Unpack")
+  tab.click("Undo")
+  expect tab.screen() == before
+
+  for label in ["Lift the red bag", "Back in the car"] { tab.click(label) }
+
+  expect bags(tab)[..2] == ["Red, 4 kg", "not hung"] and tied(tab) == ["red", "green"]
+}
+
+test "every tab shows an errand's knots, and no other errand has them" {
+  set_time_limit(120s)
+  (tab, other) = (open_tab("/?errand=medium-42"), open_tab("/?errand=medium-42"))
+  tab.click("Shove it all in")
+  blue = tab.texts(css("#bag-blue b"))
+  tie(tab, ["blue"])
+  expect tied(other) == ["blue"]
+  other.click("Unpack")
+  for each_tab in [tab, other] {
+    expect each_tab.texts(css(".open-bag b")).filter(text => not text.ends_with(" 0 kg")) == blue
+  }
+
+  choose(tab, "Medium", "43")
+  expect playing.title(tab) == "Medium errand 43" and tied(tab) == []
+  tab.click("1 Just a few things")
+  expect tied(tab) == [] and tied(other) == ["blue"]
+}
+
+test "what was saved before there were knots is all kept, with nothing tied" {
+  tab = open_tab("/")
+  tab.store(
+    :local,
+    "progress",
+    `{"latest":"peach_season","latest_fresh":"","records":{"few_things":{"moves":[],"best":9,"is_hinted":true},"peach_season":{"moves":[{"pack":[1,"blue",2]},{"hang":["blue","left","elbow"]}],"best":11,"is_hinted":false}},"is_muted":false}`,
+  )
+  tab.reload()
+  expect tab.is_visible("Best: 11 of 17") and stars(tab) == ["☆ Done with hints"]
+  expect bags(tab)[2..4] == ["Blue, 1 kg", "left elbow"] and tied(tab) == []
+  tie(tab, ["blue"])
+  tab.reload()
+  expect tied(tab) == ["blue"] and tab.is_visible("Best: 11 of 17")
+}
+
+test "a phone ties and unties each bag by touch" {
+  set_time_limit(120s)
+  tab = open_blank_tab()
+  tab.add_touch_screen()
+  tab.resize(390, 700)
+  tab.visit("/")
+  for label in ["6 The big shop", "Shove it all in"] { tab.tap(label) }
+  for color in ["red", "blue", "green", "yellow", "purple", "orange"] {
+    tab.tap("Tie the {color} bag")
+    expect tied(tab) == [color] and not tab.overflows_horizontally(css("html"))
+    tab.tap("Untie the {color} bag")
+    expect tied(tab) == []
+  }
+}
+
+test "the keyboard alone ties and unties" {
+  tab = open_tab("/")
+  tab.press_in("Shove it all in", "enter")
+  tab.focus("Lift the red bag")
+  for key in ["tab", "enter"] { tab.press(key) }
+
+  expect tied(tab) == ["red"] and tab.is_focused("Untie the red bag")
+  tab.press("enter")
+  expect tied(tab) == []
+}
+
+test "a bag's Tie leaves the middle of its handle free, however narrow the bag" {
+  set_time_limit(120s)
+  tab = open_tab("/")
+  tab.click("6 The big shop")
+  for width in [320, 600, 601, 901, 1199, 1200] {
+    tab.resize(width, 625)
+    (handle, tag) = (tab.bounding_box("Lift the red bag"), tab.bounding_box("Tie the red bag"))
+    expect tag.x > handle.x + handle.width / 2.0 or not tag.overlaps(handle)
+    expect not tab.bounding_boxes(css("#bag-red .sack, #bag-red p")).any(box => box.overlaps(tag))
+  }
+}
