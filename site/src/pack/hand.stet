@@ -14,10 +14,17 @@ pub var complaint: Text? = none
 
 pub live held_item: Item? = if @held is some(:item(item)) { item } else { none }
 
+// What's in a tied bag can't be picked up.
 pub fn pick_up(thing: Thing) {
   let_go()
-  @held = thing
+  if thing is :item(item) and game.packing.knot_around(item) is some(color) {
+    @complaint = about_knot(color)
+  } else {
+    @held = thing
+  }
 }
+
+fn about_knot(color: Color) -> Text { "The {color.name} bag is tied." }
 
 // Empties the hand, but leaves any complaint to be read.
 pub fn give_up() {
@@ -35,12 +42,13 @@ pub fn aim_at(target: Target?) { @aim = target }
 // A wide thing that's aimed at the last column moves over until it's inside the bag.
 pub fn left_column(item: Item, column: Int) -> Int { min(column, columns - item.kind.width) }
 
-// If there's no room, the thing stays in the hand.
+// If the bag is tied or has no room, the thing stays in the hand.
 pub fn put(target: Target) {
   match (@held, target) {
     (some(:item(item)), :column(color, column)) => {
       if not game.pack(item, color, left_column(item, column)) {
-        @complaint = "There's no room for the {item.kind.label} there."
+        @complaint = game.packing.knot_against(item, color).map(about_knot)
+          else "There's no room for the {item.kind.label} there."
         return
       }
     }
@@ -58,6 +66,7 @@ pub fn put(target: Target) {
 pub fn click_thing(thing: Thing, event: PointerEvent) {
   if @held == thing { return let_go() }
   pick_up(thing)
+  if @held is none { return }
 
   // On a narrow screen, the walker is below the bags.
   if thing is :bag(_) and Window.matches_media("(max-width: 900px)") {

@@ -3,7 +3,9 @@ import icons { Icon }
 import widgets/dialog
 
 import ../game
+import ../rules/hints { Hint }
 import ../rules/packing { Packing }
+import ../rules/words
 import ./hand
 
 // What the last press said, with the packing that it's true of.
@@ -39,9 +41,14 @@ action ask() {
   }
 
   text = match game.take_hint() {
-    some(hung) => "Hint: the {hung.bag.name} bag is packed, and hangs on the {hung.spot.label()}."
+    some(hint) => describe(hint)
     none => "This packing already gets everything home. Press Go!"
   }
 
   @said = (game.packing, text)
+}
+
+fn describe(hint: Hint) -> Text {
+  done = "Hint: the {hint.bag.name} bag is packed, and hangs on the {hint.spot.label()}."
+  if hint.untied.is_empty() { done } else { "{done} That meant untying {words.bags(hint.untied)}." }
 }

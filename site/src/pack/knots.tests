@@ -1,7 +1,7 @@
 // Tying bags on the page.
 import test_tabs { BrowserTab, css, open_blank_tab, open_tab }
 
-import ../playing { choose, eggs, stars, stow }
+import ../playing { choose, eggs, milk, peach, stars, stow }
 
 with test_tabs
 
@@ -31,6 +31,96 @@ test "tying and untying are each one step of Undo, and an empty bag can't be tie
   expect tied(tab) == ["red"]
   tab.click("Undo")
   expect tied(tab) == [] and tab.is_visible("Red, 0.6 kg")
+}
+
+test "each try to put something in a tied bag or move what's in it is refused, with nothing to undo" {
+  set_time_limit(120s)
+  tab = open_tab("/")
+  stow(tab, [eggs], "Red bag, left")
+  tie(tab, ["red"])
+  for attempt in 0..6 {
+    expect tab.count(css(".complaint")) == 0
+    match attempt {
+      0 => tab.drag(css("#loose-{peach}"), css("#bag-red"))
+      1 => stow(tab, [peach], "Red bag, right")
+      2 => tab.drag(css("#stowed-{eggs}"), css(".trunk"))
+      3 => tab.drag(css("#stowed-{eggs}"), css("#bag-blue"))
+      4 => {
+        tab.hover(css("#stowed-{eggs}"))
+        tab.pointer_down()
+        inside = tab.bounding_box(css("#bag-red .inside"))
+        for share in [0.6, 0.85] {
+          tab.point_at(css("#bag-red .inside"), inside.width * share, inside.height * 0.85)
+        }
+
+        tab.pointer_up()
+      }
+      else => tab.press_in(css("#stowed-{eggs}"), "enter")
+    }
+
+    expect tab.texts(css(".hint")) == ["The red bag is tied."]
+    expect tab.is_visible("Red, 0.6 kg") and tab.is_visible("8 TO PACK")
+    expect tab.is_disabled("Unpack") and tab.count(css(".dragged, .preview")) == 0
+
+    // This clears the complaint, so that the next try has to make its own.
+    for _ in 0..2 { tab.click(css("#loose-{milk}")) }
+  }
+
+  tab.click("Undo")
+  expect tied(tab) == [] and tab.is_visible("Red, 0.6 kg")
+  tab.click("Undo")
+  expect tab.is_visible("9 TO PACK") and tab.is_disabled("Undo")
+}
+
+test "a tied bag says that it's tied even if it has no room, and the thing can go elsewhere" {
+  tab = open_tab("/")
+  tab.click("Shove it all in")
+  tie(tab, ["blue"])
+  tab.click(css("#stowed-{eggs}"))
+  expect tab.count(css("#bag-blue .column.full")) == 3
+  tab.click("Blue bag, left")
+  expect tab.texts(css(".hint")) == ["The blue bag is tied."]
+  tab.click("Back in the trunk")
+  expect tab.is_visible("1 TO PACK")
+}
+
+test "a tab that slept through a knot can't get past it" {
+  set_time_limit(120s)
+  (asleep, other) = (open_tab("/"), open_tab("/", browser: "other"))
+  for tab in [asleep, other] { stow(tab, [eggs], "Red bag, left") }
+
+  tie(other, ["red"])
+  asleep.store(:local, "progress", other.stored(:local, "progress"), is_heard: false)
+  match each(0..3) {
+    0 => stow(asleep, [peach], "Red bag, right")
+    1 => for label in [css("#stowed-{eggs}"), "Back in the trunk"] { asleep.click(label) }
+    else => asleep.click("Unpack")
+  }
+
+  expect tied(asleep) == ["red"] and asleep.is_visible("Red, 0.6 kg")
+}
+
+test "a hint says which bags it had to untie, and one Undo ties them again" {
+  set_time_limit(120s)
+  tab = open_tab("/")
+  tab.click("Shove it all in")
+  tie(tab, ["red", "blue"])
+  before = bags(tab)
+  for label in ["Hint", "Take the hint"] { tab.click(label) }
+
+  expect tab.texts(css(".hint")) == [
+    "Hint: the red bag is packed, and hangs on the right elbow. That meant untying the red and blue bags.",
+  ]
+  expect tied(tab) == []
+  tab.click("Undo")
+  expect tied(tab) == ["red", "blue"] and bags(tab) == before
+
+  // A bag that a hint has put right keeps its knot.
+  tab.click("Hint")
+  tie(tab, ["red"])
+  tab.click("Hint")
+  expect tab.texts(css(".hint")) == ["Hint: the blue bag is packed, and hangs on the left finger."]
+  expect tied(tab) == ["red"]
 }
 
 test "the bagger passes over a tied bag, but hangs it" {
