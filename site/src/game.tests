@@ -9,7 +9,22 @@ import ./rules/words { capitalized, kilos }
 
 with test_tabs
 
-type Chore = pack | hang | shove | unpack | undo
+type Chore = pack | hang | shove | unpack | tie | undo
+
+// What Unpack should leave, built up from empty bags.
+fn only_tied(latest: Packing) -> Packing {
+  var kept = Packing(latest.shopping, latest.bags.map(bag => bag.color))
+  for bag in latest.bags.filter(bag => latest.is_tied(bag.color)) {
+    for packed in bag.contents { expect kept.pack(packed.item, bag.color, packed.column) }
+    kept.tie(bag.color)
+  }
+
+  for hanging in latest.hangings {
+    if latest.is_tied(hanging.bag) { kept.hang(hanging.bag, hanging.spot) }
+  }
+
+  kept
+}
 
 // Does the chore on the page, unless it can't be done, and returns the packing that it should give.
 fn do_chore(tab: BrowserTab, chore: Chore, take latest: Packing, edit rng: random.Rng) -> Packing {
@@ -32,7 +47,14 @@ fn do_chore(tab: BrowserTab, chore: Chore, take latest: Packing, edit rng: rando
     }
     :unpack => if tab.is_enabled("Unpack") {
       tab.click("Unpack")
-      return Packing(latest.shopping, latest.bags.map(bag => bag.color))
+      return only_tied(latest)
+    }
+    :tie => if latest.is_tied(color) {
+      tab.click("Untie the {color.name} bag")
+      latest.untie(color)
+    } else if tab.is_enabled("Tie the {color.name} bag") {
+      tab.click("Tie the {color.name} bag")
+      latest.tie(color)
     }
     :undo => panic("what Undo gives depends on the tab")
   }
@@ -45,6 +67,9 @@ fn expect_shown(tab: BrowserTab, latest: Packing) {
     == latest.bags.map(bag => "{capitalized(bag.color.name)}, {kilos(bag.grams())}")
   expect tab.texts(css(".open-bag small")).map(label => label.replace(", outer", ""))
     == latest.bags.map(bag => latest.spot_of(bag.color)?.label() else "not hung")
+  expect tab.texts(css(".tie")).map(label => label == "Untie")
+    == latest.bags.map(bag => latest.is_tied(bag.color))
+  expect tab.is_enabled("Unpack") == (only_tied(latest) != latest)
 }
 
 // A change that one tab made.
@@ -55,11 +80,11 @@ fn is_on_top(changes: [Change], latest: Packing) -> Bool { changes.last()?.after
 
 test "every tab shows and changes the one latest packing, and undoes only its own work" {
   set_time_limit(180s)
-  var rng = random.new(each(1, 2))
+  var rng = random.new(each(1, 2, 3, 4))
   tabs = [open_tab("/"), open_tab("/")]
   var latest = Classic.few_things.errand().unpacked()
   var made: List<List<Change>> = [[], []]
-  for _ in 0..30 {
+  for _ in 0..36 {
     (turn, chore) = (rng.below(2), Chore.all[rng.below(Chore.all.size)])
     edit changes = made[turn]
     if chore != :undo {

@@ -163,6 +163,45 @@ test "Unpack leaves the tied bags on their hooks, and one Undo brings back the r
   expect bags(tab)[..2] == ["Red, 4 kg", "not hung"] and tied(tab) == ["red", "green"]
 }
 
+test "knots change neither the receipt nor the replay, and outlast the walk and a reload" {
+  set_time_limit(120s)
+  all: List<Str> = ["red", "blue", "green", "yellow", "purple", "orange"]
+  (plain, tab) = (open_tab("/", browser: "other"), open_tab("/"))
+  for each_tab in [plain, tab] {
+    for label in ["6 The big shop", "Shove it all in"] { each_tab.click(label) }
+  }
+
+  tie(tab, all)
+  for each_tab in [plain, tab] {
+    for label in ["Go!", "Skip"] { each_tab.click(label) }
+
+    expect each_tab.texts(css(".receipt h3")) == ["Delivered 13", "Crushed 6", "Dropped 6"]
+    each_tab.click("What went wrong?")
+  }
+
+  expect tab.count(css(".trail li")) > 1 and tab.count(css(".knot")) == 0
+  expect tab.texts(css(".trail li")) == plain.texts(css(".trail li"))
+  tab.click("Repack")
+  expect tied(tab).size == 6
+  tab.reload()
+  expect tied(tab).size == 6
+}
+
+test "the replay's lesson stays up while bags are tied and untied" {
+  set_time_limit(120s)
+  tab = open_tab("/")
+  tab.click("Shove it all in")
+  tie(tab, ["red"])
+  for label in ["Go!", "Skip", "What went wrong?", "Repack"] { tab.click(label) }
+  for label in ["Tie the blue bag", "Untie the red bag"] {
+    tab.click(label)
+    expect tab.has_text(css(".hint"), "Last time:")
+  }
+
+  tab.click("Unpack")
+  expect not tab.has_text(css(".hint"), "Last time:")
+}
+
 test "every tab shows an errand's knots, and no other errand has them" {
   set_time_limit(120s)
   (tab, other) = (open_tab("/?errand=medium-42"), open_tab("/?errand=medium-42"))

@@ -302,4 +302,9 @@ pub fn Packing.walk(self, route: [Ground]) -> Trip? {
   trip
 }
 
+// Whether two packings differ in nothing but their knots.
+pub fn Packing.is_same_load(self, other: Packing) -> Bool {
+  @shopping == other.shopping and @bags == other.bags and @hangings == other.hangings
+}
+
 pub fn Packing.gets_home(self, route: [Ground]) -> Bool { @walk(route)?.is_perfect() == true }

@@ -19,12 +19,12 @@ pub var is_rewinding = false
 // The packing that's being carried. Another tab may have changed the saved one since.
 var carried: Packing? = none
 
-// The choice that the last replay blamed, with the packing that it's true of.
+// The choice that the last replay blamed, with the packing that it's true of, however that's tied.
 var blamed: (Packing, Clue)? = none
 
 pub live clue: Clue? = if @mode is :tracing(index) { @showing?.clues.get(index) } else { none }
 
-pub live lesson: Clue? = if @blamed is some((packed, choice)) and packed == game.packing {
+pub live lesson: Clue? = if @blamed is some((packed, choice)) and packed.is_same_load(game.packing) {
   choice
 } else {
   none
