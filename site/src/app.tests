@@ -50,11 +50,12 @@ test "the help says what a hand's burden is, what the door costs and what a roof
   expect tab.has_text(css("dialog"), "They don't roll into a gap that has a roof.")
 }
 
-test "the help explains fresh errands and hints, and a laptop shows all of it" {
+test "the help explains fresh errands, knots and hints, and a laptop shows all of it" {
   tab = open_tab("/")
   tab.resize(1366, 625)
   tab.click("How it works")
   expect tab.has_text(css("dialog"), "Small, Medium or Large and a number from 1 to 9999")
+  expect tab.has_text(css("dialog"), "Nothing goes in or out until it's untied")
   expect tab.has_text(css("dialog"), "Each press of Hint packs and hangs one more bag")
   expect tab.has_text(css("dialog"), "a perfect trip in that errand earns a hollow star")
   (whole, button) = (tab.bounding_box(css("dialog")), tab.bounding_box("I can carry it"))

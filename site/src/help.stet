@@ -28,6 +28,9 @@ pub view Help(on.close) {
       <Rule kind={:paper} title="There's always more shopping.">
         "Under More, choose Small, Medium or Large and a number from 1 to {last_number}, or press Another. The same size and number always give the same errand, and it can be done without a loss. Copy link shares the errand, and not your packing."
       </Rule>
+      <Rule kind={:bread} title="Tie a bag that you're happy with.">
+        "Nothing goes in or out until it's untied, so Unpack leaves it packed and hung, and the walk is just the same. A hint unties a bag only when it has to."
+      </Rule>
       <Rule kind={:cake} title="A hint makes the star hollow.">
         "Each press of Hint packs and hangs one more bag of a way home, and may take things from your other bags. After a hint, a perfect trip in that errand earns a hollow star, even if you press Undo. A full star that you've earned stays full."
       </Rule>

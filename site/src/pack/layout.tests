@@ -3,6 +3,7 @@ import test_tabs { BoundingBox, BrowserTab, css, open_tab }
 
 import ../playing { hang }
 import ../rules/bag { Color }
+import ../rules/bagger
 import ../rules/classics { Classic }
 import ../rules/errands { Errand }
 import ../rules/fresh { Fresh }
@@ -13,8 +14,8 @@ with test_tabs
 fn right(box: BoundingBox) -> F64 { box.x + box.width }
 fn bottom(box: BoundingBox) -> F64 { box.y + box.height }
 
-// The things in the trunk, the bags with their weights, the hooks and the strip are all inside the
-// window, and none lies over another.
+// The things in the trunk, the bags with their weights and Ties, the hooks and the strip are all
+// inside the window, and none lies over another.
 fn expect_in_view(tab: BrowserTab, width: Int, height: Int, things: Int, bags: Int) {
   parts = tab.bounding_boxes(css(".briefing, .trunk li, .plate, .open-bag, .picture, footer"))
   expect parts.size == things + bags + 4
@@ -24,6 +25,13 @@ fn expect_in_view(tab: BrowserTab, width: Int, height: Int, things: Int, bags: I
     expect not parts[..index].any(other => other.overlaps(part))
   }
 
+  (tags, open_bags) = (tab.bounding_boxes(css(".tie")), tab.bounding_boxes(css(".open-bag")))
+  expect tags.size == bags
+  for index, tag in tags {
+    bag = open_bags[index]
+    expect bag.x <= tag.x and right(tag) <= right(bag) and bag.y <= tag.y < bottom(bag) - tag.height
+  }
+
   expect tab.bounding_boxes(css(".picture .gauge")).size == 6
   for label in ["Hint", "Go!"] { expect bottom(tab.bounding_box(label)) <= F64(height) }
 }
@@ -31,7 +39,7 @@ fn expect_in_view(tab: BrowserTab, width: Int, height: Int, things: Int, bags: I
 // Nothing was made to fit by cutting it off, by making it scroll or by shrinking it out of sight.
 fn expect_whole_and_readable(tab: BrowserTab, height: Int) {
   expect bottom(tab.bounding_box(css("main"))) <= F64(height)
-  expect not tab.overflows_horizontally(css("html, .trunk ul, .open-bag p, .gauge"))
+  expect not tab.overflows_horizontally(css("html, .trunk ul, .open-bag p, .tie, .gauge"))
   expect bottom(tab.bounding_box(css(".picture"))) <= bottom(tab.bounding_box(css("#porter")))
   expect tab.bounding_boxes(css(".open-bag")).all(bag => bag.width >= 110.0)
 
@@ -54,6 +62,18 @@ fn expect_fit_in_every_window(tab: BrowserTab, things: Int, bags: Int) {
   }
 }
 
+// Ties every bag that has anything in it, and returns how many things are left in the trunk.
+fn shove_in_and_tie(tab: BrowserTab, errand: Errand) -> Int {
+  var packing = errand.unpacked()
+  bagger.finish(edit packing)
+  tab.click("Shove it all in")
+  used = packing.bags.filter(bag => not bag.contents.is_empty())
+  for bag in used { tab.click("Tie the {bag.color.name} bag") }
+
+  expect tab.count(css(".shelf .knot")) == used.size
+  packing.trunk().size
+}
+
 test "a laptop shows all of the first errand" {
   tab = open_tab("/")
   tab.resize(1366, 625)
@@ -68,6 +88,36 @@ test "a laptop shows all of the big shop, before and after it's shoved in" {
   expect_in_view(tab, width, height, 25, 6)
   tab.click("Shove it all in")
   expect_in_view(tab, width, height, 0, 6)
+}
+
+test "a laptop shows all of the big shop and the first twenty large errands, shoved in and tied" {
+  set_time_limit(5m)
+  number = each(0..=20)
+  errand = if number == 0 {
+    Classic.big_shop.errand()
+  } else {
+    shopper.make(Fresh { size: :large, number })
+  }
+
+  tab = open_tab(if number == 0 { "/" } else { "/?errand=large-{number}" })
+  if number == 0 { tab.click("6 The big shop") }
+  left_over = shove_in_and_tie(tab, errand)
+  for (width, height) in windows[..2] {
+    tab.resize(width, height)
+    expect_in_view(tab, width, height, left_over, errand.way.bags.size)
+    expect_whole_and_readable(tab, height)
+  }
+}
+
+test "a laptop has room for what a hint says of the knots that it untied" {
+  set_time_limit(120s)
+  tab = open_tab("/")
+  tab.click("6 The big shop")
+  expect shove_in_and_tie(tab, Classic.big_shop.errand()) == 0
+  for label in ["Hint", "Take the hint"] { tab.click(label) }
+
+  expect tab.has_text(css(".hint"), "That meant untying")
+  expect_fit_in_every_window(tab, tab.count(css(".trunk li:not(.gone)")), 6)
 }
 
 fn expect_fit_before_and_after(tab: BrowserTab, errand: Errand, pack_it_all: fn()) {
