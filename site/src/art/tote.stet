@@ -44,7 +44,13 @@ pub view Knot() {
 }
 
 // A bag that's drawn from the top of its handle, with its mouth at `drop`.
-pub view Tote(color: Color, contents: [Piece], drop: Point, ringed: [Item] = [], is_tied: Bool = false) {
+pub view Tote(
+  color: Color,
+  contents: [Piece],
+  drop: Point,
+  ringed: [Item] = [],
+  is_tied: Bool = false,
+) {
   <g class="tote bag-{color.name}">
     <path
       class="strap thin"

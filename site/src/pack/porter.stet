@@ -45,7 +45,12 @@ pub view Porter() {
         for (bag, hanger, _) in @hung key bag.color {
           <g transform="translate({hanger.anchor.svg()})">
             <g class="dangling">
-              <Tote color={bag.color} contents={pieces(bag)} drop={hanger.drop} is_tied={game.packing.is_tied(bag.color)}/>
+              <Tote
+                color={bag.color}
+                contents={pieces(bag)}
+                drop={hanger.drop}
+                is_tied={game.packing.is_tied(bag.color)}
+              />
             </g>
           </g>
         }

@@ -28,7 +28,11 @@ view OpenBag(bag: Bag) {
     >
       <svg class="ink" viewBox="-70 -44 140 44" aria-hidden="true">
         <path class="strap" d="M-38 2C-38-52 38-52 38 2"/>
-        if hand.held_item is none { <text y={if @is_tied { -16 } else { -11 }}>"Lift"</text> }
+        if hand.held_item is none {
+          <text y={if @is_tied { -16 } else { -11 }}>
+            "Lift"
+          </text>
+        }
       </svg>
     </Pickable>
     <TieButton bag={bag} is_tied={@is_tied}/>
@@ -41,7 +45,9 @@ view OpenBag(bag: Bag) {
         }
         if hand.held_item is some(item) { <Columns item={item} color={bag.color}/> }
       </div>
-      if @is_tied { <svg class="ink tied" viewBox="-70 0 140 126" aria-hidden="true"><Knot/></svg> }
+      if @is_tied {
+        <svg class="ink tied" viewBox="-70 0 140 126" aria-hidden="true"><Knot/></svg>
+      }
     </div>
     <p>
       <b>"{capitalized(bag.color.name)}, {kilos(bag.grams())}"</b>

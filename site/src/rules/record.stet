@@ -9,10 +9,16 @@ pub table Star | label: Str         | symbol: Str {
   hollow       | "Done with hints"  | "☆"
 }
 
-// `knots` has the bags that are tied once the moves are made. As a move, a knot would make the whole
-// save unreadable to a tab that still runs an older version. `best` is the most items that any trip has delivered. `is_hinted` says that a hint was taken
-// before the first perfect trip.
-pub data Record { moves: List<Move> = [], best: Int? = none, is_hinted: Bool = false, knots: List<Color> = [] }
+// `knots` has the bags that are tied once the moves are made. As a move, a knot would make the
+// whole save unreadable to a tab that still runs an older version. `best` is the most items that
+// any trip has delivered. `is_hinted` says that a hint was taken before the first perfect trip.
+pub data Record {
+  moves: List<Move> = [],
+  best: Int? = none,
+  is_hinted: Bool = false,
+  knots: List<Color> = [],
+}
+
 pub Record is Json
 
 // `bought` is how many things the errand has.

@@ -24,7 +24,8 @@ var blamed: (Packing, Clue)? = none
 
 pub live clue: Clue? = if @mode is :tracing(index) { @showing?.clues.get(index) } else { none }
 
-pub live lesson: Clue? = if @blamed is some((packed, choice)) and packed.is_same_load(game.packing) {
+pub live lesson: Clue? = if @blamed is some((packed, choice))
+    and packed.is_same_load(game.packing) {
   choice
 } else {
   none
