@@ -82,3 +82,11 @@ pub proof fn nothing_is_picked_up(trip: Trip, bag: Color, earlier: Int, later: I
     step_loses_only_torn(trip.frames[later - 1], trip.route[later - 1], trip.frames[later], bag)
   }
 }
+
+// However the bags are tied, the trip is the same in every frame. The receipt and the replay are
+// made from the trip alone.
+pub proof fn knots_change_no_trip(one: Packing, other: Packing, route: [Ground]) {
+  require one.shopping == other.shopping and one.bags == other.bags
+  require one.hangings == other.hangings
+  claim one.walk(route) == other.walk(route)
+}

@@ -68,6 +68,8 @@ pub fn give(edit packing: Packing, way: Packing) -> Hint {
     else panic("a packing that looks like the way needs no hint")
   spot = way.spot_of(bag.color) else panic("the way hangs every bag")
   tied = Color.all.filter(color => packing.is_tied(color))
+  prove every color: Color { Color.all.has(color) }
+  prove every color: Color { tied.has(color) == packing.is_tied(color) }
   repack(edit packing, bag, way)
   packing.hang(bag.color, spot)
   prove every index, was in old packing.bags {
@@ -80,6 +82,8 @@ pub fn give(edit packing: Packing, way: Packing) -> Hint {
 }
 
 fn knots_lost(packing: Packing, bag: Bag, way: Packing) -> Int {
+  proved require packing.bags.has(bag)
+
   var tried = copy packing
   repack(edit tried, bag, way)
   packing.knots.size - tried.knots.size
@@ -87,6 +91,25 @@ fn knots_lost(packing: Packing, bag: Bag, way: Packing) -> Int {
 
 // Packs a bag as the way has it, and unties any bag before changing what's in it.
 fn repack(edit packing: Packing, bag: Bag, way: Packing) {
+  proved require packing.bags.has(bag)
+  claim packing.hangings == old packing.hangings
+  claim every color: Color { (old packing).is_tied(color) or not packing.is_tied(color) }
+  claim harms.spares_bags(old packing, packing, packing.knots)
+  claim every index, was in old packing.bags {
+    now = packing.bags[index]
+    if was.color == bag.color {
+      is_packed_right(now, way)
+    } else {
+      now == was or not is_packed_right(was, way)
+    }
+  }
+
+  claim every was in old packing.bags {
+    if is_packed_right(was, way) {
+      packing.is_tied(was.color) == (old packing).is_tied(was.color)
+    }
+  }
+
   if packing.is_tied(bag.color) and is_packed_right(bag, way) { return }
   model = way.bag(bag.color) else panic("the way has every bag")
 
@@ -105,7 +128,8 @@ fn repack(edit packing: Packing, bag: Bag, way: Packing) {
   fill(edit packing, model, lenders)
 }
 
-// The bag of this color has gained these drops, and no other but a lender has changed.
+// The bag of this color has gained these drops, and no other has changed but a lender that's
+// now untied. Only lenders have lost their knots.
 spec fn is_filled(
   before: Packing,
   after: Packing,
@@ -115,13 +139,17 @@ spec fn is_filled(
 ) -> Bool {
   after.hangings == before.hangings
     and after.bags.size == before.bags.size
+    and (every other: Color {
+      after.is_tied(other) == before.is_tied(other)
+        or (lenders.has(other) and not after.is_tied(other))
+    })
     and every index, bag in before.bags {
       now = after.bags[index]
       now.color == bag.color
         and if bag.color == color {
           drops(now) == drops(bag) + gained
         } else {
-          lenders.has(bag.color) or now == bag
+          (lenders.has(bag.color) and not after.is_tied(bag.color)) or now == bag
         }
     }
 }

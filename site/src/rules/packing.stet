@@ -152,6 +152,7 @@ pub fn Packing.tip_out(edit self, color: Color) {
 pub fn Packing.start_over(edit self) {
   claim @hangings == (old @hangings).filter(hanging => @is_tied(hanging.bag))
   claim every bag in @bags { bag.contents.is_empty() == not @is_tied(bag.color) }
+  claim (self != old self) == (old self).can_start_over()
 
   for color in @bags.map(bag => bag.color) {
     if not @is_tied(color) { @tip_out(color) }
