@@ -84,6 +84,17 @@ test "a tied bag says that it's tied even if it has no room, and the thing can g
   expect tab.is_visible("1 TO PACK")
 }
 
+test "Untie can be pressed while the thing that was refused is still in the hand" {
+  tab = open_tab("/")
+  stow(tab, [eggs], "Red bag, left")
+  tie(tab, ["red"])
+  stow(tab, [peach], "Red bag, right")
+  tab.point_at("Untie the red bag", 20.0, 13.0)
+  tab.pointer_down()
+  tab.pointer_up()
+  expect tied(tab) == [] and tab.count(css(".complaint")) == 0
+}
+
 test "a tab that slept through a knot can't get past it" {
   set_time_limit(120s)
   (asleep, other) = (open_tab("/"), open_tab("/", browser: "other"))

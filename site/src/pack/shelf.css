@@ -20,6 +20,8 @@ text { fill: var(--ink); stroke: none; font-size: 15px; font-weight: 700; text-a
   font-size: 12px;
   font-weight: 700;
 }
+/* While a thing is held, the columns reach up over the handle, and mustn't take this button's clicks. */
+.tie:enabled { z-index: 1 }
 .tied { position: absolute; top: 0; pointer-events: none }
 
 .sack { position: relative; container-type: inline-size }
