@@ -5,9 +5,10 @@ on a finger, an elbow or a shoulder, and press **Go!** Then watch the walk to th
 badly, **What went wrong?** rewinds from the first disaster to the packing choice that caused it.
 
 Drag things, or click a thing and then its place. Tab and Enter work too, and Escape puts a thing
-down. **Shove it all in** finishes the packing without a thought. There are six errands, and **More** has
-9999 fresh ones in each of three sizes. Each can be done without a loss, and **Hint** shows a way
-home, one bag at a time. The browser keeps your packings, best scores and stars.
+down. **Tie** shuts a bag that you're happy with, and **Shove it all in** finishes the packing without a
+thought. There are six errands, and **More** has 9999 fresh ones in each of three sizes. Each can be
+done without a loss, and **Hint** shows a way home, one bag at a time. The browser keeps your packings,
+knots, best scores and stars.
 
 It's written in Stet, whose pages are experimental. It has been tried only in Chromium.
 
@@ -79,15 +80,30 @@ frame follows from the one before by one step of the rules.
   it earns a hollow star. Only a perfect trip earns a star, and no later trip changes it.
 - Only tested: that the page keeps that record through Undo, a reload and other tabs, and shows its star.
 
+**Nothing goes into a bag or comes out of it while it's tied.**
+- Proved: no move changes what's in a tied bag or where it lies, and nor does Shove it all in. Only
+  tying and untying change a knot, and only that bag's. A bag can be tied just if it isn't empty.
+- Proved: Unpack empties and takes down just the bags that aren't tied, and the rest keep their hooks
+  and their order. The rule for disabling it says exactly when it would change nothing.
+- Proved: a bag that's still tied after a hint holds what it held. A hint ties nothing, lists just the
+  bags that it untied, and never unties one that was packed right.
+- Only tested: that a hint unties nothing if any hint could do without, and takes from another tied
+  bag only what the open ones lack. So are the messages, that a knot doesn't hinder moves among other
+  bags, and that knots are kept through Undo, a reload and other tabs.
+
+**A knot makes no difference to the walk, the receipt or the replay.**
+- Proved: two packings that differ only in their knots give the same trip, in every frame and ending.
+- Only tested: that the page then shows the same receipt and replay.
+
 **Where the proofs stop.**
 - They take each grocery's size, weight and limit, and each ground's pull, from the game's own tables.
 - No claim says what's drawn or printed. That the page hands over the packing on the screen and its errand's
   route is only tested, as are the bagger, saving, links, Undo, the controls and the other
   figures. The scenery was checked by eye, and nobody has listened to the sounds.
 - What fits a window is only tested, with one machine's fonts: the six and the five fresh errands that
-  need the most room at ten sizes, and Large 1 to 20 at two. So are the trunk's signs, and that a drag
-  puts nothing in a hidden place. No test lets go outside the window, since a test's pointer can't go
-  there.
+  need the most room at ten sizes, and Large 1 to 20 at two, both empty and tied. So are the trunk's
+  signs, and that a drag puts nothing in a hidden place. No test lets go outside the window, since a
+  test's pointer can't go there.
 - They cover calls that return. That working out a trip or its replay never panics is only tested.
 - That an errand's bags differ in color is checked at run time, whenever a packing is made.
 - The claim about which trips the page shows relies on Stet's experimental model of pages.
@@ -106,8 +122,8 @@ frame follows from the one before by one step of the rules.
 - **Copy link** gives an address such as `/?errand=medium-42`. One that names an impossible errand
   says so, opens the last one played, and saves nothing.
 - Each press of Hint packs and hangs one more bag as the way home has it, and is one step of Undo.
-  It takes things from the trunk before other bags, and never from a bag that's already right.
-  Whatever else was in its bag goes back to the trunk.
+  It takes things from the trunk before other bags, from tied bags last, and never from a bag that's
+  already right. Whatever else was in its bag goes back to the trunk.
 - From any packing, hints reach a perfect one in no more presses than the errand has bags. If a
   packing already gets everything home, Hint only says so, and that doesn't count as a hint.
 - After a hint, a perfect trip in that errand earns a hollow star, "Done with hints", and nothing makes
@@ -176,6 +192,8 @@ These are settled. **How it works**, on the page, repeats a few of them and has 
   right and hung wrong isn't taken from either.
 - A thing in a tied bag can't be picked up, so the game says that its bag is tied at the click, or as
   the drag starts. A thing that a tied bag refuses stays in the hand, as it does where there's no room.
+- Tie is a tag on the handle, since a laptop has no height to spare. In a window from 601 to 1199 wide,
+  where bags can be too narrow for that, it's below the bag. No knot is drawn during the walk.
 - A star's kind is settled when the bags reach the counter, so a hint in another tab during the walk
   makes it hollow. A hollow star never turns full.
 
