@@ -18,13 +18,13 @@ It's written in Stet, whose pages are experimental. It has been tried only in Ch
 
 ## The rules that it keeps
 
-The proofs of the walk are about a whole trip, for any packing and any route. It's proved that the page shows
-only a packing's own trip, that this starts with the bags as they were packed and hung, and that each
-frame follows from the one before by one step of the rules.
+The proofs of the walk cover a whole trip, for any packing and any route. It's proved that a trip on the
+page comes from a packing, starts with the bags as they were packed and hung, and at every step keeps
+the rules marked Proved below. REVIEWS.md lists the known bugs.
 
 **Every item ends exactly once, as delivered, crushed or dropped.**
-- Proved: a trip has one ending for each item that was bought, and no others. An item is crushed if
-  it has taken its fill of strain, and otherwise it's delivered just if its bag is still on the walker.
+- Proved: a trip has one ending for each item that was bought, and no others. An item that gave way
+  is crushed. Any other is delivered if its bag is still on the walker, and dropped if it isn't.
   Every bag with anything in it sets off, and an empty one doesn't. Each item stays in its bag.
   A dropped bag stays dropped, and nothing more happens to what's in it. The walk is refused only if
   something is unpacked, or in a bag that isn't hung.
@@ -32,29 +32,31 @@ frame follows from the one before by one step of the rules.
 
 **An item is crushed only by the load actually resting on it.**
 - Proved: nothing ends crushed unless, in some step while it was carried, its load was over its limit.
-  Each step adds strain to just those things: one for each smooth beat, or all four at a jolt.
+  An overloaded thing gives way in its fourth smooth step, or in its first rough one. The door counts as
+  three smooth steps, and the lock as four.
 - Proved: a load is the weight of what lies on a thing, directly or through others, shared evenly
   among supports and rounded down. It's never more than the things higher up weigh. Nothing floats or
   overlaps. Only cans, jars and cabbages roll, and only on rough ground. Everything else keeps its
   column and its place in the stack. Packing one thing leaves the rest in their bags and columns.
 - Only tested: when a round thing rolls and where to, which is compared with a plain grid of cells,
-  and that a thing is let into a bag just if it fits. So is that two bags that look the same give
+  and that a bag takes what fits and nothing else. So is that two bags that look the same give
   the same walk.
 
 **At a door the walker uses the less burdened hand.**
 - Proved: the hand with less weight on its finger is used, or the right one in a tie, and it ends up
   empty. Its bags go on the outside of the other finger, in their order, and nothing else on either
   arm changes.
-  In every frame a bag hangs in one place at most, and its handle weighs what its contents do.
+  At every step a bag hangs in one place at most, and its handle weighs what its contents do.
 - Only tested: that each errand has one door.
 
 **Outer handles always slide off before inner ones.**
 - Proved: away from the door, an arm's handles keep their order from shoulder to fingertip. Each hook
   keeps as many as it can hold, counting from the innermost, and the rest move one hook outward. A bag
-  falls only from a finger whose pull is more than its grip. Each beat takes 2% of what a finger
-  carries from its grip, and the cat is two beats and the lock four. The figures for a finger's
-  gauge have more pull than grip just in the steps where it drops a bag, again away from the door.
-- Only tested: that falls are drawn in order, and that the gauges show those figures.
+  falls only from a finger whose pull is more than its grip. Each step takes 2% of what a finger
+  carries from its grip. The cat counts as two steps, and the lock as four.
+- Proved: away from the door, the pull worked out for a finger's gauge is more than its grip exactly
+  when that finger drops a bag.
+- Only tested: that falls are drawn in order, and that the gauges show those figures, rounded.
 
 **The replay traces the first disaster back to a packing choice.**
 - Only tested, by hand-worked cases and on thousands of drawn packings. There each sentence's step,
@@ -63,43 +65,50 @@ frame follows from the one before by one step of the rules.
 **Every errand can be done without a loss, and a size and a number always give the same one.**
 - Checked whenever an errand is made: its way home is walked, and has to deliver everything. It's
   proved that no errand is made without passing that check.
-- Only tested, but on all 29,997 fresh errands: that making one comes to an end, that it keeps the
-  limits below, that the bagger loses it, and that it hasn't changed. The page's JavaScript is
-  compared with that for nine of them.
+- Only tested, but on all 29,997 fresh errands: that its way home really delivers everything,
+  that making one comes to an end, that it keeps the limits below, that Shove it all in loses it, and
+  that it hasn't changed. Nine of them are also compared with what the page makes in a browser.
 - Timed by hand: the errands that take longest to make load in about a quarter of a second.
 
 **From any packing, hints reach a perfect one in no more presses than the errand has bags.**
-- Proved: a hint leaves fewer bags that differ from the way's, in how they look or where they hang.
-  The bag that it names is then right, and hangs where it says. Any other bag that was packed right is
-  untouched, and no other bag changes its hook. It takes from a bag only if the trunk has none of that kind.
-- Only tested: that a hint always finds its things and room for them, that bags which all look like
-  the way's get home, and that the button asks first, counts the hint and is one step of Undo.
+
+Each errand has one perfect packing built in, its *way home*. A bag *matches* if it's packed as the way
+home has it. A bag that you packed differently doesn't match, even if it would come home whole.
+- Proved: after each hint, more bags match and hang on the way home's hooks. The bag that it names is one
+  of them, and hangs where it says. Any other bag that matched is untouched, and no other bag changes
+  its hook.
+- Only tested: that the game tells correctly whether a bag matches, and that matching bags on those
+  hooks get home. So is that a hint always finds its things and room for them, that it takes from the
+  trunk before other bags, and that the button asks first, counts the hint and is one step of Undo.
 
 **A hint makes the star hollow, and a full star stays full.**
 - Proved, of one errand's record: a hint changes no star or score, and a first perfect trip after
   it earns a hollow star. Only a perfect trip earns a star, and no later trip changes it.
-- Only tested: that the page keeps that record through Undo, a reload and other tabs, and shows its star.
+- Only tested: that the page puts each hint and each trip's score in that record, keeps it through Undo,
+  a reload and other tabs, and shows its star.
 
 **Nothing goes into a bag or comes out of it while it's tied.**
-- Proved: no move changes what's in a tied bag or where it lies, and nor does Shove it all in. Only
-  tying and untying change a knot, and only that bag's. A bag can be tied just if it isn't empty.
+- Proved: no move changes what's in a tied bag or where it lies, and nor does Shove it all in.
+  Neither changes a knot. Tie and Untie change only their own bag's. Any bag can be tied but an empty one.
 - Proved: Unpack empties and takes down just the bags that aren't tied, and the rest keep their hooks
   and their order. The rule for disabling it says exactly when it would change nothing.
-- Proved: a bag that's still tied after a hint holds what it held. A hint ties nothing, lists just the
-  bags that it untied, and never unties one that was packed right.
+- Proved: a bag that's still tied after a hint holds what it held. A hint may untie a bag and then
+  change it, but it never unties one that matches the way home. It lists just the bags that it untied,
+  and ties none.
 - Only tested: that a hint unties nothing if any hint could do without, and takes from another tied
-  bag only what the open ones lack. So are the messages, that a knot doesn't hinder moves among other
-  bags, and that knots are kept through Undo, a reload and other tabs.
+  bag only what the open ones lack. It sometimes unties more bags than it needs, as REVIEWS.md shows.
+- Only tested: the messages, that a knot doesn't hinder moves among other bags, and that a tied bag
+  keeps its knot and its contents through Undo, a reload and other tabs.
 
 **A knot makes no difference to the walk, the receipt or the replay.**
-- Proved: two packings that differ only in their knots give the same trip, in every frame and ending.
+- Proved: two packings that differ only in their knots give the same trip, in every step and ending.
 - Only tested: that the page then shows the same receipt and replay.
 
 **Where the proofs stop.**
 - They take each grocery's size, weight and limit, and each ground's pull, from the game's own tables.
 - No claim says what's drawn or printed. That the page hands over the packing on the screen and its errand's
-  route is only tested, as are the bagger, saving, links, Undo, the controls and the other
-  figures. The scenery was checked by eye, and nobody has listened to the sounds.
+  route is only tested, as are saving, links, Undo, the controls, the other figures and where Shove it
+  all in puts things. The scenery was checked by eye, and nobody has listened to the sounds.
 - What fits a window is only tested, with one machine's fonts: the six and the five fresh errands that
   need the most room at ten sizes, and Large 1 to 20 at two, both empty and tied. So are the trunk's
   signs, and that a drag puts nothing in a hidden place. No test lets go outside the window, since a
