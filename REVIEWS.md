@@ -45,3 +45,48 @@ into the new one, and can wipe out that errand's Undo.**
   with no word. Its text is kept under `progress.unread`.
 - **A tab that missed another's knot** refuses a move into that bag and shows the knot, but doesn't say
   "The red bag is tied." Nothing is lost.
+
+## 2027-01-08, a second look: the walk and the replay
+
+I left knots alone, and played the released page in Chromium. I tried the replay, scrubbing six walks a
+tenth of a step at a time, phones upright and on their sides, the keyboard, dark mode, Back and Forward,
+blocked storage, a save with 2,000 errands, and buttons pressed with a number half entered. Outside the
+page I rehung the way home's bags at random 210,000 times, over the six and the first 300 of each size.
+After each fall I walked the blamed bags alone, to see if they were really at fault. Nothing panicked.
+
+### Bugs
+
+**1. The replay can blame bags that were hung safely, and never mention the choice that lost them.**
+- Input: open `/?errand=medium-25` and take four hints. Hang the blue bag on the right finger, the red on
+  the right elbow and the yellow on the right shoulder. Green stays on the left finger. Press Go!, Skip
+  and What went wrong?
+- Right: "You hung 2.75 kg on the right shoulder", which holds 2.5. Yellow slides at the first step and
+  pushes red onto the right finger, which then carries it all the way to the lock. Move only yellow, to
+  the left elbow, and the trip delivers 17 of 17. SPEC.md says that the replay traces the disaster back
+  to a packing choice, and README.md that it "follows the last bag to slide". README.md's leave to name
+  one of two choices doesn't cover this, since the one that's named loses nothing by itself.
+- Seen: 9 of 17, and "You hung 3.95 kg on your two fingers, and the door left you only one." No sentence
+  mentions a slide, or the yellow or red bag, and nothing explains the pull of 5.65 kg. "Last time"
+  repeats the wrong lesson after Repack.
+- Also, away from the door: take four hints in Medium errand 135. Hang green on the left elbow, red on
+  the left finger, and yellow and then blue on the left shoulder. The replay says only that red fell at
+  the cat, and "You hung 3.15 kg on the left finger, in the red bag." Move just blue, to the right
+  elbow, and it's 16 of 16.
+- It's rare: 80 of the 210,000 hangings, in 53 of the 900 fresh errands, and none in the six.
+
+**2. On a phone that's on its side, Go! scrolls the bags out of sight, and the walk plays without them.**
+- Input: at 844 by 390, by touch, open the first errand and tap Shove it all in and then Go!.
+- Right: the walker and the bags are in view, since SPEC.md has the player "watch the walk". README.md
+  lets a small window scroll, but here the page picks the place, and the walk doesn't wait.
+- Seen: the top 357 of the picture's 520 pixels are above the window. What shows is two legs, the
+  controls, Repack and the top of the receipt. The crush happens unseen, and the first sight of a bag is
+  when it hits the ground. After Skip, What went wrong? plays its close-up out of sight too.
+- It's the same at 844 by 340 and 667 by 375. It's fine at 915 by 412, and on an upright phone.
+
+### For the owner to decide
+
+- **Should a can roll out from under a roof?** In the first errand's red bag, put the milk on the left, a
+  can in the middle and then the eggs on the left. The eggs rest on the milk, a row clear of the can,
+  whose label says "under 0 kg". The right column is empty, but the can stays put on the stairs. How it
+  works says that it rolls unless something is on it or in its way, and both that and README.md speak
+  only of rolling *into* a gap with a roof. Peach season's story does say "unless they're covered".
