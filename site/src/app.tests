@@ -79,6 +79,12 @@ test "the biggest errand can be packed by touch and watched on a phone" {
   expect tab.bounding_box(css(".stage")).y >= 0.0 and not tab.overflows_horizontally(css("html"))
 }
 
+test "the narrowest phones have room for every errand's tab" {
+  tab = open_tab("/")
+  tab.resize(each(320, 331), 568)
+  expect not tab.overflows_horizontally(css("html"))
+}
+
 test "no run of clicks breaks the page" {
   set_time_limit(120s)
   tab = open_tab(each("/", "/?errand=small-1"))
