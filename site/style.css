@@ -108,5 +108,5 @@ button.pickable[aria-pressed=true] { background: #ffe27a; box-shadow: 0 0 0 2px 
   main.light { padding: 0 10px }
   h1 { font-size: 1.4rem }
   .masthead { column-gap: 4px }
-  [role=tablist] { order: 1; width: 100%; justify-content: space-between }
+  [role=tablist] { order: 1; width: 100%; justify-content: space-between; gap: 0 }
 }
