@@ -112,7 +112,8 @@ home has it. A bag that you packed differently doesn't match, even if it would c
 - What fits a window is only tested, with one machine's fonts: the six and the five fresh errands that
   need the most room at ten sizes, and Large 1 to 20 at two, both empty and tied. So are the trunk's
   signs, and that a drag puts nothing in a hidden place. No test lets go outside the window, since a
-  test's pointer can't go there.
+  test's pointer can't go there. That the walk and the replay are in sight is tested in 18 drawn windows,
+  and three errands' walks at every step on four phones on their sides.
 - They cover calls that return. That working out a trip or its replay never panics is only tested.
 - That an errand's bags differ in color is checked at run time, whenever a packing is made.
 - The claim about which trips the page shows relies on Stet's experimental model of pages.
@@ -183,6 +184,9 @@ These are settled. **How it works**, on the page, repeats a few of them and has 
   A best score never goes down.
 - At 1366 by 625, at 1280 by 720 and in any larger window, the trunk, the bags and the hooks all show
   without scrolling. Smaller windows may scroll.
+- Go! and What went wrong? scroll just enough to show the whole picture, its sentence and Skip. On a phone
+  on its side those fill the window's height, and the receipt or the replay's list scrolls beside them.
+  The picture follows the walker, so a bag that has fallen is left behind.
 - A drag never puts anything in a hidden place. What's let go over the strip with Undo and Go!, over
   a toast or outside the window stays where it was. If a place is only partly in sight, the drop
   counts, and the page scrolls just enough to show where it landed.

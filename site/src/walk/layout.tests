@@ -85,9 +85,13 @@ test "in any window, Go! and What went wrong? bring the whole stage and its cont
     // The player may have scrolled either way before pressing.
     tab.scroll_by(css("footer"), 0.0, if rng.chance(0.5) { 2000.0 } else { -2000.0 })
     tab.tap("Go!")
+
+    // The next button may be where the last was, and a press at once would count as a double one.
+    wait(1s)
     expect_on_show(tab, ".stage", window_of(width, height))
     for label in ["Skip", "What went wrong?"] { tab.tap(label) }
 
+    wait(1s)
     expect_on_show(tab, ".stage, .caption", window_of(width, height))
     tab.tap("Repack")
   }

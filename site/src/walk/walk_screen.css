@@ -1,4 +1,12 @@
-.walk { display: grid; grid-template-columns: minmax(0, 1fr) 320px; align-items: start; gap: 20px; padding-bottom: 16px }
+.walk {
+  /* The tallest stage that leaves its controls in the window. */
+  --room: calc(100dvh - 70px);
+  display: grid;
+  grid-template-columns: minmax(0, 1fr) 320px;
+  align-items: start;
+  gap: 20px;
+  padding-bottom: 16px;
+}
 .stage {
   position: relative;
   height: clamp(400px, 100dvh - 140px, 640px);
@@ -39,6 +47,19 @@ aside, .choices { display: grid; gap: 12px }
 
 @media (max-width: 900px) {
   .walk { grid-template-columns: minmax(0, 1fr); gap: 12px }
-  .stage { height: min(92vw, 520px) }
+  .stage { height: min(92vw, 520px, var(--room)) }
   .choices { order: -1; grid-auto-flow: column }
+}
+
+/* On a phone on its side, the stage fills the height, and the words beside it scroll by themselves. */
+@media (max-height: 500px) and (min-width: 560px) and (min-aspect-ratio: 3/2) {
+  /* A wider stage would cut off the walker's head and feet. */
+  .walk { grid-template-columns: minmax(0, calc(1.7 * var(--room))) minmax(208px, 1fr); gap: 8px; padding-bottom: 8px }
+  .theater { scroll-margin: 8px }
+  .stage { height: var(--room) }
+  .grip { width: min(156px, 46%); font-size: 11px }
+
+  /* The padding leaves room for a focus ring. */
+  aside { max-height: calc(100dvh - 16px); padding: 4px; overflow: hidden auto }
+  .choices { order: -1; grid-auto-flow: row }
 }

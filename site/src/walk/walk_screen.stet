@@ -24,8 +24,17 @@ pub view WalkScreen(film: Film) {
     saved.keep_score(game.errand, film.trip.items(:delivered).size)
   }
 
+  // Neither the walk nor its replay waits for the player to scroll.
+  task show_walk { Window.scroll_into_view("theater") }
+
+  task show_replay {
+    run while playback.clue is not none
+
+    Window.scroll_into_view("theater")
+  }
+
   <div class="walk">
-    <div class="theater">
+    <div id="theater" class="theater">
       <div class="stage" class.rewinding={playback.is_rewinding}>
         <Scene film={film} time={playback.time} clue={playback.clue}/>
         if playback.mode is :tracing(index) {
