@@ -77,3 +77,69 @@ test "a bag that falls at the lock is said to, and the door is still the door" {
     "Before that The right hand had less on it, so it took the door and passed the red bag to the left.",
   ]
 }
+
+// Takes four hints, hangs these bags elsewhere, and skips to the kitchen.
+fn walk_rehung(errand: Str, hangs: [(Str, Str)]) -> BrowserTab {
+  tab = open_tab("/?errand={errand}")
+  tab.set_frame_rate(5)
+  for label in ["Hint", "Take the hint", "Hint", "Hint", "Hint"] { tab.click(label) }
+  for (color, spot) in hangs { hang(tab, color, spot) }
+  for label in ["Go!", "Skip"] { tab.click(label) }
+
+  tab
+}
+
+test "two fingers that a slide wore out aren't blamed, and the shoulder that started it is" {
+  set_time_limit(120s)
+  tab = walk_rehung("medium-25", [
+    ("blue", "right finger"), ("red", "right elbow"), ("yellow", "right shoulder"),
+  ])
+  expect tab.is_visible("9 of 17. Technically one trip.")
+  tab.click("What went wrong?")
+  lesson = "You hung 2.75 kg on the right shoulder, in the yellow bag."
+  trail = tab.texts(css(".trail li"))
+  expect trail.last() == "Your packing choice {lesson}" and trail.size == 5
+  expect trail[0].contains("The green and blue bags fell from the right finger at the lock.")
+  expect trail[1].contains("it took the door and passed the green bag to the right.")
+  expect trail[2].contains("The red bag slid off the right elbow")
+  expect trail[3].contains("The yellow bag slid off the right shoulder")
+
+  tab.click("Repack")
+  expect tab.is_visible("Last time: {lesson}")
+  hang(tab, "yellow", "left elbow")
+  for label in ["Go!", "Skip"] { tab.click(label) }
+
+  expect tab.is_visible("17 of 17. All in one trip!")
+}
+
+test "nor is one finger that a slide wore out" {
+  set_time_limit(120s)
+  tab = walk_rehung("medium-135", [
+    ("green", "left elbow"),
+    ("red", "left finger"),
+    ("yellow", "left shoulder"),
+    ("blue", "left shoulder"),
+  ])
+  expect tab.is_visible("8 of 16. Technically one trip.")
+  tab.click("What went wrong?")
+  trail = tab.texts(css(".trail li"))
+  expect trail[3..]
+    == ["Your packing choice You hung 4.6 kg on the left shoulder, in the yellow and blue bags."]
+  expect trail[0].contains("The red bag fell from the left finger as you hopped over the cat.")
+  expect trail[1].contains("The green bag slid off the left elbow")
+  expect trail[2].contains("The blue bag slid off the left shoulder")
+}
+
+test "fingers that are at fault still get the blame" {
+  set_time_limit(120s)
+  tab = walk_rehung("medium-25", [
+    ("green", "left elbow"),
+    ("red", "right elbow"),
+    ("yellow", "left finger"),
+    ("blue", "right finger"),
+  ])
+  expect tab.is_visible("13 of 17. Nobody has to know.")
+  tab.click("What went wrong?")
+  expect tab.texts(css(".trail li")).last()
+    == "Your packing choice You hung 4.95 kg on your two fingers, and the door left you only one."
+}
