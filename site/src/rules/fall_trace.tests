@@ -3,10 +3,12 @@ import random
 
 import ./body { spots }
 import ./classics { Classic }
+import ./fresh { Fresh, Haul }
 import ./groceries { Kind }
 import ./helpers { drawn_loads, packing_of }
 import ./inquest { first_disaster }
 import ./packing { Packing }
+import ./shopper
 
 fn grams_of(packing: Packing, bags: [Color]) -> Int {
   packing.bags
@@ -79,6 +81,18 @@ fn expect_true_handover(packing: Packing, trip: Trip, clue: Clue, to: Side) -> B
   spare == 0
 }
 
+// Walks these bags as they were hung, and leaves the rest in the car. The door may pass a bag from
+// one finger to the other, which is no slide.
+fn slips_alone(packing: Packing, trip: Trip, bags: [Color]) -> Bool {
+  var alone = copy packing
+  for bag in packing.bags {
+    if not bags.has(bag.color) { alone.take_down(bag.color) }
+  }
+
+  Trip(alone.walker(), trip.route).frames
+    .any(frame => bags.any(bag => frame.body.spot_of(bag)?.hook != packing.spot_of(bag)?.hook))
+}
+
 type Twist = shoulder | elbow | finger | both_fingers | handover | tie | handover_and_slip
 
 fn expect_true_story(packing: Packing, trip: Trip, found: Trace) -> List<Twist> {
@@ -115,7 +129,7 @@ fn expect_true_story(packing: Packing, trip: Trip, found: Trace) -> List<Twist> 
 
   // The choice is what the player hung where the trail ends, and was too much by itself.
   (choice, hung) = (found.choice, hung_on(packing, spot))
-  expect choice.step == 0
+  expect choice.step == 0 and slips_alone(packing, trip, choice.bags)
   is_own_fault = pull_at(packing, trip, effect.step, hung.filter(bag => effect.bags.has(bag)))
     > limit_at(trip, effect.step, spot)
   if is_own_fault {
@@ -174,4 +188,26 @@ test "many drawn trips have falls with every twist, each truly told" {
   }
 
   expect Twist.all.all(twist => seen.has(twist))
+}
+
+// A way home crushes nothing, and its bags are heavy enough for many falls to be near things.
+test "however an errand's bags are hung, those that are blamed for a fall slide or fall alone" {
+  set_time_limit(5m)
+  size = each(Haul.medium, Haul.large)
+  var rng = random.new(1), falls = 0
+  for number in 1..=300 {
+    errand = shopper.make(Fresh { size, number })
+    var packing = copy errand.way
+    for _ in 0..40 {
+      var colors = packing.bags.map(bag => bag.color)
+      rng.shuffle(edit colors)
+      for color in colors { packing.hang(color, spots[rng.below(spots.size)]) }
+
+      trip = packing.walk(errand.route()) else panic("not ready")
+      _ = expect_true_story(packing, trip, first_disaster(trip) else continue)
+      falls += 1
+    }
+  }
+
+  expect falls > 5000
 }
