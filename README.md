@@ -61,6 +61,8 @@ the rules marked Proved below. REVIEWS.md lists the known bugs.
 **The replay traces the first disaster back to a packing choice.**
 - Only tested, by hand-worked cases and on thousands of drawn packings. There each sentence's step,
   bags, items and weights are worked out again from the packing and the frames.
+- Only tested, on those and on 24,000 hangings of fresh errands' bags: that the bags blamed for a fall
+  are at fault by themselves. Walked alone, as they were hung, at least one would slide or fall.
 
 **Every errand can be done without a loss, and a size and a number always give the same one.**
 - Checked whenever an errand is made: its way home is walked, and has to deliver everything. It's
@@ -174,8 +176,9 @@ These are settled. **How it works**, on the page, repeats a few of them and has 
 - A crushed thing stays in its bag, half as tall and just as heavy. If that bag then falls, the thing
   still counts as crushed.
 - If something is crushed and something falls in the same step, the replay traces the crush.
-- The replay names one choice, even if a second would have lost the same bag. It follows the last bag
-  to slide, so mending that choice may not be enough.
+- The replay names one choice, even if a second would have lost the same bag, so mending it may not be
+  enough. It blames a finger's own bags only if they'd fall without the rest, at some point of the
+  route. Otherwise it follows the last bag to slide.
 - A bag that falls at the lock is said to fall "at the lock".
 - An empty bag stays in the car, even if it was hung.
 - Each errand has its own steps to undo. Undo doesn't outlast a reload.

@@ -46,6 +46,18 @@ pub fn Arm.hold(self, hook: Hook) -> Int {
   }
 }
 
+pub fn Arm.with_only(self, handles: [Handle]) -> Arm {
+  claim carry_laws.threaded(result)
+    == carry_laws.threaded(self).filter(handle => handles.has(handle))
+
+  Arm {
+    shoulder: @shoulder.filter(handle => handles.has(handle)),
+    elbow: @elbow.filter(handle => handles.has(handle)),
+    finger: @finger.filter(handle => handles.has(handle)),
+    grip: @grip,
+  }
+}
+
 pub fn Arm.tire(edit self, beats: Int) { @grip = max(0, @grip - weight(@finger) * beats / stamina) }
 
 // How many of a hook's handles stay on it, counting from the innermost.

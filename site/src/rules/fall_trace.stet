@@ -18,8 +18,8 @@ pub fn trace_fall(trip: Trip, step: Int) -> Trace? {
   found
 }
 
-// Explains why a hook let go. If a bag had slid down to it and tipped the balance, the question
-// moves up the arm, to why that bag slid.
+// Explains why a hook let go. If a bag had slid down to it, and tipped the balance or wore out the
+// grip, the question moves up the arm, to why that bag slid.
 fn trace_overload(trip: Trip, step: Int, spot: Spot) -> Trace {
   start = trip.frames[0].body
   held = trip.frames[step].body.on(spot)
@@ -43,8 +43,18 @@ fn trace_overload(trip: Trip, step: Int, spot: Spot) -> Trace {
   Trace { events: events + earlier.events, choice: earlier.choice }
 }
 
+// Other bags may have worn a finger's grip down, so these have to fail without them too.
 fn is_too_much(handles: [Handle], trip: Trip, step: Int, spot: Spot) -> Bool {
   pull(handles, trip.route[step].swing) > trip.frames[step + 1].body.hold(spot)
+    and is_at_fault(handles, trip)
+}
+
+// Whether any of these bags would slide or fall if the rest stayed in the car.
+fn is_at_fault(handles: [Handle], trip: Trip) -> Bool {
+  start = trip.frames[0]
+  alone = Trip(start.carrying_only(handles), trip.route)
+  end = alone.frames[trip.route.size]
+  colors(handles).any(bag => end.body.spot_of(bag)?.hook != start.body.spot_of(bag)?.hook)
 }
 
 // The step in which a bag slid down to this kind of hook, and where it came from.

@@ -130,9 +130,9 @@ fn expect_true_story(packing: Packing, trip: Trip, found: Trace) -> List<Twist> 
   // The choice is what the player hung where the trail ends, and was too much by itself.
   (choice, hung) = (found.choice, hung_on(packing, spot))
   expect choice.step == 0 and slips_alone(packing, trip, choice.bags)
-  is_own_fault = pull_at(packing, trip, effect.step, hung.filter(bag => effect.bags.has(bag)))
-    > limit_at(trip, effect.step, spot)
-  if is_own_fault {
+  own = hung.filter(bag => effect.bags.has(bag))
+  is_over_limit = pull_at(packing, trip, effect.step, own) > limit_at(trip, effect.step, spot)
+  if is_over_limit and slips_alone(packing, trip, own) {
     expect choice.bags == hung
     expect choice.text
       == "You hung {kilos(grams_of(packing, hung))} on the {spot.side.name} {spot.hook.name}, in {words.bags(hung)}."

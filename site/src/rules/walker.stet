@@ -1,5 +1,5 @@
 // The walker and the shopping at one moment, and what a step does to them.
-import ./arm { weight }
+import ./arm { Handle, weight }
 import ./bag { Bag, Color, Packed, breaking_strain }
 import ./body { Body, Side }
 import ./carry_laws
@@ -21,6 +21,12 @@ pub fn Walker.new(bags: [Bag], body: Body) -> Walker {
   proved require carry_laws.is_laden_with(body, bags)
 
   Walker { bags, body }
+}
+
+pub fn Walker.carrying_only(self, handles: [Handle]) -> Walker {
+  body = Body { left: @body.left.with_only(handles), right: @body.right.with_only(handles) }
+  prove carry_laws.worn(body) == carry_laws.worn(@body).filter(handle => handles.has(handle))
+  Walker(@bags, body)
 }
 
 pub type Fate = delivered | crushed | dropped
