@@ -1,7 +1,7 @@
 import random
 import test_tabs { BoundingBox, BrowserTab, css, open_blank_tab, open_tab, wait }
 
-import ../playing { can, eggs, hang, leave_out_the_baguette, milk, peach, stow }
+import ../playing { can, eggs, hang, leave_out_the_baguette, milk, peach, stow, title }
 
 with test_tabs
 
@@ -215,4 +215,54 @@ test "a thing that's let go over a toast doesn't reach the bag behind it" {
   expect tab.count(css(".dragged")) == 1
   tab.pointer_up()
   expect tab.screen() == before
+}
+
+// Drags by the mouse, whose press takes the focus from Number. By then the thing may be gone.
+fn drag_by_mouse(tab: BrowserTab, thing: Str, place: Str) {
+  tab.hover(thing)
+  tab.pointer_down()
+  move_to(tab, 2.0, 2.0)
+  let_go_over(tab, place)
+}
+
+fn let_go_over(tab: BrowserTab, place: Str) {
+  box = tab.bounding_box(place)
+  move_to(tab, box.x + box.width / 2.0, box.y + box.height / 2.0)
+  tab.pointer_up()
+}
+
+test "a drag that makes a number count hangs no bag in the errand that opens" {
+  set_time_limit(120s)
+  tab = open_tab("/?errand=large-1")
+  for label in ["Shove it all in", "Unpack"] { tab.click(label) }
+
+  tab.type("Number", "6")
+  tab.press("enter")
+  tab.type("Number", "1")
+  drag_by_mouse(tab, "Lift the orange bag", css(".hook:last-child .gauge"))
+  expect title(tab) == "Large errand 1" and tab.is_visible("22 TO PACK")
+  expect tab.stored(:local, "progress")?.contains("orange") == false
+  tab.click("Undo")
+  expect tab.texts(css("#bag-red b, #bag-red small")) == ["Red, 2.55 kg", "left finger"]
+
+  tab.type("Number", "6")
+  tab.press("enter")
+  expect tab.count(css(".open-bag small", text: "not hung")) == 6
+}
+
+test "nor does it offer that errand a grocery, and it goes on if the number is refused" {
+  set_time_limit(120s)
+  paper = css(`.trunk [aria-label^="Toilet paper"]`)
+  tab = open_tab("/?errand=large-1")
+  tab.type("Number", "2")
+  drag_by_mouse(tab, paper, css("#bag-red"))
+  expect title(tab) == "Large errand 2" and tab.is_visible("19 TO PACK") and tab.is_disabled("Undo")
+  expect not tab.has_text(css(".hint"), "There's no room")
+
+  tab.type("Number", "1")
+  tab.press("enter")
+  tab.type("Number", "0")
+  drag_by_mouse(tab, paper, css("#bag-red"))
+  expect tab.is_visible("The number must be from 1 to 9999, and whole.")
+  expect title(tab) == "Large errand 1" and tab.is_visible("Red, 0.4 kg")
 }
