@@ -197,6 +197,8 @@ These are settled. **How it works**, on the page, repeats a few of them and has 
 - A fresh route starts on the path, has one cat at most, and never has the same ground twice running.
   Fresh shopping has at most five of a kind, and no more than two rows of a laptop's trunk can show.
 - A number counts at Enter, or when you leave its field. Changing the size keeps the number.
+- Opening another errand empties the hand and ends any drag, even one whose own press made the number
+  count. So nothing from one errand gets into another, which is only tested.
 - The last errand played is the last that was opened, in any tab, by a link or otherwise. The More
   tab wears the star of the errand that it opens.
 - While a fresh errand is open, the address is its link, so a reload stays with it.

@@ -23,6 +23,13 @@ pub live is_lifted = @gesture.is_lifted
 
 pub fn begin(thing: Thing, event: PointerEvent) { @gesture.begin(thing, event.handle) }
 
+// A press is on a thing of one errand, and can itself open another, by taking the focus from Number.
+task end_with_errand {
+  restart on game.errand.origin
+
+  @gesture.stop()
+}
+
 fn release() {
   if hand.held is some(thing) and target() is some(place) {
     hand.put(place)
