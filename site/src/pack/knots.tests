@@ -134,6 +134,36 @@ test "a hint says which bags it had to untie, and one Undo ties them again" {
   expect tied(tab) == ["red"]
 }
 
+test "a hint leaves a bag tied if one that it has to open has the same things" {
+  set_time_limit(120s)
+  tab = open_tab("/?errand=medium-20")
+  tab.click("Shove it all in")
+  tie(tab, ["red", "blue", "green", "yellow"])
+  before = bags(tab)
+  for label in ["Hint", "Take the hint"] { tab.click(label) }
+
+  expect tab.texts(css(".hint")) == [
+    "Hint: the red bag is packed, and hangs on the left shoulder. That meant untying the red and green bags.",
+  ]
+  expect tab.texts(css(".open-bag b"))
+    == ["Red, 1.8 kg", "Blue, 3.15 kg", "Green, 1.2 kg", "Yellow, 2.8 kg"]
+  expect tied(tab) == ["blue", "yellow"] and tab.is_visible("3 TO PACK")
+  tab.click("Undo")
+  expect tied(tab).size == 4 and bags(tab) == before and tab.is_visible("ALL PACKED")
+}
+
+test "a hint spares a small errand's blue bag in the same way" {
+  set_time_limit(120s)
+  tab = open_tab("/?errand=small-66")
+  tab.click("Shove it all in")
+  tie(tab, ["red", "blue", "green"])
+  for label in ["Hint", "Take the hint"] { tab.click(label) }
+
+  expect tab.has_text(css(".hint"), "That meant untying the red and green bags.")
+  expect tab.texts(css(".open-bag b")) == ["Red, 1.9 kg", "Blue, 3.3 kg", "Green, 0.6 kg"]
+  expect tied(tab) == ["blue"] and tab.is_visible("2 TO PACK")
+}
+
 test "the bagger passes over a tied bag, but hangs it" {
   tab = open_tab("/")
   stow(tab, [eggs], "Red bag, left")
