@@ -46,6 +46,17 @@ fn lack(packing: Packing, color: Color, kind: Kind, way: Packing) -> Int {
   count_of(kind, items_in(way, color)) - count_of(kind, at_hand)
 }
 
+// Whether a bag could be packed as the way has it, with no more than this many bags untied. It
+// tries each knot in turn, and then the rest.
+fn can_do_with(knots: Int, packing: Packing, color: Color, way: Packing) -> Bool {
+  if needs_no_untying(packing, color, way) { return true }
+  knots > 0 and packing.knots.keys().any(tied => {
+    var looser = copy packing
+    looser.untie(tied)
+    can_do_with(knots - 1, looser, color, way)
+  })
+}
+
 fn expect_knots_respected(before: Packing, hinted: Hint, after: Packing, way: Packing) {
   colors = before.bags.map(bag => bag.color)
   for color in colors {
@@ -58,6 +69,12 @@ fn expect_knots_respected(before: Packing, hinted: Hint, after: Packing, way: Pa
   wrong = colors.filter(color => not right_bags(before, way).has(color))
   if wrong.first_where(color => needs_no_untying(before, color, way)) is some(color) {
     expect hinted.bag == color and hinted.untied.is_empty()
+  }
+
+  // No bag could have been put right for fewer knots, and no earlier one for as few.
+  for color in wrong {
+    knots = hinted.untied.size - (if Int(color) < Int(hinted.bag) { 0 } else { 1 })
+    expect knots < 0 or not can_do_with(knots, before, color, way)
   }
 
   lenders = hinted.untied.filter(color => color != hinted.bag)

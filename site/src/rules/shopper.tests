@@ -90,6 +90,18 @@ test "hints lead home from empty bags and from shoved ones" {
   }
 }
 
+test "hints lead home from shoved bags that are all tied, and untie as few as they can" {
+  set_time_limit(120s)
+  size = Haul.all[each(0..3)]
+  for number in 1..=200 {
+    errand = make(Fresh { size, number })
+    var packing = shoved(errand)
+    for bag in errand.way.bags { packing.tie(bag.color) }
+
+    expect_hints_lead_home(packing, errand)
+  }
+}
+
 test "hints lead home from any packing of any errand" (fresh: Fresh, seed: u32) {
   var rng = random.new(seed)
   errand = make(fresh)
