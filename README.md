@@ -97,8 +97,8 @@ home has it. A bag that you packed differently doesn't match, even if it would c
 - Proved: a bag that's still tied after a hint holds what it held. A hint may untie a bag and then
   change it, but it never unties one that matches the way home. It lists just the bags that it untied,
   and ties none.
-- Only tested: that a hint unties nothing if any hint could do without, and takes from another tied
-  bag only what the open ones lack. It sometimes unties more bags than it needs, as REVIEWS.md shows.
+- Only tested, against a search of all the knots: that no way to put one more bag right unties fewer
+  bags than a hint does. So is that it takes from another tied bag only what the open ones lack.
 - Only tested: the messages, that a knot doesn't hinder moves among other bags, and that a tied bag
   keeps its knot and its contents through Undo, a reload and other tabs.
 
@@ -152,11 +152,10 @@ home has it. A bag that you packed differently doesn't match, even if it would c
 - Shove it all in passes over a tied bag, but hangs it if it isn't hung.
 - Knots are saved with an errand's packing. They make no difference to the walk, the receipt or the
   replay, whose "Last time" stays up while bags are tied and untied.
-- **A hint may untie a bag.** The ticket for knots doesn't mention Hint, and hints have to reach a
-  perfect packing from any other, even one with a bad bag tied shut. So a hint goes to a bag that it
-  can put right without touching a knot. Only if there's none does it untie what it needs, and it says
-  which bags. They stay untied, and the hint's one step of Undo ties them again. A bag that's packed as
-  the way has it is never untied.
+- **A hint may untie a bag,** since hints have to reach a perfect packing from any other, even one with
+  a bad bag tied shut. Of all the ways to put one more bag right, it takes one that unties the fewest
+  bags, and it says which. They stay untied, and the hint's one step of Undo ties them again. A bag
+  that's packed as the way has it is never untied.
 
 ## Choices where the brief is silent
 
@@ -205,6 +204,7 @@ These are settled. **How it works**, on the page, repeats a few of them and has 
 - After a perfect trip, Next errand leads from a fresh errand to the next number. The big shop still
   leads nowhere.
 - Hints go through the bags from red to orange, but first to those that need the fewest knots untied.
+  If other tied bags would do as well as each other, those nearest red are opened.
   A bag is right if it has the same kinds in the same places as the way's bag of its color, and is on
   the same hook. Nothing slides in a way home, so the order on a hook doesn't matter. One that's packed
   right and hung wrong isn't taken from either.

@@ -114,10 +114,14 @@ fn repack(edit packing: Packing, bag: Bag, way: Packing) {
   model = way.bag(bag.color) else panic("the way has every bag")
 
   // The bags that are packed right have only their own share of each kind, so the rest is enough.
+  others =
+    packing.bags.filter(other => other.color != bag.color and not is_packed_right(other, way))
+  to_untie = fewest_to_untie(packing, bag, others, model)
+
   // Those that are tied lend last.
-  lenders = packing.bags
-    .filter(other => other.color != bag.color and not is_packed_right(other, way))
+  lenders = others
     .map(other => other.color)
+    .filter(color => not packing.is_tied(color) or to_untie.has(color))
     .sorted_by(color => packing.is_tied(color))
   prove every other in packing.bags {
     not is_packed_right(other, way) or not lenders.has(other.color)
@@ -126,6 +130,31 @@ fn repack(edit packing: Packing, bag: Bag, way: Packing) {
   packing.untie(bag.color)
   packing.tip_out(bag.color)
   fill(edit packing, model, lenders)
+}
+
+// The fewest of the other bags that have to be untied for this one to get all that the model has.
+fn fewest_to_untie(packing: Packing, bag: Bag, others: [Bag], model: Bag) -> List<Color> {
+  open = others.filter(other => not packing.is_tied(other.color))
+  tied = others.filter(other => packing.is_tied(other.color))
+  at_hand = packing.trunk() + bag.items() + open.flat_map(other => other.items())
+  fewest = selections(tied)
+      .filter(chosen => has_enough(at_hand, chosen, model))
+      .min_by(chosen => chosen.size)
+    else panic("the way has the same shopping")
+  fewest.map(other => other.color)
+}
+
+// Every way to pick some of these bags. Those that have an earlier bag come first.
+fn selections(bags: [Bag]) -> List<List<Bag>> {
+  first = bags.first() else return [[]]
+  rest = selections(bags[1..])
+  rest.map(chosen => [first] + chosen) + rest
+}
+
+fn has_enough(at_hand: [Item], lenders: [Bag], model: Bag) -> Bool {
+  items = lenders.flat_map(lender => lender.items()) + at_hand
+  needs = model.items().group_by(item => item.kind)
+  needs.all((kind, needed) => items.count(item => item.kind == kind) >= needed.size)
 }
 
 // The bag of this color has gained these drops, and no other has changed but a lender that's
