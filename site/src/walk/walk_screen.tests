@@ -1,6 +1,6 @@
 import test_tabs { BrowserTab, css, open_tab, wait }
 
-import ../playing { hang, pack_well, walk_perfectly }
+import ../playing { hang, pack_well, stow, walk_perfectly }
 
 with test_tabs
 
@@ -109,4 +109,27 @@ test "while a bag falls, its finger's gauge shows more pull than grip" {
   tab.type("Steps from the car", "8.5")
   expect tab.texts(css(".noise")) == ["CRASH!"]
   expect tab.texts(css(".grip.right")) == ["Right finger pull 5.25 kg, grip 5.24 kg"]
+}
+
+test "a can stays under a roof that isn't touching it, as How it works says" {
+  set_time_limit(120s)
+  tab = open_tab("/")
+  stow(tab, [playing.milk], "Red bag, left")
+  stow(tab, [playing.can], "Red bag, middle")
+  stow(tab, [playing.eggs], "Red bag, left")
+  stow(tab, [playing.potatoes, playing.bread, playing.peach], "Blue bag, left")
+  stow(tab, [playing.other_can, playing.cheese, playing.other_peach], "Blue bag, right")
+  hang(tab, "red", "left elbow")
+  hang(tab, "blue", "right finger")
+  tab.click("Go!")
+
+  // The can is second in the red bag, in the bottom middle cell.
+  for step in 0..=23 {
+    tab.type("Steps from the car", "{step}")
+    place = tab.attribute(css("#carried-red .tote > g > g:nth-of-type(2)"), "transform")
+    expect place?.starts_with("translate(-20 80)") == true
+  }
+
+  tab.click("How it works")
+  expect tab.has_text(css("dialog"), "Nor do they roll out from under a roof")
 }
