@@ -163,7 +163,8 @@ These are settled. **How it works**, on the page, repeats a few of them and has 
 
 - Nothing is random, so the same packing always gives the same walk.
 - In a swing, the round things in front roll first, and so make room for those behind.
-- A round thing doesn't roll into a gap that has a roof.
+- A round thing rolls neither into a gap that has a roof nor out of one, even if the roof isn't
+  touching it.
 - Left and right are as you see them on the screen.
 - Only what's on the finger counts as a hand's burden. So an empty finger takes the door from a laden
   one, however much hangs from its elbow and shoulder.

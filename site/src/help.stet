@@ -14,7 +14,7 @@ pub view Help(on.close) {
         "Only what rests on it counts. A wide thing shares its weight among what it touches, so a peach is safe under a bridge."
       </Rule>
       <Rule kind={:can} title="Cans don't stay put.">
-        "When a bag swings, cans, jars and cabbages roll sideways, unless something is on them or in their way. They don't roll into a gap that has a roof."
+        "When a bag swings, cans, jars and cabbages roll sideways, unless something is on them or in their way. They don't roll into a gap that has a roof. Nor do they roll out from under a roof, even one that isn't touching them."
       </Rule>
       <Rule kind={:potatoes} title="Handles slip, outermost first.">
         "A shoulder holds {kilos(shoulder_hold)} and an elbow {kilos(elbow_hold)}. Swinging bags pull harder than they weigh. What slips goes from shoulder to elbow to finger to floor, and on each hook the last bag that you hung is the outermost."

@@ -73,7 +73,8 @@ test "two cans side by side roll together, whichever went in first" {
 }
 
 // How it works: cans, jars and cabbages roll sideways, unless something is on them or in their way.
-// Each column's top thing is tried, starting from the wall that they roll toward.
+// They roll neither into a gap that has a roof nor out of one. So only each column's top thing is
+// tried, starting from the wall that they roll toward.
 fn swung_plainly(take bag: Bag, shift: Int) -> Bag {
   for column in if shift > 0 { [2, 1, 0] } else { [0, 1, 2] } {
     grid = grid_of(bag)
