@@ -20,7 +20,7 @@ It's written in Stet, whose pages are experimental. It has been tried only in Ch
 
 The proofs of the walk cover a whole trip, for any packing and any route. It's proved that a trip on the
 page comes from a packing, starts with the bags as they were packed and hung, and at every step keeps
-the rules marked Proved below. REVIEWS.md lists the known bugs.
+the rules marked Proved below.
 
 **Every item ends exactly once, as delivered, crushed or dropped.**
 - Proved: a trip has one ending for each item that was bought, and no others. An item that gave way
@@ -155,7 +155,7 @@ home has it. A bag that you packed differently doesn't match, even if it would c
 - **A hint may untie a bag,** since hints have to reach a perfect packing from any other, even one with
   a bad bag tied shut. Of all the ways to put one more bag right, it takes one that unties the fewest
   bags, and it says which. They stay untied, and the hint's one step of Undo ties them again. A bag
-  that's packed as the way has it is never untied.
+  that's packed as the way has it is never untied. Any other may be, even one that came home whole.
 
 ## Choices where the brief is silent
 
@@ -185,6 +185,10 @@ These are settled. **How it works**, on the page, repeats a few of them and has 
 - A score counts once the bags are on the counter, whether you watch or skip to there.
 - Every tab shows the same packing of an errand, and Undo never takes back another tab's change.
   A best score never goes down.
+- A tab that missed another's knot may refuse a move without saying why. It then shows the knot.
+- A save that can't be read opens as a new game, without a word.
+- With storage full, the page says "Your changes couldn't be saved on this device." Play goes on, but a
+  reload loses what wasn't saved.
 - At 1366 by 625, at 1280 by 720 and in any larger window, the trunk, the bags and the hooks all show
   without scrolling. Smaller windows may scroll.
 - Go! and What went wrong? scroll just enough to show the whole picture, its sentence and Skip. On a phone

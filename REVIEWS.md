@@ -1,5 +1,7 @@
 # Reviews
 
+The four bugs below have been fixed, and the owner has settled the questions. README.md has the answers.
+
 ## 2027-01-08, after knots
 
 I played the built page in Chromium, by mouse, touch and keyboard, at laptop and phone sizes. I tried
