@@ -23,7 +23,7 @@ pub live is_lifted = @gesture.is_lifted
 
 pub fn begin(thing: Thing, event: PointerEvent) { @gesture.begin(thing, event.handle) }
 
-// A press is on a thing of one errand, and can itself open another, by taking the focus from Number.
+// A press on one errand's thing can itself open another, by taking the focus from Number.
 task end_with_errand {
   restart on game.errand.origin
 

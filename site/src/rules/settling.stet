@@ -101,7 +101,7 @@ fn roll(edit bag: Bag, index: Int, toward: Side) {
   prove bag.items() == items[..index] + items[index + 1..] + [rolled.item]
 }
 
-// A round thing rolls if nothing is in its way, and nothing is above it or the gap, touching or not.
+// A round thing rolls if nothing is in its way, and nothing is anywhere above it or the gap.
 fn can_roll(bag: Bag, index: Int, column: Int) -> Bool {
   if not bag.contents[index].item.kind.rolls or not (0 <= column < columns) { return false }
   pile = bag.pile()
