@@ -2,7 +2,7 @@
 import random
 import test_tabs { BrowserTab, css, open_tab }
 
-import ./playing
+import ./playing { hooks, weights }
 import ./rules/classics { Classic }
 import ./rules/body { spots }
 import ./rules/words { capitalized, kilos }
@@ -63,9 +63,9 @@ fn do_chore(tab: BrowserTab, chore: Chore, take latest: Packing, edit rng: rando
 }
 
 fn expect_shown(tab: BrowserTab, latest: Packing) {
-  expect tab.texts(css(".open-bag b"))
+  expect weights(tab)
     == latest.bags.map(bag => "{capitalized(bag.color.name)}, {kilos(bag.grams())}")
-  expect tab.texts(css(".open-bag small")).map(label => label.replace(", outer", ""))
+  expect hooks(tab).map(label => label.replace(", outer", ""))
     == latest.bags.map(bag => latest.spot_of(bag.color)?.label() else "not hung")
   expect tab.texts(css(".tie")).map(label => label == "Untie")
     == latest.bags.map(bag => latest.is_tied(bag.color))

@@ -23,6 +23,17 @@ pub fn choose(tab: BrowserTab, size: Str, number: Str) {
 
 pub fn title(tab: BrowserTab) -> Text { tab.texts(css(".briefing h2")).join("") }
 
+// What's written under the open bags, from red on: each one's weight, its hook, or both in turn.
+pub fn weights(tab: BrowserTab) -> List<Text> { tab.texts(css(".open-bag b")) }
+pub fn hooks(tab: BrowserTab) -> List<Text> { tab.texts(css(".open-bag small")) }
+pub fn bags(tab: BrowserTab) -> List<Text> { tab.texts(css(".open-bag b, .open-bag small")) }
+
+// The line of text in the strip that has Undo and Go!.
+pub fn strip_text(tab: BrowserTab) -> Text {
+  [text] = tab.texts(css(".hint")) else panic("the strip has one line of text")
+  text
+}
+
 pub fn stow(tab: BrowserTab, ids: [Int], place: Str) {
   for id in ids {
     tab.click(css("#loose-{id}"))

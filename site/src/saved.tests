@@ -1,6 +1,6 @@
 import test_tabs { css, open_tab }
 
-import ./playing { can, hang, milk, potatoes, stars, stow, walk_perfectly }
+import ./playing { bags, can, hang, hooks, milk, potatoes, stars, stow, walk_perfectly, weights }
 
 with test_tabs
 
@@ -13,8 +13,8 @@ test "each errand keeps its packing, through a reload and an Undo" {
   tab.reload()
   expect tab.is_visible("17 TO PACK")
   tab.click("1 Just a few things")
-  expect tab.texts(css(".open-bag b")) == ["Red, 1.95 kg", "Blue, 4.2 kg"]
-  expect tab.texts(css(".open-bag small")) == ["left finger", "right finger"]
+  expect weights(tab) == ["Red, 1.95 kg", "Blue, 4.2 kg"]
+  expect hooks(tab) == ["left finger", "right finger"]
 }
 
 test "a worse trip in another tab doesn't take away a star" {
@@ -37,7 +37,7 @@ test "if two tabs pack the same errand, both changes are kept" {
   stow(first, [milk], "Red bag, left")
   stow(second, [potatoes], "Blue bag, left")
   first.reload()
-  expect first.texts(css(".open-bag b")) == ["Red, 1 kg", "Blue, 2 kg"]
+  expect weights(first) == ["Red, 1 kg", "Blue, 2 kg"]
 }
 
 test "the sound stays off after a reload" {
@@ -56,7 +56,7 @@ test "a tab that was left open doesn't wipe out what another has packed" {
   forgotten.click("Hang it on the left elbow")
   tab.reload()
   expect tab.is_visible("ALL PACKED")
-  expect tab.texts(css(".open-bag small")) == ["left elbow", "right finger"]
+  expect hooks(tab) == ["left elbow", "right finger"]
 }
 
 test "a tab that slept through another's saves doesn't wipe them out" {
@@ -76,10 +76,10 @@ test "packing and Undo still work when nothing can be saved" {
   stow(tab, [potatoes, milk, can], "Red bag, left")
   expect tab.is_visible("There's no room for the can there.")
   tab.click("Blue bag, left")
-  expect tab.texts(css(".open-bag b")) == ["Red, 3 kg", "Blue, 0.8 kg"]
+  expect weights(tab) == ["Red, 3 kg", "Blue, 0.8 kg"]
   for label in ["Undo", "2 Peach season", "1 Just a few things"] { tab.click(label) }
 
-  expect tab.texts(css(".open-bag b")) == ["Red, 3 kg", "Blue, 0 kg"]
+  expect weights(tab) == ["Red, 3 kg", "Blue, 0 kg"]
 }
 
 test "an Unpack can be undone after a look at another errand" {
@@ -88,7 +88,7 @@ test "an Unpack can be undone after a look at another errand" {
     tab.click(label)
   }
 
-  expect tab.texts(css(".open-bag b")) == ["Red, 1.95 kg", "Blue, 4.2 kg"]
+  expect weights(tab) == ["Red, 1.95 kg", "Blue, 4.2 kg"]
 }
 
 test "what was saved before there were hints is all kept" {
@@ -100,6 +100,6 @@ test "what was saved before there were hints is all kept" {
   )
   tab.reload()
   expect tab.is_visible("Best: 11 of 17") and stars(tab) == ["★ Done in one trip"]
-  expect tab.texts(css("#bag-blue b, #bag-blue small")) == ["Blue, 1 kg", "left elbow"]
+  expect bags(tab)[2..4] == ["Blue, 1 kg", "left elbow"]
   expect tab.is_visible("Unmute")
 }

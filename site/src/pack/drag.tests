@@ -1,7 +1,9 @@
 import random
 import test_tabs { BoundingBox, BrowserTab, css, open_blank_tab, open_tab, wait }
 
-import ../playing { can, eggs, hang, leave_out_the_baguette, milk, peach, stow, title }
+import ../playing {
+  bags, can, eggs, hang, hooks, leave_out_the_baguette, milk, peach, stow, strip_text, title,
+}
 
 with test_tabs
 
@@ -31,9 +33,9 @@ test "things and bags can be dragged there and back" {
   tab.point_at(css(".picture"), 100.0, 200.0)
   tab.point_at(css(".picture"), 350.0, 200.0)
   tab.pointer_up()
-  expect tab.texts(css("#bag-red small")) == ["right elbow"]
+  expect hooks(tab)[0] == "right elbow"
   tab.drag("Red bag, on the right elbow", css(".trunk"))
-  expect tab.texts(css("#bag-red small")) == ["not hung"]
+  expect hooks(tab)[0] == "not hung"
 }
 
 test "a drag that's canceled, or let go nowhere, changes nothing" {
@@ -116,7 +118,7 @@ test "a bag that's let go over the strip stays on its hook" {
   tab.click("Shove it all in")
   drag_to_strip(tab, "Lift the red bag")
   tab.pointer_up()
-  expect tab.texts(css("#bag-red small")) == ["left finger"]
+  expect hooks(tab)[0] == "left finger"
 }
 
 test "a finger's drag shows a place over a bag, and none over the strip" {
@@ -243,11 +245,11 @@ test "a drag that makes a number count hangs no bag in the errand that opens" {
   expect title(tab) == "Large errand 1" and tab.is_visible("22 TO PACK")
   expect tab.stored(:local, "progress")?.contains("orange") == false
   tab.click("Undo")
-  expect tab.texts(css("#bag-red b, #bag-red small")) == ["Red, 2.55 kg", "left finger"]
+  expect bags(tab)[..2] == ["Red, 2.55 kg", "left finger"]
 
   tab.type("Number", "6")
   tab.press("enter")
-  expect tab.count(css(".open-bag small", text: "not hung")) == 6
+  expect hooks(tab).count(hook => hook == "not hung") == 6
 }
 
 test "nor does it offer that errand a grocery, and it goes on if the number is refused" {
@@ -257,7 +259,7 @@ test "nor does it offer that errand a grocery, and it goes on if the number is r
   tab.type("Number", "2")
   drag_by_mouse(tab, paper, css("#bag-red"))
   expect title(tab) == "Large errand 2" and tab.is_visible("19 TO PACK") and tab.is_disabled("Undo")
-  expect not tab.has_text(css(".hint"), "There's no room")
+  expect not strip_text(tab).contains("There's no room")
 
   tab.type("Number", "1")
   tab.press("enter")

@@ -1,11 +1,9 @@
-import test_tabs { BrowserTab, css, open_tab }
+import test_tabs { css, open_tab }
 
-import ../playing { hang, milk, pack_like, pack_well, stars, stow }
+import ../playing { bags, hang, milk, pack_like, pack_well, stars, stow, strip_text }
 import ../rules/classics { Classic }
 
 with test_tabs
-
-fn bags(tab: BrowserTab) -> List<Text> { tab.texts(css(".open-bag b, .open-bag small")) }
 
 const is_home = "This packing already gets everything home. Press Go!"
 
@@ -14,17 +12,17 @@ test "each hint packs and hangs one bag, says so, and is one step of Undo" {
   stow(tab, [milk], "Red bag, left")
   for label in ["Hint", "Take the hint"] { tab.click(label) }
 
-  expect tab.texts(css(".hint")) == ["Hint: the red bag is packed, and hangs on the right elbow."]
+  expect strip_text(tab) == "Hint: the red bag is packed, and hangs on the right elbow."
   expect bags(tab) == ["Red, 2.25 kg", "right elbow", "Blue, 0 kg", "not hung"]
   tab.click("Hint")
-  expect tab.texts(css(".hint")) == ["Hint: the blue bag is packed, and hangs on the left finger."]
+  expect strip_text(tab) == "Hint: the blue bag is packed, and hangs on the left finger."
   expect bags(tab) == ["Red, 2.25 kg", "right elbow", "Blue, 3.9 kg", "left finger"]
   tab.click("Hint")
   expect tab.is_visible(is_home)
   for _ in 0..2 { tab.click("Undo") }
 
   expect bags(tab) == ["Red, 1 kg", "not hung", "Blue, 0 kg", "not hung"]
-  expect tab.has_text(css(".hint"), "Drag each thing into a bag")
+  expect strip_text(tab).contains("Drag each thing into a bag")
 }
 
 test "a packing that gets home by another way is left alone" {
@@ -119,10 +117,10 @@ test "a hint's words give way to the lesson of a later walk" {
   hang(tab, "blue", "right elbow")
   for label in ["Hint", "Take the hint"] { tab.click(label) }
 
-  expect tab.has_text(css(".hint"), "Hint: the red bag")
+  expect strip_text(tab).contains("Hint: the red bag")
   for label in ["Go!", "Skip", "What went wrong?", "Repack"] { tab.click(label) }
 
-  expect tab.has_text(css(".hint"), "Last time:")
+  expect strip_text(tab).contains("Last time:")
 }
 
 test "a tab that slept through a hint doesn't forget it, or warn again" {

@@ -1,11 +1,9 @@
 // Tying bags on the page.
 import test_tabs { BrowserTab, css, open_blank_tab, open_tab }
 
-import ../playing { choose, eggs, milk, peach, stars, stow }
+import ../playing { bags, choose, eggs, milk, peach, stars, stow, strip_text, weights }
 
 with test_tabs
-
-fn bags(tab: BrowserTab) -> List<Text> { tab.texts(css(".open-bag b, .open-bag small")) }
 
 // The bags that show a knot. Just those offer Untie.
 fn tied(tab: BrowserTab) -> List<Text> {
@@ -58,7 +56,7 @@ test "each try to put something in a tied bag or move what's in it is refused, w
       else => tab.press_in(css("#stowed-{eggs}"), "enter")
     }
 
-    expect tab.texts(css(".hint")) == ["The red bag is tied."]
+    expect strip_text(tab) == "The red bag is tied."
     expect tab.is_visible("Red, 0.6 kg") and tab.is_visible("8 TO PACK")
     expect tab.is_disabled("Unpack") and tab.count(css(".dragged, .preview")) == 0
 
@@ -79,7 +77,7 @@ test "a tied bag says that it's tied even if it has no room, and the thing can g
   tab.click(css("#stowed-{eggs}"))
   expect tab.count(css("#bag-blue .column.full")) == 3
   tab.click("Blue bag, left")
-  expect tab.texts(css(".hint")) == ["The blue bag is tied."]
+  expect strip_text(tab) == "The blue bag is tied."
   tab.click("Back in the trunk")
   expect tab.is_visible("1 TO PACK")
 }
@@ -119,9 +117,8 @@ test "a hint says which bags it had to untie, and one Undo ties them again" {
   before = bags(tab)
   for label in ["Hint", "Take the hint"] { tab.click(label) }
 
-  expect tab.texts(css(".hint")) == [
-    "Hint: the red bag is packed, and hangs on the right elbow. That meant untying the red and blue bags.",
-  ]
+  expect strip_text(tab)
+    == "Hint: the red bag is packed, and hangs on the right elbow. That meant untying the red and blue bags."
   expect tied(tab) == []
   tab.click("Undo")
   expect tied(tab) == ["red", "blue"] and bags(tab) == before
@@ -130,7 +127,7 @@ test "a hint says which bags it had to untie, and one Undo ties them again" {
   tab.click("Hint")
   tie(tab, ["red"])
   tab.click("Hint")
-  expect tab.texts(css(".hint")) == ["Hint: the blue bag is packed, and hangs on the left finger."]
+  expect strip_text(tab) == "Hint: the blue bag is packed, and hangs on the left finger."
   expect tied(tab) == ["red"]
 }
 
@@ -142,11 +139,9 @@ test "a hint leaves a bag tied if one that it has to open has the same things" {
   before = bags(tab)
   for label in ["Hint", "Take the hint"] { tab.click(label) }
 
-  expect tab.texts(css(".hint")) == [
-    "Hint: the red bag is packed, and hangs on the left shoulder. That meant untying the red and green bags.",
-  ]
-  expect tab.texts(css(".open-bag b"))
-    == ["Red, 1.8 kg", "Blue, 3.15 kg", "Green, 1.2 kg", "Yellow, 2.8 kg"]
+  expect strip_text(tab)
+    == "Hint: the red bag is packed, and hangs on the left shoulder. That meant untying the red and green bags."
+  expect weights(tab) == ["Red, 1.8 kg", "Blue, 3.15 kg", "Green, 1.2 kg", "Yellow, 2.8 kg"]
   expect tied(tab) == ["blue", "yellow"] and tab.is_visible("3 TO PACK")
   tab.click("Undo")
   expect tied(tab).size == 4 and bags(tab) == before and tab.is_visible("ALL PACKED")
@@ -159,8 +154,8 @@ test "a hint spares a small errand's blue bag in the same way" {
   tie(tab, ["red", "blue", "green"])
   for label in ["Hint", "Take the hint"] { tab.click(label) }
 
-  expect tab.has_text(css(".hint"), "That meant untying the red and green bags.")
-  expect tab.texts(css(".open-bag b")) == ["Red, 1.9 kg", "Blue, 3.3 kg", "Green, 0.6 kg"]
+  expect strip_text(tab).contains("That meant untying the red and green bags.")
+  expect weights(tab) == ["Red, 1.9 kg", "Blue, 3.3 kg", "Green, 0.6 kg"]
   expect tied(tab) == ["blue"] and tab.is_visible("2 TO PACK")
 }
 
@@ -236,11 +231,11 @@ test "the replay's lesson stays up while bags are tied and untied" {
   for label in ["Go!", "Skip", "What went wrong?", "Repack"] { tab.click(label) }
   for label in ["Tie the blue bag", "Untie the red bag"] {
     tab.click(label)
-    expect tab.has_text(css(".hint"), "Last time:")
+    expect strip_text(tab).contains("Last time:")
   }
 
   tab.click("Unpack")
-  expect not tab.has_text(css(".hint"), "Last time:")
+  expect not strip_text(tab).contains("Last time:")
 }
 
 test "every tab shows an errand's knots, and no other errand has them" {
@@ -252,7 +247,7 @@ test "every tab shows an errand's knots, and no other errand has them" {
   expect tied(other) == ["blue"]
   other.click("Unpack")
   for each_tab in [tab, other] {
-    expect each_tab.texts(css(".open-bag b")).filter(text => not text.ends_with(" 0 kg")) == blue
+    expect weights(each_tab).filter(text => not text.ends_with(" 0 kg")) == blue
   }
 
   choose(tab, "Medium", "43")

@@ -1,7 +1,7 @@
 // What can be seen of the packing screen, without scrolling.
 import test_tabs { BoundingBox, BrowserTab, css, open_tab }
 
-import ../playing { hang }
+import ../playing { hang, strip_text }
 import ../rules/bag { Color }
 import ../rules/bagger
 import ../rules/classics { Classic }
@@ -116,7 +116,7 @@ test "a laptop has room for what a hint says of the knots that it untied" {
   expect shove_in_and_tie(tab, Classic.big_shop.errand()) == 0
   for label in ["Hint", "Take the hint"] { tab.click(label) }
 
-  expect tab.has_text(css(".hint"), "That meant untying")
+  expect strip_text(tab).contains("That meant untying")
   expect_fit_in_every_window(tab, tab.count(css(".trunk li:not(.gone)")), 6)
 }
 
@@ -127,7 +127,7 @@ fn expect_fit_before_and_after(tab: BrowserTab, errand: Errand, pack_it_all: fn(
   pack_it_all()
   for color in Color.all[..errand.way.bags.size] { hang(tab, color.name, "right shoulder") }
   for label in ["Go!", "Skip", "What went wrong?", "Repack"] { tab.click(label) }
-  expect tab.has_text(css(".hint"), "Last time:") and tab.has_text(css(".badge"), "Best:")
+  expect strip_text(tab).contains("Last time:") and tab.has_text(css(".badge"), "Best:")
   expect_fit_in_every_window(tab, 0, errand.way.bags.size)
 }
 

@@ -1,10 +1,10 @@
-import test_tabs { BrowserTab, css, open_tab }
+import test_tabs { css, open_tab }
 
-import ../playing { can, eggs, hang, leave_out_the_baguette, milk, peach, potatoes, stow }
+import ../playing {
+  can, eggs, hang, hooks, leave_out_the_baguette, milk, peach, potatoes, stow, weights,
+}
 
 with test_tabs
-
-fn weights(tab: BrowserTab) -> List<Text> { tab.texts(css(".open-bag b")) }
 
 test "a bag shows its weight, and what rests on each thing" {
   tab = open_tab("/")
@@ -74,7 +74,7 @@ test "each gauge adds up the bags on its hook, and follows what's packed later" 
   ]
   tab.click("Red bag, on the left finger")
   tab.click("Hang it on the right elbow")
-  expect tab.texts(css(".open-bag small")) == ["right elbow, outer", "right elbow"]
+  expect hooks(tab) == ["right elbow, outer", "right elbow"]
   expect tab.count(css(".over")) == 0
   stow(tab, [eggs], "Red bag, left")
   expect tab.texts(css(".over .gauge")) == ["right elbow 4.4 kg of 4 kg"]
@@ -87,7 +87,7 @@ test "the bagger finishes the job, and leaves the player's choices alone" {
   tab.click("Shove it all in")
   expect tab.is_visible("ALL PACKED") and tab.is_disabled("Shove it all in")
   expect tab.name_of(css("#stowed-{potatoes}")).contains("In the blue bag")
-  expect tab.texts(css(".open-bag small")) == ["left finger", "left shoulder"]
+  expect hooks(tab) == ["left finger", "left shoulder"]
 }
 
 test "the bagger says what he couldn't fit" {
@@ -113,7 +113,7 @@ test "a hung bag can be taken down without dragging" {
   stow(tab, [milk], "Blue bag, left")
   tab.click("Red bag, on the left elbow")
   tab.click("Back in the car")
-  expect tab.texts(css(".open-bag small")) == ["not hung", "not hung"]
+  expect hooks(tab) == ["not hung", "not hung"]
 }
 
 test "whatever can be picked up stays under a pointer that rests on its bottom edge" {

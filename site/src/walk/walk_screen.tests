@@ -1,6 +1,6 @@
 import test_tabs { BrowserTab, css, open_tab, wait }
 
-import ../playing { hang, pack_well, stow, walk_perfectly }
+import ../playing { hang, hooks, pack_well, stow, strip_text, walk_perfectly }
 
 with test_tabs
 
@@ -19,11 +19,11 @@ test "Go waits for every bag, and Repack comes back to the same packing" {
   tab = open_tab("/")
   pack_well(tab)
   hang(tab, "red", "left elbow")
-  expect tab.is_disabled("Go!") and tab.has_text(css(".hint"), "Still to hang: the blue bag.")
+  expect tab.is_disabled("Go!") and strip_text(tab).contains("Still to hang: the blue bag.")
   hang(tab, "blue", "right finger")
   tab.click("Go!")
   tab.click("Repack")
-  expect tab.texts(css(".open-bag small")) == ["left elbow", "right finger"]
+  expect hooks(tab) == ["left elbow", "right finger"]
 }
 
 test "the walk plays, pauses and ends by itself" {
