@@ -1,4 +1,6 @@
-import test_tabs { css, open_blank_tab, open_tab }
+import test_tabs { css, open_tab }
+
+import ./playing { open_by_touch }
 
 with test_tabs
 
@@ -63,10 +65,7 @@ test "the help explains fresh errands, knots and hints, and a laptop shows all o
 }
 
 test "the biggest errand can be packed by touch and watched on a phone" {
-  tab = open_blank_tab()
-  tab.add_touch_screen()
-  tab.resize(360, 740)
-  tab.visit("/")
+  tab = open_by_touch("/", 360, 740)
   tab.tap("6 The big shop")
   tab.tap(css("#loose-0"))
   tab.tap("Orange bag, left")

@@ -1,5 +1,5 @@
 // Steps that the page tests share. The ids are those of the first errand's shopping.
-import test_tabs { BrowserTab, css }
+import test_tabs { BrowserTab, css, open_blank_tab }
 
 import ./rules/packing { Packing }
 import ./rules/words { capitalized }
@@ -14,11 +14,23 @@ pub const potatoes = 6
 pub const other_can = 7
 pub const cheese = 8
 
+pub fn open_by_touch(address: Str, width: Int, height: Int) -> BrowserTab {
+  tab = open_blank_tab()
+  tab.add_touch_screen()
+  tab.resize(width, height)
+  tab.visit(address)
+  tab
+}
+
+pub fn enter_number(tab: BrowserTab, number: Str) {
+  tab.type("Number", number)
+  tab.press("enter")
+}
+
 pub fn choose(tab: BrowserTab, size: Str, number: Str) {
   tab.click(css("[role=tab]:last-child"))
   tab.type("Size", size)
-  tab.type("Number", number)
-  tab.press("enter")
+  enter_number(tab, number)
 }
 
 pub fn title(tab: BrowserTab) -> Text { tab.texts(css(".briefing h2")).join("") }

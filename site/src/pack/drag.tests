@@ -1,8 +1,9 @@
 import random
-import test_tabs { BoundingBox, BrowserTab, css, open_blank_tab, open_tab, wait }
+import test_tabs { BoundingBox, BrowserTab, css, open_tab, wait }
 
 import ../playing {
-  bags, can, eggs, hang, hooks, leave_out_the_baguette, milk, peach, stow, strip_text, title,
+  bags, can, eggs, enter_number, hang, hooks, leave_out_the_baguette, milk, open_by_touch, peach,
+  stow, strip_text, title,
 }
 
 with test_tabs
@@ -122,10 +123,7 @@ test "a bag that's let go over the strip stays on its hook" {
 }
 
 test "a finger's drag shows a place over a bag, and none over the strip" {
-  tab = open_blank_tab()
-  tab.add_touch_screen()
-  tab.resize(390, 700)
-  tab.visit("/")
+  tab = open_by_touch("/", 390, 700)
   tab.tap("6 The big shop")
   tab.finger_down(css("#loose-{baguette}"), 20.0, 40.0)
   wait(1s)
@@ -238,8 +236,7 @@ test "a drag that makes a number count hangs no bag in the errand that opens" {
   tab = open_tab("/?errand=large-1")
   for label in ["Shove it all in", "Unpack"] { tab.click(label) }
 
-  tab.type("Number", "6")
-  tab.press("enter")
+  enter_number(tab, "6")
   tab.type("Number", "1")
   drag_by_mouse(tab, "Lift the orange bag", css(".hook:last-child .gauge"))
   expect title(tab) == "Large errand 1" and tab.is_visible("22 TO PACK")
@@ -247,8 +244,7 @@ test "a drag that makes a number count hangs no bag in the errand that opens" {
   tab.click("Undo")
   expect bags(tab)[..2] == ["Red, 2.55 kg", "left finger"]
 
-  tab.type("Number", "6")
-  tab.press("enter")
+  enter_number(tab, "6")
   expect hooks(tab).count(hook => hook == "not hung") == 6
 }
 
@@ -261,8 +257,7 @@ test "nor does it offer that errand a grocery, and it goes on if the number is r
   expect title(tab) == "Large errand 2" and tab.is_visible("19 TO PACK") and tab.is_disabled("Undo")
   expect not strip_text(tab).contains("There's no room")
 
-  tab.type("Number", "1")
-  tab.press("enter")
+  enter_number(tab, "1")
   tab.type("Number", "0")
   drag_by_mouse(tab, paper, css("#bag-red"))
   expect tab.is_visible("The number must be from 1 to 9999, and whole.")

@@ -1,7 +1,9 @@
 // Tying bags on the page.
-import test_tabs { BrowserTab, css, open_blank_tab, open_tab }
+import test_tabs { BrowserTab, css, open_tab }
 
-import ../playing { bags, choose, eggs, milk, peach, stars, stow, strip_text, weights }
+import ../playing {
+  bags, choose, eggs, milk, open_by_touch, peach, stars, stow, strip_text, weights,
+}
 
 with test_tabs
 
@@ -273,10 +275,7 @@ test "what was saved before there were knots is all kept, with nothing tied" {
 
 test "a phone ties and unties each bag by touch" {
   set_time_limit(120s)
-  tab = open_blank_tab()
-  tab.add_touch_screen()
-  tab.resize(390, 700)
-  tab.visit("/")
+  tab = open_by_touch("/", 390, 700)
   for label in ["6 The big shop", "Shove it all in"] { tab.tap(label) }
   for color in ["red", "blue", "green", "yellow", "purple", "orange"] {
     tab.tap("Tie the {color} bag")

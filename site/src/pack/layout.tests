@@ -1,12 +1,12 @@
 // What can be seen of the packing screen, without scrolling.
 import test_tabs { BoundingBox, BrowserTab, css, open_tab }
 
-import ../playing { hang, strip_text }
+import ../playing { enter_number, hang, strip_text }
 import ../rules/bag { Color }
-import ../rules/bagger
 import ../rules/classics { Classic }
 import ../rules/errands { Errand }
 import ../rules/fresh { Fresh }
+import ../rules/helpers { shoved }
 import ../rules/shopper
 
 with test_tabs
@@ -64,8 +64,7 @@ fn expect_fit_in_every_window(tab: BrowserTab, things: Int, bags: Int) {
 
 // Ties every bag that has anything in it, and returns how many things are left in the trunk.
 fn shove_in_and_tie(tab: BrowserTab, errand: Errand) -> Int {
-  var packing = errand.unpacked()
-  bagger.finish(edit packing)
+  packing = shoved(errand)
   tab.click("Shove it all in")
   used = packing.bags.filter(bag => not bag.contents.is_empty())
   for bag in used { tab.click("Tie the {bag.color.name} bag") }
@@ -172,8 +171,7 @@ test "a phone reaches More's controls and Hint, without scrolling sideways" {
   width = each(390, 360)
   tab = open_tab("/?errand=medium-9403")
   tab.resize(width, 700)
-  tab.type("Number", "abc")
-  tab.press("enter")
+  enter_number(tab, "abc")
   expect tab.count(css(".chooser p")) == 1 and not tab.overflows_horizontally(css("html"))
   boxes = [css("[role=tab]:last-child"), "Size", "Number", "Another", "Copy link", "Hint"].map(
     target => tab.bounding_box(target)

@@ -1,7 +1,7 @@
 // Nothing from one errand gets into another, whatever the player is in the middle of.
-import test_tabs { BrowserTab, css, open_blank_tab, wait }
+import test_tabs { BrowserTab, css, wait }
 
-import ../playing { hang, stow }
+import ../playing { enter_number, hang, open_by_touch, stow }
 
 with test_tabs
 
@@ -16,11 +16,6 @@ type Switch =
   | enter_while_dragged
   | enter_while_touched
   | another_while_pressed
-
-fn open_number(tab: BrowserTab, number: Str) {
-  tab.type("Number", number)
-  tab.press("enter")
-}
 
 // Carries on to the place, wherever that now is, and lets go.
 fn finish_drag(tab: BrowserTab, place: Str) {
@@ -83,18 +78,16 @@ test "however the errand changes under a thing that's being moved, both errands 
     (css("#handle-blue"), css(".hook:last-child .gauge"), "Hang it on the right finger"),
     (css("#hung-red button"), css(".trunk"), "Back in the car"),
   )
-  tab = open_blank_tab()
-  tab.add_touch_screen()
-  tab.visit("/?errand=small-2")
+  tab = open_by_touch("/?errand=small-2", 1280, 800)
   second = begin_packing(tab)
-  open_number(tab, "1")
+  enter_number(tab, "1")
   first = begin_packing(tab)
   saved = tab.stored(:local, "progress")
   for switch in Switch.all {
     switch_errands(tab, switch, thing, place, button)
     tab.hover(css("h1"))
     expect (switch, tab.screen()) == (switch, second)
-    open_number(tab, "1")
+    enter_number(tab, "1")
     expect tab.screen() == first and tab.stored(:local, "progress") == saved
   }
 }

@@ -1,5 +1,4 @@
-import ./bagger
-import ./helpers { expect_a_way_home }
+import ./helpers { expect_a_way_home, shoved }
 
 test "every errand can be done without a loss" {
   expect_a_way_home(Classic.all[each(0..6)].errand())
@@ -7,8 +6,7 @@ test "every errand can be done without a loss" {
 
 test "the bagger fits everything in, and never gets it all home" {
   errand = Classic.all[each(0..6)].errand()
-  var packing = errand.unpacked()
-  bagger.finish(edit packing)
+  packing = shoved(errand)
   trip = packing.walk(errand.route()) else panic("something was left in the car")
   expect trip.items(:delivered).size < packing.shopping.size
 }

@@ -1,6 +1,7 @@
 import random
 
 import ./bag { Bag, Color }
+import ./bagger
 import ./body { Spot, spots }
 import ./errands { Errand }
 import ./groceries { Item, Kind }
@@ -27,6 +28,13 @@ pub fn packing_of(loads: [Load]) -> Packing {
     packing.hang(bag.color, Spot { side: loads[index].0, hook: loads[index].1 })
   }
 
+  packing
+}
+
+// What Shove it all in makes of empty bags.
+pub fn shoved(errand: Errand) -> Packing {
+  var packing = errand.unpacked()
+  bagger.finish(edit packing)
   packing
 }
 

@@ -1,13 +1,6 @@
 import ./fresh { Haul }
-import ./helpers { expect_a_way_home }
+import ./helpers { expect_a_way_home, shoved }
 import ./hints { drawn_packing, expect_hints_lead_home }
-import ./packing { Packing }
-
-fn shoved(errand: Errand) -> Packing {
-  var packing = errand.unpacked()
-  bagger.finish(edit packing)
-  packing
-}
 
 // These figures are the ticket's, and aren't taken from the code.
 fn expect_good_shopping(errand: Errand, size: Haul) {

@@ -1,9 +1,10 @@
 // What can be seen of the walk and its replay, without scrolling.
 import random
-import test_tabs { BoundingBox, BrowserTab, css, open_blank_tab, wait }
+import test_tabs { BoundingBox, BrowserTab, css, wait }
 
-import ../rules/bagger
+import ../playing { open_by_touch }
 import ../rules/classics { Classic }
+import ../rules/helpers { shoved }
 
 with test_tabs
 
@@ -21,11 +22,8 @@ fn is_inside(inner: BoundingBox, outer: BoundingBox) -> Bool {
     and inner.y + inner.height < outer.y + outer.height + 1.0
 }
 
-fn open_by_touch(address: Str, width: Int, height: Int) -> BrowserTab {
-  tab = open_blank_tab()
-  tab.add_touch_screen()
-  tab.resize(width, height)
-  tab.visit(address)
+fn open_to_watch(address: Str, width: Int, height: Int) -> BrowserTab {
+  tab = open_by_touch(address, width, height)
   tab.set_frame_rate(5)
   tab
 }
@@ -44,7 +42,7 @@ fn expect_on_show(tab: BrowserTab, selector: Str, window: BoundingBox) {
 test "a phone on its side shows the first errand's walk, and then its replay" {
   set_time_limit(120s)
   (width, height) = sideways_phones[each(0..4)]
-  (tab, window) = (open_by_touch("/", width, height), window_of(width, height))
+  (tab, window) = (open_to_watch("/", width, height), window_of(width, height))
   for label in ["Shove it all in", "Go!"] { tab.tap(label) }
 
   expect_on_show(tab, ".person, #carried-red, #carried-blue", window)
@@ -61,7 +59,7 @@ test "a phone on its side shows the first errand's walk, and then its replay" {
 test "a phone on its side shows the walker and all six bags of the big shop" {
   set_time_limit(120s)
   (width, height) = sideways_phones[each(0..4)]
-  tab = open_by_touch("/", width, height)
+  tab = open_to_watch("/", width, height)
   for label in ["6 The big shop", "Shove it all in", "Go!"] { tab.tap(label) }
 
   expect tab.count(css("[id^=carried-]")) == 6
@@ -73,7 +71,7 @@ test "in any window, Go! and What went wrong? bring the whole stage and its cont
   set_time_limit(5m)
   (narrowest, widest) = each((320, 600), (601, 900), (901, 1400))
   var rng = random.new(narrowest)
-  tab = open_by_touch("/?errand=medium-20", 1280, 800)
+  tab = open_to_watch("/?errand=medium-20", 1280, 800)
   tab.tap("Shove it all in")
   for (lowest, tallest) in [
     (280, 360), (361, 440), (441, 520), (521, 600), (601, 700), (701, 900),
@@ -103,10 +101,9 @@ test "a phone on its side shows the walker and every bag that's carried, from th
   set_time_limit(5m)
   (width, height) = sideways_phones[each(0..4)]
   classic = each(Classic.few_things, Classic.birthday, Classic.big_shop)
-  var packing = classic.errand().unpacked()
-  bagger.finish(edit packing)
+  packing = shoved(classic.errand())
   trip = packing.walk(classic.errand().route()) else panic("not ready")
-  tab = open_by_touch("/", width, height)
+  tab = open_to_watch("/", width, height)
   for label in ["{Int(classic) + 1} {classic.title}", "Shove it all in", "Go!"] { tab.tap(label) }
 
   stage = tab.bounding_box(css(".stage"))
