@@ -58,6 +58,17 @@ pub fn hang(tab: BrowserTab, color: Str, spot: Str) {
   tab.click("Hang it on the {spot}")
 }
 
+// Begins a drag with the mouse. `carry_to` goes on with it, and `tab.pointer_up` ends it.
+pub fn grab(tab: BrowserTab, thing: Str) {
+  tab.hover(thing)
+  tab.pointer_down()
+}
+
+// Goes to a point of the place in two moves, since the first may only lift the thing.
+pub fn carry_to(tab: BrowserTab, place: Str, x: F64, y: F64) {
+  for across in [x + 10.0, x] { tab.point_at(place, across, y) }
+}
+
 pub fn pack_like(tab: BrowserTab, packing: Packing) {
   for bag in packing.bags {
     for packed in bag.contents {

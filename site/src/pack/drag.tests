@@ -2,8 +2,7 @@ import random
 import test_tabs { BoundingBox, BrowserTab, css, open_tab, wait }
 
 import ../playing {
-  bags, can, eggs, enter_number, hang, hooks, leave_out_the_baguette, milk, open_by_touch, peach,
-  stow, strip_text, title,
+  can, carry_to, eggs, grab, hang, hooks, leave_out_the_baguette, milk, open_by_touch, peach, stow,
 }
 
 with test_tabs
@@ -12,27 +11,20 @@ with test_tabs
 const baguette = 7
 const berries = 10
 
-fn lift(tab: BrowserTab, id: Int) {
-  tab.point_at(css("#loose-{id}"), 20.0, 20.0)
-  tab.pointer_down()
-  tab.point_at(css("#bag-red"), 40.0, 100.0)
-  tab.point_at(css("#bag-red"), 30.0, 100.0)
-  expect tab.count(css(".dragged")) == 1 and tab.count(css(".preview")) == 1
-}
-
 test "things and bags can be dragged there and back" {
   tab = open_tab("/")
-  lift(tab, peach)
+  grab(tab, css("#loose-{peach}"))
+  carry_to(tab, css("#bag-red"), 30.0, 100.0)
+  expect tab.count(css(".dragged")) == 1 and tab.count(css(".preview")) == 1
   tab.pointer_up()
   stow(tab, [can], "Red bag, left")
   expect tab.name_of(css("#stowed-{peach}")).ends_with("under 0.8 kg.")
   tab.drag(css("#stowed-{can}"), css(".trunk"))
   expect tab.is_visible("Red, 0.15 kg")
 
-  tab.hover("Lift the red bag")
-  tab.pointer_down()
-  tab.point_at(css(".picture"), 100.0, 200.0)
-  tab.point_at(css(".picture"), 350.0, 200.0)
+  grab(tab, "Lift the red bag")
+  for x in [100.0, 350.0] { carry_to(tab, css(".picture"), x, 200.0) }
+
   tab.pointer_up()
   expect hooks(tab)[0] == "right elbow"
   tab.drag("Red bag, on the right elbow", css(".trunk"))
@@ -41,7 +33,9 @@ test "things and bags can be dragged there and back" {
 
 test "a drag that's canceled, or let go nowhere, changes nothing" {
   tab = open_tab("/")
-  lift(tab, milk)
+  grab(tab, css("#loose-{milk}"))
+  carry_to(tab, css("#bag-red"), 30.0, 100.0)
+  expect tab.count(css(".dragged")) == 1 and tab.count(css(".preview")) == 1
   if each(true, false) { tab.press("escape") } else { tab.point_at(css("h1"), 5.0, 5.0) }
   tab.pointer_up()
   expect tab.is_visible("9 TO PACK") and tab.is_disabled("Undo")
@@ -97,17 +91,11 @@ fn open_big_shop(width: Int, height: Int) -> BrowserTab {
   tab
 }
 
-fn drag_to_strip(tab: BrowserTab, thing: Str) {
-  tab.hover(thing)
-  tab.pointer_down()
-  tab.point_at(css("footer"), 50.0, 80.0)
-  tab.point_at(css("footer"), 30.0, 80.0)
-  expect tab.count(css(".dragged")) == 1
-}
-
 test "a thing that's let go over the strip stays in the trunk" {
   tab = open_big_shop(390, 700)
-  drag_to_strip(tab, css("#loose-{baguette}"))
+  grab(tab, css("#loose-{baguette}"))
+  carry_to(tab, css("footer"), 30.0, 80.0)
+  expect tab.count(css(".dragged")) == 1
   previews = tab.count(css(".preview"))
   tab.pointer_up()
   expect tab.is_visible("25 TO PACK") and tab.count(css(".stowed")) == 0 and tab.is_disabled("Undo")
@@ -117,7 +105,9 @@ test "a thing that's let go over the strip stays in the trunk" {
 test "a bag that's let go over the strip stays on its hook" {
   tab = open_big_shop(390, 700)
   tab.click("Shove it all in")
-  drag_to_strip(tab, "Lift the red bag")
+  grab(tab, "Lift the red bag")
+  carry_to(tab, css("footer"), 30.0, 80.0)
+  expect tab.count(css(".dragged")) == 1
   tab.pointer_up()
   expect hooks(tab)[0] == "left finger"
 }
@@ -171,8 +161,7 @@ test "a drop counts just where the player can see, and what it moved is then in 
 
   var rng = random.new(1), moves = 0, refusals = 0
   for round in 0..9 {
-    tab.hover(thing)
-    tab.pointer_down()
+    grab(tab, thing)
     move_to(tab, 2.0, 2.0)
     edge = [strip_top(tab), 0.0, F64(height)][round % 3]
     unscrolled = tab.bounding_box(place)
@@ -209,57 +198,9 @@ test "a thing that's let go over a toast doesn't reach the bag behind it" {
 
   // The bag would answer the baguette by saying that it has no room.
   before = tab.screen()
-  tab.hover(css("#loose-0"))
-  tab.pointer_down()
+  grab(tab, css("#loose-0"))
   move_to(tab, x, y)
   expect tab.count(css(".dragged")) == 1
   tab.pointer_up()
   expect tab.screen() == before
-}
-
-// Drags by the mouse, whose press takes the focus from Number. By then the thing may be gone.
-fn drag_by_mouse(tab: BrowserTab, thing: Str, place: Str) {
-  tab.hover(thing)
-  tab.pointer_down()
-  move_to(tab, 2.0, 2.0)
-  let_go_over(tab, place)
-}
-
-fn let_go_over(tab: BrowserTab, place: Str) {
-  box = tab.bounding_box(place)
-  move_to(tab, box.x + box.width / 2.0, box.y + box.height / 2.0)
-  tab.pointer_up()
-}
-
-test "a drag that makes a number count hangs no bag in the errand that opens" {
-  set_time_limit(120s)
-  tab = open_tab("/?errand=large-1")
-  for label in ["Shove it all in", "Unpack"] { tab.click(label) }
-
-  enter_number(tab, "6")
-  tab.type("Number", "1")
-  drag_by_mouse(tab, "Lift the orange bag", css(".hook:last-child .gauge"))
-  expect title(tab) == "Large errand 1" and tab.is_visible("22 TO PACK")
-  expect tab.stored(:local, "progress")?.contains("orange") == false
-  tab.click("Undo")
-  expect bags(tab)[..2] == ["Red, 2.55 kg", "left finger"]
-
-  enter_number(tab, "6")
-  expect hooks(tab).count(hook => hook == "not hung") == 6
-}
-
-test "nor does it offer that errand a grocery, and it goes on if the number is refused" {
-  set_time_limit(120s)
-  paper = css(`.trunk [aria-label^="Toilet paper"]`)
-  tab = open_tab("/?errand=large-1")
-  tab.type("Number", "2")
-  drag_by_mouse(tab, paper, css("#bag-red"))
-  expect title(tab) == "Large errand 2" and tab.is_visible("19 TO PACK") and tab.is_disabled("Undo")
-  expect not strip_text(tab).contains("There's no room")
-
-  enter_number(tab, "1")
-  tab.type("Number", "0")
-  drag_by_mouse(tab, paper, css("#bag-red"))
-  expect tab.is_visible("The number must be from 1 to 9999, and whole.")
-  expect title(tab) == "Large errand 1" and tab.is_visible("Red, 0.4 kg")
 }

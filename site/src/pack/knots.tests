@@ -2,7 +2,7 @@
 import test_tabs { BrowserTab, css, open_tab }
 
 import ../playing {
-  bags, choose, eggs, milk, open_by_touch, peach, stars, stow, strip_text, weights,
+  bags, choose, eggs, grab, milk, open_by_touch, peach, stars, stow, strip_text, weights,
 }
 
 with test_tabs
@@ -46,8 +46,7 @@ test "each try to put something in a tied bag or move what's in it is refused, w
       2 => tab.drag(css("#stowed-{eggs}"), css(".trunk"))
       3 => tab.drag(css("#stowed-{eggs}"), css("#bag-blue"))
       4 => {
-        tab.hover(css("#stowed-{eggs}"))
-        tab.pointer_down()
+        grab(tab, css("#stowed-{eggs}"))
         inside = tab.bounding_box(css("#bag-red .inside"))
         for share in [0.6, 0.85] {
           tab.point_at(css("#bag-red .inside"), inside.width * share, inside.height * 0.85)

@@ -1,7 +1,9 @@
 // Nothing from one errand gets into another, whatever the player is in the middle of.
-import test_tabs { BrowserTab, css, wait }
+import test_tabs { BrowserTab, css, open_tab, wait }
 
-import ../playing { enter_number, hang, open_by_touch, stow }
+import ../playing {
+  bags, carry_to, enter_number, grab, hang, hooks, open_by_touch, stow, strip_text, title,
+}
 
 with test_tabs
 
@@ -17,20 +19,10 @@ type Switch =
   | enter_while_touched
   | another_while_pressed
 
-// Carries on to the place, wherever that now is, and lets go.
-fn finish_drag(tab: BrowserTab, place: Str) {
-  for x in [30.0, 20.0] { tab.point_at(place, x, 20.0) }
-
-  tab.pointer_up()
-}
-
 fn switch_errands(tab: BrowserTab, switch: Switch, thing: Str, place: Str, button: Str) {
   if switch is :click_on_place_leaves_number | :tap_on_place_leaves_number { tab.click(thing) }
-  if switch is :enter_while_pressed | :enter_while_dragged | :another_while_pressed {
-    tab.hover(thing)
-    tab.pointer_down()
-  }
-
+  is_pressed_first = switch is :enter_while_pressed | :enter_while_dragged | :another_while_pressed
+  if is_pressed_first { grab(tab, thing) }
   if switch == :enter_while_dragged { tab.point_at(place, 40.0, 20.0) }
   if switch == :another_while_pressed {
     tab.press_in("Another", "enter")
@@ -39,19 +31,12 @@ fn switch_errands(tab: BrowserTab, switch: Switch, thing: Str, place: Str, butto
   }
 
   match switch {
-    :mouse_press_leaves_number => {
-      tab.hover(thing)
-      tab.pointer_down()
-      finish_drag(tab, place)
-    }
+    :mouse_press_leaves_number => grab(tab, thing)
     :click_leaves_number => tab.click(thing)
     :tap_leaves_number => tab.tap(thing)
     :click_on_place_leaves_number => tab.click(button)
     :tap_on_place_leaves_number => tab.tap(button)
-    :enter_while_pressed | :enter_while_dragged => {
-      tab.press("enter")
-      finish_drag(tab, place)
-    }
+    :enter_while_pressed | :enter_while_dragged => tab.press("enter")
     :enter_while_touched => {
       tab.finger_down(thing, 15.0, 15.0)
       tab.press("enter")
@@ -59,7 +44,13 @@ fn switch_errands(tab: BrowserTab, switch: Switch, thing: Str, place: Str, butto
       tab.finger_move(place, 20.0, 20.0)
       tab.finger_up()
     }
-    :another_while_pressed => finish_drag(tab, place)
+    :another_while_pressed => {}
+  }
+
+  // The mouse carries on to the place, wherever that now is, and lets go.
+  if is_pressed_first or switch == :mouse_press_leaves_number {
+    carry_to(tab, place, 20.0, 20.0)
+    tab.pointer_up()
   }
 }
 
@@ -90,4 +81,44 @@ test "however the errand changes under a thing that's being moved, both errands 
     enter_number(tab, "1")
     expect tab.screen() == first and tab.stored(:local, "progress") == saved
   }
+}
+
+// The mouse's press takes the focus from Number, which makes the number count.
+test "a drag that makes a number count hangs no bag in the errand that opens" {
+  set_time_limit(120s)
+  tab = open_tab("/?errand=large-1")
+  for label in ["Shove it all in", "Unpack"] { tab.click(label) }
+
+  enter_number(tab, "6")
+  tab.type("Number", "1")
+  grab(tab, "Lift the orange bag")
+  carry_to(tab, css(".hook:last-child .gauge"), 20.0, 20.0)
+  tab.pointer_up()
+  expect title(tab) == "Large errand 1" and tab.is_visible("22 TO PACK")
+  expect tab.stored(:local, "progress")?.contains("orange") == false
+  tab.click("Undo")
+  expect bags(tab)[..2] == ["Red, 2.55 kg", "left finger"]
+
+  enter_number(tab, "6")
+  expect hooks(tab).count(hook => hook == "not hung") == 6
+}
+
+test "a drag brings no grocery to the errand that its number opens, and goes on if that's refused" {
+  set_time_limit(120s)
+  paper = css(`.trunk [aria-label^="Toilet paper"]`)
+  tab = open_tab("/?errand=large-1")
+  tab.type("Number", "2")
+  grab(tab, paper)
+  carry_to(tab, css("#bag-red"), 30.0, 100.0)
+  tab.pointer_up()
+  expect title(tab) == "Large errand 2" and tab.is_visible("19 TO PACK") and tab.is_disabled("Undo")
+  expect not strip_text(tab).contains("There's no room")
+
+  enter_number(tab, "1")
+  tab.type("Number", "0")
+  grab(tab, paper)
+  carry_to(tab, css("#bag-red"), 30.0, 100.0)
+  tab.pointer_up()
+  expect tab.is_visible("The number must be from 1 to 9999, and whole.")
+  expect title(tab) == "Large errand 1" and tab.is_visible("Red, 0.4 kg")
 }

@@ -112,7 +112,7 @@ test "two fingers that a slide wore out aren't blamed, and the shoulder that sta
   expect tab.is_visible("17 of 17. All in one trip!")
 }
 
-test "nor is one finger that a slide wore out" {
+test "one finger that a slide wore out isn't blamed, and the shoulder that started it is" {
   set_time_limit(120s)
   tab = walk_rehung("medium-135", [
     ("green", "left elbow"),
