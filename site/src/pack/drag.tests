@@ -1,6 +1,7 @@
 import random
 import test_tabs { BoundingBox, BrowserTab, css, open_tab, wait }
 
+import ../boxes { is_inside, window_of }
 import ../playing {
   can, carry_to, eggs, grab, hang, hooks, leave_out_the_baguette, milk, open_by_touch, peach, stow,
 }
@@ -127,14 +128,6 @@ test "a finger's drag shows a place over a bag, and none over the strip" {
 
 fn strip_top(tab: BrowserTab) -> F64 { tab.bounding_box(css("footer")).y }
 
-// Scrolling stops at a whole pixel, so a part of one may be left over.
-fn is_in_sight(tab: BrowserTab, box: BoundingBox, width: Int) -> Bool {
-  box.x > -1.0
-    and box.x + box.width < F64(width) + 1.0
-    and box.y > -1.0
-    and box.y + box.height < strip_top(tab) + 1.0
-}
-
 // Takes the pointer to a point of the window, without scrolling.
 fn move_to(tab: BrowserTab, x: F64, y: F64) {
   strip = tab.bounding_box(css("footer"))
@@ -177,7 +170,8 @@ test "a drop counts just where the player can see, and what it moved is then in 
     expect (tab.screen() != before) == can_be_seen
     if can_be_seen {
       moves += 1
-      expect is_in_sight(tab, tab.bounding_box(landing), width)
+      above_strip = BoundingBox { ..window_of(width, height), height: strip_top(tab) }
+      expect is_inside(tab.bounding_box(landing), above_strip, is_scrolled: true)
       tab.click("Undo")
     } else {
       refusals += 1

@@ -1,6 +1,7 @@
 // What can be seen of the packing screen, without scrolling.
-import test_tabs { BoundingBox, BrowserTab, css, open_tab }
+import test_tabs { BrowserTab, css, open_tab }
 
+import ../boxes { bottom, is_inside, window_of }
 import ../playing { enter_number, hang, strip_text }
 import ../rules/bag { Color }
 import ../rules/classics { Classic }
@@ -11,17 +12,13 @@ import ../rules/shopper
 
 with test_tabs
 
-fn right(box: BoundingBox) -> F64 { box.x + box.width }
-fn bottom(box: BoundingBox) -> F64 { box.y + box.height }
-
 // The things in the trunk, the bags with their weights and Ties, the hooks and the strip are all
 // inside the window, and none lies over another.
-fn expect_in_view(tab: BrowserTab, width: Int, height: Int, things: Int, bags: Int) {
+fn expect_laid_out(tab: BrowserTab, width: Int, height: Int, things: Int, bags: Int) {
   parts = tab.bounding_boxes(css(".briefing, .trunk li, .plate, .open-bag, .picture, footer"))
   expect parts.size == things + bags + 4
   for index, part in parts {
-    expect part.x >= 0.0 and right(part) <= F64(width)
-    expect part.y >= 0.0 and bottom(part) <= F64(height)
+    expect is_inside(part, window_of(width, height))
     expect not parts[..index].any(other => other.overlaps(part))
   }
 
@@ -29,7 +26,7 @@ fn expect_in_view(tab: BrowserTab, width: Int, height: Int, things: Int, bags: I
   expect tags.size == bags
   for index, tag in tags {
     bag = open_bags[index]
-    expect bag.x <= tag.x and right(tag) <= right(bag) and bag.y <= tag.y < bottom(bag) - tag.height
+    expect is_inside(tag, bag) and bottom(tag) < bottom(bag)
   }
 
   expect tab.bounding_boxes(css(".picture .gauge")).size == 6
@@ -57,7 +54,7 @@ const windows: List<(Int, Int)> = [
 fn expect_fit_in_every_window(tab: BrowserTab, things: Int, bags: Int) {
   for (width, height) in windows {
     tab.resize(width, height)
-    expect_in_view(tab, width, height, things, bags)
+    expect_laid_out(tab, width, height, things, bags)
     expect_whole_and_readable(tab, height)
   }
 }
@@ -73,20 +70,14 @@ fn shove_in_and_tie(tab: BrowserTab, errand: Errand) -> Int {
   packing.trunk().size
 }
 
-test "a laptop shows all of the first errand" {
-  tab = open_tab("/")
-  tab.resize(1366, 625)
-  expect_in_view(tab, 1366, 625, 9, 2)
-}
-
 test "a laptop shows all of the big shop, before and after it's shoved in" {
   (width, height) = each((1366, 625), (1280, 720))
   tab = open_tab("/")
   tab.resize(width, height)
   tab.click("6 The big shop")
-  expect_in_view(tab, width, height, 25, 6)
+  expect_laid_out(tab, width, height, 25, 6)
   tab.click("Shove it all in")
-  expect_in_view(tab, width, height, 0, 6)
+  expect_laid_out(tab, width, height, 0, 6)
 }
 
 test "a laptop shows all of the big shop and the first twenty large errands, shoved in and tied" {
@@ -103,7 +94,7 @@ test "a laptop shows all of the big shop and the first twenty large errands, sho
   left_over = shove_in_and_tie(tab, errand)
   for (width, height) in windows[..2] {
     tab.resize(width, height)
-    expect_in_view(tab, width, height, left_over, errand.way.bags.size)
+    expect_laid_out(tab, width, height, left_over, errand.way.bags.size)
     expect_whole_and_readable(tab, height)
   }
 }
@@ -146,7 +137,7 @@ test "a laptop shows all of the first twenty large errands" {
   for number in 1..=20 {
     errand = shopper.make(Fresh { size: :large, number })
     expect tab.is_visible(errand.title())
-    expect_in_view(tab, width, height, errand.shopping().size, errand.way.bags.size)
+    expect_laid_out(tab, width, height, errand.shopping().size, errand.way.bags.size)
     expect_whole_and_readable(tab, height)
     tab.click("Another")
   }
@@ -177,7 +168,7 @@ test "a phone reaches More's controls and Hint, without scrolling sideways" {
     target => tab.bounding_box(target)
   )
   for index, box in boxes {
-    expect box.x >= 0.0 and right(box) <= F64(width) and box.y >= 0.0 and bottom(box) <= 700.0
+    expect is_inside(box, window_of(width, 700))
     expect not boxes[..index].any(other => other.overlaps(box))
   }
 

@@ -2,6 +2,7 @@
 import random
 import test_tabs { BoundingBox, BrowserTab, css, wait }
 
+import ../boxes { is_inside, window_of }
 import ../playing { open_by_touch }
 import ../rules/classics { Classic }
 import ../rules/helpers { shoved }
@@ -9,18 +10,6 @@ import ../rules/helpers { shoved }
 with test_tabs
 
 const sideways_phones: List<(Int, Int)> = [(844, 390), (844, 340), (667, 375), (915, 412)]
-
-fn window_of(width: Int, height: Int) -> BoundingBox {
-  BoundingBox { x: 0.0, y: 0.0, width: F64(width), height: F64(height) }
-}
-
-// Scrolling stops at a whole pixel, so a part of one may be left over.
-fn is_inside(inner: BoundingBox, outer: BoundingBox) -> Bool {
-  inner.x > outer.x - 1.0
-    and inner.y > outer.y - 1.0
-    and inner.x + inner.width < outer.x + outer.width + 1.0
-    and inner.y + inner.height < outer.y + outer.height + 1.0
-}
 
 fn open_to_watch(address: Str, width: Int, height: Int) -> BrowserTab {
   tab = open_by_touch(address, width, height)
@@ -32,10 +21,10 @@ fn open_to_watch(address: Str, width: Int, height: Int) -> BrowserTab {
 fn expect_on_show(tab: BrowserTab, selector: Str, window: BoundingBox) {
   stage = tab.bounding_box(css(".stage"))
   for box in tab.bounding_boxes(css(selector)) {
-    expect is_inside(box, window) and is_inside(box, stage)
+    expect is_inside(box, window, is_scrolled: true) and is_inside(box, stage, is_scrolled: true)
   }
 
-  expect is_inside(tab.bounding_box("Skip"), window)
+  expect is_inside(tab.bounding_box("Skip"), window, is_scrolled: true)
   expect not tab.overflows_horizontally(css("html"))
 }
 
