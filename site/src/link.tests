@@ -56,3 +56,8 @@ test "a reload stays where the player has gone since opening a link" {
   tab.reload()
   expect title(tab) == "Peach season" and tab.address() == "/"
 }
+
+test "a link's number may have zeros in front, which the address then loses" {
+  tab = open_tab("/?errand=medium-0042")
+  expect title(tab) == "Medium errand 42" and tab.address() == "/?errand=medium-42"
+}

@@ -69,6 +69,12 @@ pub fn carry_to(tab: BrowserTab, place: Str, x: F64, y: F64) {
   for across in [x + 10.0, x] { tab.point_at(place, across, y) }
 }
 
+// For an errand with no star or hint yet, where the first press asks.
+pub fn take_hints(tab: BrowserTab, count: Int) {
+  for label in ["Hint", "Take the hint"] { tab.click(label) }
+  for _ in 1..count { tab.click("Hint") }
+}
+
 pub fn pack_like(tab: BrowserTab, packing: Packing) {
   for bag in packing.bags {
     for packed in bag.contents {

@@ -1,6 +1,8 @@
-import test_tabs { css, open_tab }
+import test_tabs { css, open_blank_tab, open_tab }
 
-import ./playing { bags, can, hang, hooks, milk, potatoes, stars, stow, walk_perfectly, weights }
+import ./playing {
+  bags, can, hang, hooks, milk, potatoes, stars, stow, title, walk_perfectly, weights,
+}
 
 with test_tabs
 
@@ -80,6 +82,24 @@ test "packing and Undo still work when nothing can be saved" {
   for label in ["Undo", "2 Peach season", "1 Just a few things"] { tab.click(label) }
 
   expect weights(tab) == ["Red, 3 kg", "Blue, 0 kg"]
+}
+
+test "with storage full the page says so, and a reload loses what wasn't saved" {
+  tab = open_tab("/")
+  tab.set_storage_full(true)
+  tab.click("Shove it all in")
+  expect tab.is_visible("ALL PACKED")
+  expect tab.is_visible("Your changes couldn't be saved on this device.")
+  tab.reload()
+  expect tab.is_visible("9 TO PACK")
+}
+
+test "a save that's cut short opens as a new game, without a word" {
+  tab = open_blank_tab()
+  tab.store(:local, "progress", `{"latest":"peach_se`)
+  tab.visit("/")
+  expect title(tab) == "Just a few things" and tab.is_visible("9 TO PACK")
+  expect tab.screen() == open_tab("/", browser: "other").screen()
 }
 
 test "an Unpack can be undone after a look at another errand" {

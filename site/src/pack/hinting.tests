@@ -1,6 +1,6 @@
 import test_tabs { css, open_tab }
 
-import ../playing { bags, hang, milk, pack_like, pack_well, stars, stow, strip_text }
+import ../playing { bags, hang, milk, pack_like, pack_well, stars, stow, strip_text, take_hints }
 import ../rules/classics { Classic }
 
 with test_tabs
@@ -10,8 +10,7 @@ const is_home = "This packing already gets everything home. Press Go!"
 test "each hint packs and hangs one bag, says so, and is one step of Undo" {
   tab = open_tab("/")
   stow(tab, [milk], "Red bag, left")
-  for label in ["Hint", "Take the hint"] { tab.click(label) }
-
+  take_hints(tab, 1)
   expect strip_text(tab) == "Hint: the red bag is packed, and hangs on the right elbow."
   expect bags(tab) == ["Red, 2.25 kg", "right elbow", "Blue, 0 kg", "not hung"]
   tab.click("Hint")
@@ -48,8 +47,7 @@ test "a hint can be declined, and one that's taken outlasts Undo and a reload" {
   expect tab.has_text(css("dialog"), "earns a hollow star in place of a full one")
   if each(true, false) { tab.click("Not now") } else { tab.press("escape") }
   expect bags(tab)[..2] == ["Red, 4 kg", "left finger"] and tab.stored(:local, "progress") == stored
-  for label in ["Hint", "Take the hint"] { tab.click(label) }
-
+  take_hints(tab, 1)
   expect bags(tab)[..2] == ["Red, 1.55 kg", "right shoulder, outer"]
   tab.click("Undo")
   expect tab.stored(:local, "progress") == stored?.replace(`"is_hinted":false`, `"is_hinted":true`)
@@ -115,8 +113,7 @@ test "a hint's words give way to the lesson of a later walk" {
   tab = open_tab("/")
   pack_well(tab)
   hang(tab, "blue", "right elbow")
-  for label in ["Hint", "Take the hint"] { tab.click(label) }
-
+  take_hints(tab, 1)
   expect strip_text(tab).contains("Hint: the red bag")
   for label in ["Go!", "Skip", "What went wrong?", "Repack"] { tab.click(label) }
 
@@ -127,8 +124,7 @@ test "a tab that slept through a hint doesn't forget it, or warn again" {
   set_time_limit(120s)
   (asleep, other) = (open_tab("/"), open_tab("/", browser: "other"))
   pack_like(asleep, Classic.few_things.errand().way)
-  for label in ["Hint", "Take the hint"] { other.click(label) }
-
+  take_hints(other, 1)
   is_walking = each(true, false)
   if is_walking {
     for label in ["Go!", "Pause"] { asleep.click(label) }

@@ -2,7 +2,8 @@
 import test_tabs { BrowserTab, css, open_tab }
 
 import ../playing {
-  bags, choose, eggs, grab, milk, open_by_touch, peach, stars, stow, strip_text, weights,
+  bags, choose, eggs, grab, milk, open_by_touch, peach, stars, stow, strip_text, take_hints,
+  weights,
 }
 
 with test_tabs
@@ -116,8 +117,7 @@ test "a hint says which bags it had to untie, and one Undo ties them again" {
   tab.click("Shove it all in")
   tie(tab, ["red", "blue"])
   before = bags(tab)
-  for label in ["Hint", "Take the hint"] { tab.click(label) }
-
+  take_hints(tab, 1)
   expect strip_text(tab)
     == "Hint: the red bag is packed, and hangs on the right elbow. That meant untying the red and blue bags."
   expect tied(tab) == []
@@ -138,8 +138,7 @@ test "a hint leaves a bag tied if one that it has to open has the same things" {
   tab.click("Shove it all in")
   tie(tab, ["red", "blue", "green", "yellow"])
   before = bags(tab)
-  for label in ["Hint", "Take the hint"] { tab.click(label) }
-
+  take_hints(tab, 1)
   expect strip_text(tab)
     == "Hint: the red bag is packed, and hangs on the left shoulder. That meant untying the red and green bags."
   expect weights(tab) == ["Red, 1.8 kg", "Blue, 3.15 kg", "Green, 1.2 kg", "Yellow, 2.8 kg"]
@@ -153,11 +152,27 @@ test "a hint spares a small errand's blue bag in the same way" {
   tab = open_tab("/?errand=small-66")
   tab.click("Shove it all in")
   tie(tab, ["red", "blue", "green"])
-  for label in ["Hint", "Take the hint"] { tab.click(label) }
-
+  take_hints(tab, 1)
   expect strip_text(tab).contains("That meant untying the red and green bags.")
   expect weights(tab) == ["Red, 1.9 kg", "Blue, 3.3 kg", "Green, 0.6 kg"]
   expect tied(tab) == ["blue"] and tab.is_visible("2 TO PACK")
+}
+
+test "a hint unties a bag that only lends, and of two that would do, the one nearer red" {
+  set_time_limit(120s)
+  tab = open_tab("/")
+  tab.click("2 Peach season")
+
+  // These are its three cans.
+  stow(tab, [4], "Blue bag, left")
+  stow(tab, [8], "Green bag, left")
+  stow(tab, [14], "Green bag, middle")
+  tie(tab, ["blue", "green"])
+  take_hints(tab, 1)
+  expect strip_text(tab)
+    == "Hint: the red bag is packed, and hangs on the right finger. That meant untying the blue bag."
+  expect weights(tab) == ["Red, 2.95 kg", "Blue, 0 kg", "Green, 1.6 kg"]
+  expect tied(tab) == ["green"] and tab.is_visible("9 TO PACK")
 }
 
 test "the bagger passes over a tied bag, but hangs it" {

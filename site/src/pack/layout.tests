@@ -2,7 +2,7 @@
 import test_tabs { BrowserTab, css, open_tab }
 
 import ../boxes { bottom, is_inside, window_of }
-import ../playing { enter_number, hang, strip_text }
+import ../playing { enter_number, hang, strip_text, take_hints }
 import ../rules/bag { Color }
 import ../rules/classics { Classic }
 import ../rules/errands { Errand }
@@ -104,8 +104,7 @@ test "a laptop has room for what a hint says of the knots that it untied" {
   tab = open_tab("/")
   tab.click("6 The big shop")
   expect shove_in_and_tie(tab, Classic.big_shop.errand()) == 0
-  for label in ["Hint", "Take the hint"] { tab.click(label) }
-
+  take_hints(tab, 1)
   expect strip_text(tab).contains("That meant untying")
   expect_fit_in_every_window(tab, tab.count(css(".trunk li:not(.gone)")), 6)
 }
@@ -152,10 +151,7 @@ test "the fresh errands that need the most room fit a laptop's window, and any l
   errand = Errand.from_name(name) else panic("no such errand")
 
   // The bagger may leave some of a fresh errand in the trunk.
-  expect_fit_before_and_after(tab, errand, () => {
-    for label in ["Hint", "Take the hint"] { tab.click(label) }
-    for _ in 1..errand.way.bags.size { tab.click("Hint") }
-  })
+  expect_fit_before_and_after(tab, errand, () => take_hints(tab, errand.way.bags.size))
 }
 
 test "a phone reaches More's controls and Hint, without scrolling sideways" {

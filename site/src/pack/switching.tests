@@ -2,7 +2,8 @@
 import test_tabs { BrowserTab, css, open_tab, wait }
 
 import ../playing {
-  bags, carry_to, enter_number, grab, hang, hooks, open_by_touch, stow, strip_text, title,
+  bags, carry_to, eggs, enter_number, grab, hang, hooks, open_by_touch, stow, strip_text,
+  take_hints, title, weights,
 }
 
 with test_tabs
@@ -121,4 +122,42 @@ test "a drag brings no grocery to the errand that its number opens, and goes on 
   tab.pointer_up()
   expect tab.is_visible("The number must be from 1 to 9999, and whole.")
   expect title(tab) == "Large errand 1" and tab.is_visible("Red, 0.4 kg")
+}
+
+const all_packed = "That's everything. There will be no second trip."
+
+test "what a hint said is gone after a look at another errand, and what it packed isn't" {
+  tab = open_tab("/")
+  take_hints(tab, 1)
+  expect strip_text(tab).starts_with("Hint: the red bag")
+  for label in ["2 Peach season", "1 Just a few things"] { tab.click(label) }
+
+  expect weights(tab)[0] == "Red, 2.25 kg"
+  expect strip_text(tab).starts_with("Drag each thing into a bag")
+}
+
+test "a complaint doesn't follow the player to another errand, or wait for them to come back" {
+  tab = open_tab("/")
+  for label in ["Shove it all in", "Tie the red bag", css("#stowed-{eggs}")] { tab.click(label) }
+
+  expect strip_text(tab) == "The red bag is tied."
+  tab.click("2 Peach season")
+  expect strip_text(tab).starts_with("Drag each thing into a bag")
+  tab.click("1 Just a few things")
+  expect strip_text(tab) == all_packed
+}
+
+test "a replay's lesson waits in its own errand, until a reload" {
+  set_time_limit(120s)
+  tab = open_tab("/")
+  for label in ["Shove it all in", "Go!", "Skip", "What went wrong?", "Repack", "2 Peach season"] {
+    tab.click(label)
+  }
+
+  expect strip_text(tab).starts_with("Drag each thing into a bag")
+  tab.click("1 Just a few things")
+  expect strip_text(tab)
+    == "Last time: You packed the eggs, the can and the bread on top of the peach in the red bag."
+  tab.reload()
+  expect strip_text(tab) == all_packed
 }

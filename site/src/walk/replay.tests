@@ -1,6 +1,6 @@
 import test_tabs { BrowserTab, css, open_tab, wait }
 
-import ../playing { can, hang, pack_well, walk_perfectly }
+import ../playing { can, hang, pack_well, take_hints, walk_perfectly }
 
 with test_tabs
 
@@ -46,6 +46,16 @@ test "a replay that's interrupted stays stopped" {
   expect tab.value("Steps from the car") == "12" and tab.count(css(".caption, .rewinding")) == 0
 }
 
+test "the replay is offered only once the first disaster has happened" {
+  tab = open_tab("/")
+  for label in ["Shove it all in", "Go!"] { tab.click(label) }
+
+  tab.type("Steps from the car", "3.9")
+  expect not tab.is_visible("What went wrong?")
+  tab.type("Steps from the car", "4")
+  expect tab.is_visible("What went wrong?")
+}
+
 test "a perfect trip has nothing to trace" {
   tab = open_tab("/")
   walk_perfectly(tab)
@@ -82,18 +92,48 @@ test "a bag that falls at the lock is said to, and the door is still the door" {
 fn walk_rehung(errand: Str, hangs: [(Str, Str)]) -> BrowserTab {
   tab = open_tab("/?errand={errand}")
   tab.set_frame_rate(5)
-  for label in ["Hint", "Take the hint", "Hint", "Hint", "Hint"] { tab.click(label) }
+  take_hints(tab, 4)
   for (color, spot) in hangs { hang(tab, color, spot) }
   for label in ["Go!", "Skip"] { tab.click(label) }
 
   tab
 }
 
-test "two fingers that a slide wore out aren't blamed, and the shoulder that started it is" {
-  set_time_limit(120s)
-  tab = walk_rehung("medium-25", [
+// Yellow slides at the first step, and pushes red down to the finger.
+fn walk_with_a_slide() -> BrowserTab {
+  walk_rehung("medium-25", [
     ("blue", "right finger"), ("red", "right elbow"), ("yellow", "right shoulder"),
   ])
+}
+
+test "a slide, a roll and the door each have their word in the picture" {
+  set_time_limit(120s)
+  tab = walk_with_a_slide()
+  heard = ["0.5", "5.5", "9.5", "24.5"].map(time => {
+    tab.type("Steps from the car", time)
+    tab.texts(css(".noise"))
+  })
+
+  expect heard == [["slip"], [], ["clunk"], ["hup!"]]
+}
+
+test "an entry in the list replays from there, back to the choice" {
+  set_time_limit(120s)
+  tab = walk_with_a_slide()
+  for label in ["What went wrong?", css(".trail li:nth-child(3) button")] { tab.click(label) }
+
+  wait(2s)
+  expect tab.value("Steps from the car") == "1"
+  expect tab.has_text(css(".caption"), "The red bag slid off the right elbow")
+  wait(15s)
+  expect tab.value("Steps from the car") == "0"
+  expect tab.texts(css(".caption"))
+    == ["Your packing choice You hung 2.75 kg on the right shoulder, in the yellow bag."]
+}
+
+test "two fingers that a slide wore out aren't blamed, and the shoulder that started it is" {
+  set_time_limit(120s)
+  tab = walk_with_a_slide()
   expect tab.is_visible("9 of 17. Technically one trip.")
   tab.click("What went wrong?")
   lesson = "You hung 2.75 kg on the right shoulder, in the yellow bag."

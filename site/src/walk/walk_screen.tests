@@ -1,6 +1,6 @@
 import test_tabs { BrowserTab, css, open_tab, wait }
 
-import ../playing { hang, hooks, pack_well, stow, strip_text, walk_perfectly }
+import ../playing { hang, hooks, pack_well, stow, strip_text, take_hints, title, walk_perfectly }
 
 with test_tabs
 
@@ -88,6 +88,65 @@ test "a perfect trip leads on to the next errand" {
   expect tab.is_visible("9 of 9. All in one trip!")
   tab.click("Next errand")
   expect tab.is_visible("17 TO PACK")
+}
+
+test "Next errand comes round from 9999 to 1" {
+  set_time_limit(120s)
+  tab = open_tab("/?errand=small-9999")
+  take_hints(tab, 3)
+  for label in ["Go!", "Skip"] { tab.click(label) }
+
+  expect tab.is_visible("12 of 12. All in one trip!")
+  tab.click("Next errand")
+  expect title(tab) == "Small errand 1"
+}
+
+test "no errand comes after The big shop" {
+  set_time_limit(120s)
+  tab = open_tab("/")
+  tab.click("6 The big shop")
+  take_hints(tab, 6)
+  for label in ["Go!", "Skip"] { tab.click(label) }
+
+  expect tab.is_visible("25 of 25. All in one trip!")
+  expect tab.texts(css(".choices button")) == ["Repack"]
+}
+
+test "the verdict turns at three quarters, and a worse trip leaves the best score" {
+  set_time_limit(120s)
+  tab = open_tab("/")
+  tab.click("3 The birthday")
+  take_hints(tab, 4)
+  hang(tab, "red", "left finger")
+  for label in ["Go!", "Skip"] { tab.click(label) }
+
+  expect tab.is_visible("12 of 16. Nobody has to know.")
+  for label in ["Repack", "Undo"] { tab.click(label) }
+
+  hang(tab, "green", "left finger")
+  for label in ["Go!", "Skip"] { tab.click(label) }
+
+  expect tab.is_visible("11 of 16. Technically one trip.")
+  tab.click("Repack")
+  expect tab.is_visible("Best: 12 of 16")
+}
+
+test "a trip that delivers nothing has a verdict of its own" {
+  tab = open_tab("/")
+  tab.click("Shove it all in")
+  hang(tab, "red", "right finger")
+  for label in ["Go!", "Skip"] { tab.click(label) }
+
+  expect tab.texts(css(".line h3")) == ["Delivered 0", "Crushed 0", "Dropped 9"]
+  expect tab.is_visible("0 of 9. Takeout it is.")
+}
+
+test "Play at the end starts the walk again from the car" {
+  tab = open_tab("/")
+  for label in ["Shove it all in", "Go!", "Skip", "Play"] { tab.click(label) }
+
+  expect tab.value("Steps from the car") == "0" and tab.is_visible("Pause")
+  expect tab.texts(css(".line h3")) == ["On the way 9", "Crushed 0", "Dropped 0"]
 }
 
 test "a can is drawn sinking as what's under it is crushed" {
