@@ -124,7 +124,7 @@ test "a hint says which bags it had to untie, and one Undo ties them again" {
   tab.click("Undo")
   expect tied(tab) == ["red", "blue"] and bags(tab) == before
 
-  // A bag that a hint has put right keeps its knot.
+  // A bag that a hint has put in place keeps its knot.
   tab.click("Hint")
   tie(tab, ["red"])
   tab.click("Hint")

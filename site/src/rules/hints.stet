@@ -1,11 +1,12 @@
-// Leads any packing to an errand's way home, one bag at a time.
+// Leads any packing to an errand's way home, one bag at a time. A bag matches if it's packed as the
+// way home has it, and is in place if it also hangs on the way's hook.
 import ./bag { Bag, Color, columns }
 import ./body { Spot }
 import ./groceries { Item, Kind }
 import ./harms
 import ./packing { Packing }
 
-// The bag that a hint put right, where that now hangs, and the bags that had to be untied.
+// The bag that a hint put in place, where that now hangs, and the bags that had to be untied.
 pub data Hint { bag: Color, spot: Spot, untied: List<Color> }
 
 // Each thing's kind and leftmost column, in the order that they were dropped in.
@@ -21,29 +22,28 @@ fn stacks(dropped: [(Kind, Int)]) -> List<List<(Kind, Int)>> {
   )
 }
 
-fn is_packed_right(bag: Bag, way: Packing) -> Bool {
+fn matches(bag: Bag, way: Packing) -> Bool {
   way.bag(bag.color) is some(model) and stacks(drops(bag)) == stacks(drops(model))
 }
 
-fn is_right(bag: Bag, packing: Packing, way: Packing) -> Bool {
-  is_packed_right(bag, way) and packing.spot_of(bag.color) == way.spot_of(bag.color)
+fn is_in_place(bag: Bag, packing: Packing, way: Packing) -> Bool {
+  matches(bag, way) and packing.spot_of(bag.color) == way.spot_of(bag.color)
 }
 
-spec fn count_wrong(packing: Packing, way: Packing) -> Int {
-  packing.bags.count(bag => not is_right(bag, packing, way))
+spec fn count_out_of_place(packing: Packing, way: Packing) -> Int {
+  packing.bags.count(bag => not is_in_place(bag, packing, way))
 }
 
-// Packs and hangs a bag that isn't as the way has it: the first of those that cost the fewest
-// knots.
+// Puts one more bag in place: the first of those that cost the fewest knots.
 pub fn give(edit packing: Packing, way: Packing) -> Hint {
-  // Each hint leaves fewer bags wrong, so there can't be more hints in a row than there are bags.
-  claim count_wrong(packing, way) < count_wrong(old packing, way)
-  claim packing.bag(result.bag) is some(bag) and is_right(bag, packing, way)
+  // Each hint leaves fewer bags out of place, so there can't be more hints in a row than bags.
+  claim count_out_of_place(packing, way) < count_out_of_place(old packing, way)
+  claim packing.bag(result.bag) is some(bag) and is_in_place(bag, packing, way)
   claim packing.spot_of(result.bag) == result.spot
 
-  // It never spoils a bag that was packed right, and moves no other bag's handle.
+  // It never spoils a bag that matched, and moves no other bag's handle.
   claim every index, bag in old packing.bags {
-    if bag.color != result.bag and is_packed_right(bag, way) { packing.bags[index] == bag }
+    if bag.color != result.bag and matches(bag, way) { packing.bags[index] == bag }
   }
 
   claim every color: Color {
@@ -51,19 +51,17 @@ pub fn give(edit packing: Packing, way: Packing) -> Hint {
   }
 
   // A bag that's still tied has what it had. Every knot that went is named, and wasn't on a bag
-  // that was packed right.
+  // that matched.
   claim harms.spares_bags(old packing, packing, packing.knots)
   claim every color: Color {
     (old packing).is_tied(color) == (packing.is_tied(color) or result.untied.has(color))
       and not (packing.is_tied(color) and result.untied.has(color))
   }
 
-  claim every bag in old packing.bags {
-    not (is_packed_right(bag, way) and result.untied.has(bag.color))
-  }
+  claim every bag in old packing.bags { not (matches(bag, way) and result.untied.has(bag.color)) }
 
   bag = packing.bags
-      .filter(bag => not is_right(bag, packing, way))
+      .filter(bag => not is_in_place(bag, packing, way))
       .min_by(bag => knots_lost(packing, bag, way))
     else panic("a packing that looks like the way needs no hint")
   spot = way.spot_of(bag.color) else panic("the way hangs every bag")
@@ -73,8 +71,8 @@ pub fn give(edit packing: Packing, way: Packing) -> Hint {
   repack(edit packing, bag, way)
   packing.hang(bag.color, spot)
   prove every index, was in old packing.bags {
-    if was.color == bag.color or is_right(was, old packing, way) {
-      is_right(packing.bags[index], packing, way)
+    if was.color == bag.color or is_in_place(was, old packing, way) {
+      is_in_place(packing.bags[index], packing, way)
     }
   }
 
@@ -97,25 +95,20 @@ fn repack(edit packing: Packing, bag: Bag, way: Packing) {
   claim harms.spares_bags(old packing, packing, packing.knots)
   claim every index, was in old packing.bags {
     now = packing.bags[index]
-    if was.color == bag.color {
-      is_packed_right(now, way)
-    } else {
-      now == was or not is_packed_right(was, way)
-    }
+    if was.color == bag.color { matches(now, way) } else { now == was or not matches(was, way) }
   }
 
   claim every was in old packing.bags {
-    if is_packed_right(was, way) {
+    if matches(was, way) {
       packing.is_tied(was.color) == (old packing).is_tied(was.color)
     }
   }
 
-  if packing.is_tied(bag.color) and is_packed_right(bag, way) { return }
+  if packing.is_tied(bag.color) and matches(bag, way) { return }
   model = way.bag(bag.color) else panic("the way has every bag")
 
   // The bags that are packed right have only their own share of each kind, so the rest is enough.
-  others =
-    packing.bags.filter(other => other.color != bag.color and not is_packed_right(other, way))
+  others = packing.bags.filter(other => other.color != bag.color and not matches(other, way))
   to_untie = fewest_to_untie(packing, bag, others, model)
 
   // Those that are tied lend last.
@@ -123,9 +116,7 @@ fn repack(edit packing: Packing, bag: Bag, way: Packing) {
     .map(other => other.color)
     .filter(color => not packing.is_tied(color) or to_untie.has(color))
     .sorted_by(color => packing.is_tied(color))
-  prove every other in packing.bags {
-    not is_packed_right(other, way) or not lenders.has(other.color)
-  }
+  prove every other in packing.bags { not matches(other, way) or not lenders.has(other.color) }
 
   packing.untie(bag.color)
   packing.tip_out(bag.color)

@@ -17,7 +17,7 @@ fn picture(packing: Packing, color: Color) -> List<(Int, Int, Int)> {
     .sorted()
 }
 
-fn right_bags(packing: Packing, way: Packing) -> List<Color> {
+fn bags_in_place(packing: Packing, way: Packing) -> List<Color> {
   way.bags
     .map(bag => bag.color)
     .filter(
@@ -66,13 +66,13 @@ fn expect_knots_respected(before: Packing, hinted: Hint, after: Packing, way: Pa
   }
 
   // If any hint can be given without untying, it's the first of those.
-  wrong = colors.filter(color => not right_bags(before, way).has(color))
-  if wrong.first_where(color => needs_no_untying(before, color, way)) is some(color) {
+  out_of_place = colors.filter(color => not bags_in_place(before, way).has(color))
+  if out_of_place.first_where(color => needs_no_untying(before, color, way)) is some(color) {
     expect hinted.bag == color and hinted.untied.is_empty()
   }
 
-  // No bag could have been put right for fewer knots, and no earlier one for as few.
-  for color in wrong {
+  // No bag could have been put in place for fewer knots, and no earlier one for as few.
+  for color in out_of_place {
     knots = hinted.untied.size - (if Int(color) < Int(hinted.bag) { 0 } else { 1 })
     expect knots < 0 or not can_do_with(knots, before, color, way)
   }
@@ -86,11 +86,12 @@ fn expect_knots_respected(before: Packing, hinted: Hint, after: Packing, way: Pa
   }
 }
 
-// Gives one hint, and checks it against the ticket's words.
+// Gives one hint, and checks it against the rules of hints in README.md.
 fn checked_hint(before: Packing, way: Packing) -> Packing {
   var after = copy before
   hinted = give(edit after, way)
-  expect not right_bags(before, way).has(hinted.bag) and right_bags(after, way).has(hinted.bag)
+  expect not bags_in_place(before, way).has(hinted.bag)
+    and bags_in_place(after, way).has(hinted.bag)
   expect after.spot_of(hinted.bag) == hinted.spot
   expect after.hangings.filter(other => other.bag != hinted.bag)
     == before.hangings.filter(other => other.bag != hinted.bag)
@@ -151,7 +152,7 @@ test "hints lead home from any packing" (classic: Classic, seed: u32) {
   }
 }
 
-test "a bag that looks right is left alone, whichever peach is where and whatever went in first" {
+test "a bag that's in place is left alone, whichever peach is where and whatever went in first" {
   errand = Classic.few_things.errand()
   var packing = errand.unpacked()
   for (id, column) in [(6, 1), (1, 0), (5, 1), (0, 0), (4, 2)] {
@@ -187,13 +188,28 @@ test "a hint passes over a tied bag while it can, and then unties it" {
   expect second.bag == :red and second.untied == [:red] and packing.gets_home(errand.route())
 }
 
-test "a tied bag that's packed right is hung with its knot" {
+test "a tied bag that matches is hung with its knot" {
   errand = Classic.few_things.errand()
   var packing = copy errand.way
   packing.tie(:red)
   packing.take_down(:red)
   expect give(edit packing, errand.way).untied.is_empty()
   expect packing.is_tied(:red) and packing.gets_home(errand.route())
+}
+
+test "a bag that matches has the way's own peaches after a hint, unless it's tied" {
+  errand = Classic.few_things.errand()
+  var packing = copy errand.way
+  packing.tip_out(:blue)
+  for (id, column) in [(6, 1), (1, 0), (5, 0), (0, 1), (4, 2)] {
+    expect packing.pack(errand.shopping()[id], :blue, column)
+  }
+
+  packing.take_down(:blue)
+  is_tied = each(true, false)
+  if is_tied { packing.tie(:blue) }
+  expected = if is_tied { packing.bag(:blue) } else { errand.way.bag(:blue) }
+  expect give(edit packing, errand.way).bag == :blue and packing.bag(:blue) == expected
 }
 
 test "of two hints that both need untying, the one that unties less is given" {

@@ -2,7 +2,7 @@ import ./fresh { Haul }
 import ./helpers { expect_a_way_home, shoved }
 import ./hints { drawn_packing, expect_hints_lead_home }
 
-// These figures are the ticket's, and aren't taken from the code.
+// These figures are those in README.md, and aren't taken from the code.
 fn expect_good_shopping(errand: Errand, size: Haul) {
   (kinds, bags) = (errand.shopping().map(item => item.kind), errand.unpacked().bags.size)
   expect match size {
