@@ -60,15 +60,17 @@ pub fn give(edit packing: Packing, way: Packing) -> Hint {
 
   claim every bag in old packing.bags { not (matches(bag, way) and result.untied.has(bag.color)) }
 
-  bag = packing.bags
+  (bag, untied) = packing.bags
       .filter(bag => not is_in_place(bag, packing, way))
-      .min_by(bag => knots_lost(packing, bag, way))
+      .map(bag => (bag, knots_to_untie(packing, bag, way)))
+      .min_by(((_, knots)) => knots.size)
     else panic("a packing that looks like the way needs no hint")
   spot = way.spot_of(bag.color) else panic("the way hangs every bag")
-  tied = Color.all.filter(color => packing.is_tied(color))
-  prove every color: Color { Color.all.has(color) }
-  prove every color: Color { tied.has(color) == packing.is_tied(color) }
-  repack(edit packing, bag, way)
+  untie_all(edit packing, untied)
+
+  // A bag that's still tied matches, and is only hung. An open one is repacked even if it matches,
+  // since no knot asks to keep it as it is. It looks the same, but may swap a peach for another.
+  if not packing.is_tied(bag.color) { repack(edit packing, bag.color, way, untied) }
   packing.hang(bag.color, spot)
   prove every index, was in old packing.bags {
     if was.color == bag.color or is_in_place(was, old packing, way) {
@@ -76,67 +78,46 @@ pub fn give(edit packing: Packing, way: Packing) -> Hint {
     }
   }
 
-  Hint { bag: bag.color, spot, untied: tied.filter(color => not packing.is_tied(color)) }
+  Hint { bag: bag.color, spot, untied }
 }
 
-fn knots_lost(packing: Packing, bag: Bag, way: Packing) -> Int {
-  proved require packing.bags.has(bag)
-
-  var tried = copy packing
-  repack(edit tried, bag, way)
-  packing.knots.size - tried.knots.size
+// The bags that may give up things for this one. Those that match have only their own share of each
+// kind, so the rest have enough.
+fn possible_lenders(packing: Packing, color: Color, way: Packing) -> List<Bag> {
+  packing.bags.filter(other => other.color != color and not matches(other, way))
 }
 
-// Packs a bag as the way has it, and unties any bag before changing what's in it.
-fn repack(edit packing: Packing, bag: Bag, way: Packing) {
+// The fewest knots that have to go for this bag to match: its own, and those of the bags that have
+// what it can't get from the trunk or from open ones.
+fn knots_to_untie(packing: Packing, bag: Bag, way: Packing) -> List<Color> {
   proved require packing.bags.has(bag)
-  claim packing.hangings == old packing.hangings
-  claim every color: Color { (old packing).is_tied(color) or not packing.is_tied(color) }
-  claim harms.spares_bags(old packing, packing, packing.knots)
-  claim every index, was in old packing.bags {
-    now = packing.bags[index]
-    if was.color == bag.color { matches(now, way) } else { now == was or not matches(was, way) }
-  }
+  claim every color in result { packing.is_tied(color) }
+  claim every other in packing.bags { not (matches(other, way) and result.has(other.color)) }
+  claim matches(bag, way) or result.has(bag.color) == packing.is_tied(bag.color)
 
-  claim every was in old packing.bags {
-    if matches(was, way) {
-      packing.is_tied(was.color) == (old packing).is_tied(was.color)
-    }
-  }
-
-  if packing.is_tied(bag.color) and matches(bag, way) { return }
+  if matches(bag, way) { return [] }
   model = way.bag(bag.color) else panic("the way has every bag")
-
-  // The bags that are packed right have only their own share of each kind, so the rest is enough.
-  others = packing.bags.filter(other => other.color != bag.color and not matches(other, way))
-  to_untie = fewest_to_untie(packing, bag, others, model)
-
-  // Those that are tied lend last.
-  lenders = others
-    .map(other => other.color)
-    .filter(color => not packing.is_tied(color) or to_untie.has(color))
-    .sorted_by(color => packing.is_tied(color))
-  prove every other in packing.bags { not matches(other, way) or not lenders.has(other.color) }
-
-  packing.untie(bag.color)
-  packing.tip_out(bag.color)
-  fill(edit packing, model, lenders)
-}
-
-// The fewest of the other bags that have to be untied for this one to get all that the model has.
-fn fewest_to_untie(packing: Packing, bag: Bag, others: [Bag], model: Bag) -> List<Color> {
-  open = others.filter(other => not packing.is_tied(other.color))
-  tied = others.filter(other => packing.is_tied(other.color))
-  at_hand = packing.trunk() + bag.items() + open.flat_map(other => other.items())
+  lenders = possible_lenders(packing, bag.color, way)
+  open = lenders.filter(lender => not packing.is_tied(lender.color))
+  tied = lenders.filter(lender => packing.is_tied(lender.color))
+  at_hand = packing.trunk() + bag.items() + open.flat_map(lender => lender.items())
   fewest = selections(tied)
       .filter(chosen => has_enough(at_hand, chosen, model))
       .min_by(chosen => chosen.size)
     else panic("the way has the same shopping")
-  fewest.map(other => other.color)
+  prove every other in fewest { lenders.has(other) }
+  opened = fewest.map(lender => lender.color)
+  prove every other in packing.bags { not (matches(other, way) and opened.has(other.color)) }
+  prove Color.all.has(bag.color)
+  Color.all.filter(color => packing.is_tied(color) and (color == bag.color or opened.has(color)))
 }
 
-// Every way to pick some of these bags. Those that have an earlier bag come first.
+// Every choice of some of these bags. Those that have an earlier bag come first.
 fn selections(bags: [Bag]) -> List<List<Bag>> {
+  claim every chosen in result {
+    every bag in chosen { bags.has(bag) }
+  }
+
   first = bags.first() else return [[]]
   rest = selections(bags[1..])
   rest.map(chosen => [first] + chosen) + rest
@@ -148,8 +129,39 @@ fn has_enough(at_hand: [Item], lenders: [Bag], model: Bag) -> Bool {
   needs.all((kind, needed) => items.count(item => item.kind == kind) >= needed.size)
 }
 
-// The bag of this color has gained these drops, and no other has changed but a lender that's
-// now untied. Only lenders have lost their knots.
+fn untie_all(edit packing: Packing, colors: [Color]) {
+  claim packing.bags == old packing.bags and packing.hangings == old packing.hangings
+  claim every color: Color {
+    packing.is_tied(color) == ((old packing).is_tied(color) and not colors.has(color))
+  }
+
+  for color in colors { packing.untie(color) }
+}
+
+// Packs an open bag as the way has it, from the trunk and from other open bags.
+fn repack(edit packing: Packing, color: Color, way: Packing, just_untied: [Color]) {
+  proved require not packing.is_tied(color)
+  claim packing.hangings == old packing.hangings and packing.knots == old packing.knots
+  claim harms.spares_bags(old packing, packing, packing.knots)
+  claim every index, was in old packing.bags {
+    now = packing.bags[index]
+    if was.color == color { matches(now, way) } else { now == was or not matches(was, way) }
+  }
+
+  model = way.bag(color) else panic("the way has every bag")
+
+  // Those that the player had tied lend last.
+  lenders = possible_lenders(packing, color, way)
+    .map(lender => lender.color)
+    .filter(lender => not packing.is_tied(lender))
+    .sorted_by(lender => just_untied.has(lender))
+  prove every other in packing.bags { not matches(other, way) or not lenders.has(other.color) }
+  packing.tip_out(color)
+  fill(edit packing, model, lenders)
+}
+
+// The bag of this color has gained these drops, and nothing else has changed but what's in the
+// lenders.
 spec fn is_filled(
   before: Packing,
   after: Packing,
@@ -158,18 +170,15 @@ spec fn is_filled(
   lenders: [Color],
 ) -> Bool {
   after.hangings == before.hangings
+    and after.knots == before.knots
     and after.bags.size == before.bags.size
-    and (every other: Color {
-      after.is_tied(other) == before.is_tied(other)
-        or (lenders.has(other) and not after.is_tied(other))
-    })
     and every index, bag in before.bags {
       now = after.bags[index]
       now.color == bag.color
         and if bag.color == color {
           drops(now) == drops(bag) + gained
         } else {
-          (lenders.has(bag.color) and not after.is_tied(bag.color)) or now == bag
+          lenders.has(bag.color) or now == bag
         }
     }
 }
@@ -191,7 +200,6 @@ fn fetch(edit packing: Packing, kind: Kind, color: Color, column: Int, lenders: 
     lenders.has(bag.color) or bag.contents.filter(packed => packed.item != item) == bag.contents
   }
 
-  if packing.knot_around(item) is some(lender) { packing.untie(lender) }
   if not packing.pack(item, color, column) { panic("what fits the way's bag fits this one") }
 }
 
