@@ -22,7 +22,7 @@ claim before Film.new(trip) { Packing.walk returned some(trip) }
 view Page() {
   var shows_help = false
 
-  <main class="light" on.keydown.escape={hand.let_go()}>
+  <main class="light" on.keydown.escape={hand.empty()}>
     <header class="masthead">
       <h1>"All in "<em>"One"</em>" Trip"</h1>
       <ErrandTabs/>

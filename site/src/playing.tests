@@ -42,7 +42,7 @@ pub fn bags(tab: BrowserTab) -> List<Text> { tab.texts(css(".open-bag b, .open-b
 
 // The line of text in the strip that has Undo and Go!.
 pub fn strip_text(tab: BrowserTab) -> Text {
-  [text] = tab.texts(css(".hint")) else panic("the strip has one line of text")
+  [text] = tab.texts(css(".strip-text")) else panic("the strip has one line of text")
   text
 }
 

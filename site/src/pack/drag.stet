@@ -16,7 +16,7 @@ live gesture = dragging.drag<Thing>(
   on.lift: hand.pick_up(value),
   on.follow: hand.aim_at(target()),
   on.drop: release(),
-  on.cancel: hand.let_go(),
+  on.cancel: hand.empty(),
 )
 
 pub live is_lifted = @gesture.is_lifted
@@ -36,7 +36,8 @@ fn release() {
     if hand.held is none { bring_into_sight(landing(thing, place)) }
   }
 
-  hand.give_up()
+  // If the place refused the thing, the strip goes on saying why.
+  hand.empty_but_keep_complaint()
 }
 
 // A selector for where a thing is drawn, once it has been put in a place.
@@ -57,7 +58,7 @@ action bring_into_sight(selector: Text) {
   landed = document.query_selector(selector) else return
   landed.scroll_into_view(block: :nearest, inline: :nearest)
 
-  // The browser takes no account of the strip, whose height goes by its hint.
+  // The browser takes no account of the strip, whose height goes by its text.
   strip = page.rect("footer") else return
   covered = landed.get_bounding_client_rect().bottom - strip.y
   if covered > 0.0 { window.scroll_by(0, covered) }

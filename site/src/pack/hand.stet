@@ -16,7 +16,7 @@ pub live held_item: Item? = if @held is some(:item(item)) { item } else { none }
 
 // What's in a tied bag can't be picked up.
 pub fn pick_up(thing: Thing) {
-  let_go()
+  empty()
   if thing is :item(item) and game.packing.knot_around(item) is some(color) {
     @complaint = about_knot(color)
   } else {
@@ -26,14 +26,13 @@ pub fn pick_up(thing: Thing) {
 
 fn about_knot(color: Color) -> Text { "The {color.name} bag is tied." }
 
-// Empties the hand, but leaves any complaint to be read.
-pub fn give_up() {
+pub fn empty_but_keep_complaint() {
   @held = none
   @aim = none
 }
 
-pub fn let_go() {
-  give_up()
+pub fn empty() {
+  empty_but_keep_complaint()
   @complaint = none
 }
 
@@ -59,12 +58,12 @@ pub fn put(target: Target) {
   }
 
   sound.play(sound.plop)
-  let_go()
+  empty()
 }
 
 // For someone on the keyboard, the focus moves on to whatever they'll need next.
 pub fn click_thing(thing: Thing, event: PointerEvent) {
-  if @held == thing { return let_go() }
+  if @held == thing { return empty() }
   pick_up(thing)
   if @held is none { return }
 

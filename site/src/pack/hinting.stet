@@ -29,7 +29,7 @@ pub view HintButton() {
 action ask() {
   skip if running
 
-  hand.let_go()
+  hand.empty()
   if game.would_hint_cost_star() {
     is_accepted = await dialog.confirm(
       "Take a hint?",

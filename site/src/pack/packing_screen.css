@@ -18,7 +18,7 @@ footer {
   padding: 8px 0 12px;
   background: var(--paper);
 }
-.hint { flex: 1 1 300px; margin: 0; font-size: 15px; font-weight: 600 }
+.strip-text { flex: 1 1 300px; margin: 0; font-size: 15px; font-weight: 600 }
 #go { margin-left: 8px; padding-inline: 36px; font-size: 1.3rem }
 .complaint { color: #b3261e }
 
@@ -27,12 +27,12 @@ footer {
   .driveway { flex: 1; grid-template-columns: minmax(0, 1fr) clamp(410px, 61dvh, 488px) }
   .car { display: flex; flex-direction: column }
   footer { padding-block: 4px 8px }
-  .hint { line-height: 1.3 }
+  .strip-text { line-height: 1.3 }
 }
 
 @media (max-width: 900px) {
   .driveway { grid-template-columns: minmax(0, 1fr) }
-  .hint { font-size: 13px }
+  .strip-text { font-size: 13px }
   #go { margin: 0; padding-inline: 18px }
   footer :global(.ghost) { padding-inline: 7px }
   footer { border-top: 1px solid #3b2b2a33 }
@@ -42,6 +42,6 @@ footer {
 @media (max-width: 400px) {
   footer { column-gap: 2px }
   footer :global(.ghost) { padding-inline: 5px }
-  .hint { flex-basis: 100% }
+  .strip-text { flex-basis: 100% }
   #go { padding-inline: 14px }
 }

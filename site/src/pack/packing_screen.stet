@@ -17,7 +17,7 @@ pub view PackingScreen() {
   task empty_hand {
     restart on game.packing
 
-    hand.let_go()
+    hand.empty()
   }
 
   <Briefing errand={game.errand}/>
@@ -27,8 +27,8 @@ pub view PackingScreen() {
   </div>
   <Dragged/>
   <footer>
-    <p class="hint" class.complaint={hand.complaint is not none} role="status">
-      {hand.complaint else hint()}
+    <p class="strip-text" class.complaint={hand.complaint is not none} role="status">
+      {hand.complaint else strip_text()}
     </p>
     <button class="ghost" disabled={not game.can_undo} on.click={game.take_back()}>
       <Icon name={icons.undo_2}/>"Undo"
@@ -67,7 +67,8 @@ fn shove_in() {
   }
 }
 
-fn hint() -> Text {
+// What the strip says, unless there's a complaint.
+fn strip_text() -> Text {
   match hand.held {
     some(:item(item)) => return "{words.facts(item.kind)}. Choose a place in a bag."
     some(:bag(color)) => return "Hang the {color.name} bag on a finger, an elbow or a shoulder."
