@@ -44,7 +44,7 @@ view Page() {
       if playback.showing is some(film) {
         <WalkScreen film={film}/>
       } else {
-        <PackingScreen key={game.errand.name()}/>
+        <PackingScreen/>
       }
     </tabs.Panel>
     if @shows_help { <Help on.close={@shows_help = false}/> }

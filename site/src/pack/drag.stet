@@ -22,13 +22,7 @@ live gesture = dragging.drag<Thing>(
 pub live is_lifted = @gesture.is_lifted
 
 pub fn begin(thing: Thing, event: PointerEvent) { @gesture.begin(thing, event.handle) }
-
-// A press on one errand's thing can itself open another, by taking the focus from Number.
-task end_with_errand {
-  restart on game.errand.origin
-
-  @gesture.stop()
-}
+pub fn stop() { @gesture.stop() }
 
 fn release() {
   if hand.held is some(thing) and target() is some(place) {

@@ -17,10 +17,9 @@ pub live news: Text? = if @said is some((packed, text)) and packed == game.packi
   none
 }
 
-pub view HintButton() {
-  // After a walk, what the replay found matters more.
-  task forget { @said = none }
+pub fn forget() { @said = none }
 
+pub view HintButton() {
   <button class="ghost" data-tip="Packs and hangs one bag for you" on.click={ask()}>
     <span class="wide-only"><Icon name={icons.lightbulb}/></span>"Hint"
   </button>

@@ -12,7 +12,32 @@ import ./porter { Porter }
 import ./shelf { Shelf }
 import ./trunk { Trunk }
 
+// Nothing from one errand gets into another. Each has its own packing, Undo and lesson, and all the
+// rest is cleared here when another opens: end_drag lets go of the pointer, clear_up empties the
+// hand and the strip, and the key draws the screen anew. switching.tests tries them together.
+
+// A press outlives the screen that it began on, and would pick its thing up in the next errand. It
+// can even open that errand itself, by taking the focus from Number.
+task end_drag {
+  restart on game.errand.origin
+
+  drag.stop()
+}
+
 pub view PackingScreen() {
+  // This also runs on coming back from a walk, when the replay's lesson matters more than a hint.
+  task clear_up {
+    restart on game.errand.origin
+
+    hand.empty()
+    hinting.forget()
+  }
+
+  // A new screen has nothing scrolled or focused.
+  <ErrandScreen key={game.errand.name()}/>
+}
+
+view ErrandScreen() {
   // Whatever changes the packing, the hand is left empty.
   task empty_hand {
     restart on game.packing
