@@ -1,7 +1,7 @@
 // The six shopping trips, from easiest to hardest.
 import ./groceries { Kind }
 import ./errands { Errand }
-import ./route { Ground }
+import ./route { Leg }
 import ./way { Load }
 
 pub table Classic | title: Str {
@@ -48,13 +48,13 @@ table kinds(classic: Classic) -> List<Kind> {
   ]
 }
 
-table approach(classic: Classic) -> List<(Ground, Size)> {
-  :few_things   => [(:path, 6), (:stairs, 4)]
-  :peach_season => [(:path, 4), (:cobbles, 6), (:path, 2), (:stairs, 4)]
-  :birthday     => [(:path, 4), (:cat, 1), (:path, 3), (:cobbles, 4)]
-  :walk_up      => [(:path, 4), (:stairs, 6), (:path, 2), (:stairs, 6), (:path, 2), (:stairs, 6)]
-  :far_parking  => [(:path, 20), (:cobbles, 4)]
-  :big_shop     => [(:path, 4), (:stairs, 4), (:path, 2), (:cobbles, 4)]
+table approach(classic: Classic) -> List<Leg> {
+  :few_things   => [Leg(:path, 6), Leg(:stairs, 4)]
+  :peach_season => [Leg(:path, 4), Leg(:cobbles, 6), Leg(:path, 2), Leg(:stairs, 4)]
+  :birthday     => [Leg(:path, 4), Leg(:cat, 1), Leg(:path, 3), Leg(:cobbles, 4)]
+  :walk_up      => [Leg(:path, 4), Leg(:stairs, 6), Leg(:path, 2), Leg(:stairs, 6), Leg(:path, 2), Leg(:stairs, 6)]
+  :far_parking  => [Leg(:path, 20), Leg(:cobbles, 4)]
+  :big_shop     => [Leg(:path, 4), Leg(:stairs, 4), Leg(:path, 2), Leg(:cobbles, 4)]
 }
 
 // Nothing slides in these, so it doesn't matter which of two bags on a hook is hung first.

@@ -13,9 +13,9 @@ test "the bagger fits everything in, and never gets it all home" {
 
 // The replay and the film both take it that there's one door.
 test "every errand has one door, with its lock straight after" {
-  way = Classic.all[each(0..6)].errand().route()
-  expect way.count(ground => ground == :door) == 1 and way.count(ground => ground == :lock) == 1
-  expect way.find(:door).map(door => door + 1) == way.find(:lock)
+  route = Classic.all[each(0..6)].errand().route()
+  expect route.count(ground => ground == :door) == 1 and route.count(ground => ground == :lock) == 1
+  expect route.find(:door).map(door => door + 1) == route.find(:lock)
 }
 
 test "the six have the things and the bags that they always had" {

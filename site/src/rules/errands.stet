@@ -17,16 +17,17 @@ pub type Errand {
   // Every errand can be done without a loss.
   claim @way.gets_home(route.steps_of(@legs))
 
-pub const way_in: List<(Ground, Size)> = [(:path, 3), (:door, 1), (:lock, 1), (:hall, 7)]
+// Every route ends with these, after its own approach.
+pub const last_legs: List<Leg> = [Leg(:path, 3), Leg(:door, 1), Leg(:lock, 1), Leg(:hall, 7)]
 
 // Walks the loads home, and returns none if anything is lost.
 pub fn checked(
   origin: Origin,
   bought: [Kind],
-  approach: [(Ground, Size)],
+  approach: [Leg],
   loads: [Load],
 ) -> Errand? {
-  legs = (approach + way_in).map(((ground, steps)) => Leg { ground, steps })
+  legs = approach + last_legs
   way = lay_out(List.filled_by(bought.size, id => Item { id, kind: bought[id] }), loads)
   if way.gets_home(route.steps_of(legs)) { Errand { origin, legs, way } } else { none }
 }

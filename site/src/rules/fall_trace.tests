@@ -168,9 +168,9 @@ fn check_drawn_trip(edit rng: random.Rng) -> List<Twist> {
   )
 
   // No errand is rough after its door, but a later one might be.
-  var way = Classic.all[rng.below(6)].errand().route()
-  if rng.chance(0.5) { rng.shuffle(edit way) }
-  trip = packing.walk(way) else panic("not ready")
+  var route = Classic.all[rng.below(6)].errand().route()
+  if rng.chance(0.5) { rng.shuffle(edit route) }
+  trip = packing.walk(route) else panic("not ready")
   found = first_disaster(trip)
   expect (found is none) == trip.is_perfect()
   expect_true_story(packing, trip, found else return [])

@@ -276,7 +276,7 @@ pub fn Packing.walk(self, route: [Ground]) -> Trip? {
     }
   }
 
-  // It starts as it was packed and hung, and goes the way that was asked.
+  // It starts as it was packed and hung, and takes the route that it was given.
   claim if result is some(trip) {
     start = trip.frames[0]
     trip.route == route

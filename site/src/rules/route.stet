@@ -1,4 +1,4 @@
-// The way from the car to the kitchen.
+// The route from the car to the kitchen.
 
 // What the walker can meet in one step. `swing` is how hard the bags pull, as a percentage of
 // their weight, and `beats` is how long the step takes.
@@ -30,7 +30,10 @@ claim every ground: Ground { ground.is_rough() == (ground is :cobbles | :stairs 
 // A bag never pulls with less than its weight.
 claim every ground: Ground { ground.swing >= 100 }
 
+// A stretch of route that's all on one ground.
 pub data Leg { ground: Ground, steps: Size }
+
+pub fn Leg.new(ground: Ground, steps: Size) -> Leg { Leg { ground, steps } }
 
 pub fn steps_of(legs: [Leg]) -> List<Ground> {
   legs.flat_map(leg => List.filled(leg.steps, leg.ground))

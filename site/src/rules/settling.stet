@@ -69,7 +69,8 @@ pub fn swing(edit bag: Bag, toward: Side) {
   }
 }
 
-fn way(toward: Side) -> Int {
+// What a roll toward this side adds to a column.
+fn direction(toward: Side) -> Int {
   if toward == :left { -1 } else { 1 }
 }
 
@@ -79,7 +80,7 @@ fn rolling_order(bag: Bag, toward: Side) -> List<Item> {
   pile = bag.pile()
   List
     .filled_by(pile.size, index => index)
-    .sorted_by(index => (-way(toward) * pile[index].left, pile[index].bottom))
+    .sorted_by(index => (-direction(toward) * pile[index].left, pile[index].bottom))
     .map(index => bag.contents[index].item)
 }
 
@@ -90,7 +91,7 @@ fn roll(edit bag: Bag, index: Int, toward: Side) {
   claim every item: Item { bag.count(item) == (old bag).count(item) }
   claim carry_laws.grams_in(bag) == carry_laws.grams_in(old bag)
 
-  column = bag.contents[index].column + way(toward)
+  column = bag.contents[index].column + direction(toward)
   if not can_roll(bag, index, column) { return }
 
   // It lands on whatever is in its new column, so it's now the last thing that was dropped in.

@@ -10,24 +10,24 @@ import ./arm { elbow_hold, fresh_grip, shoulder_hold, stamina }
 import ./bag { Bag, columns, rows }
 import ./bagger
 import ./body { Spot, spots }
-import ./errands { Errand, way_in }
+import ./errands { Errand, last_legs }
 import ./fresh { Fresh }
 import ./groceries { Item, Kind }
-import ./route { Ground }
+import ./route { Ground, Leg }
 import ./way { Load }
 
 const least_grams_per_bag = 2000
 const outdoors: List<Ground> = [:path, :path, :stairs, :stairs, :cobbles, :cobbles, :cat]
 
 // These are drawn just once, so that errands which take more attempts are no rarer for it.
-data Counts { things: Int, bags: Int, stretches: Int }
+data Counts { things: Int, bags: Int, legs: Int }
 
 // Nothing bounds the attempts, but a test has made every errand that there is.
 pub fn make(fresh: Fresh) -> Errand {
   var rng = random.stream(Int(fresh.size), fresh.number)
   things = between(edit rng, fresh.size.things)
   bags = between(edit rng, fresh.size.bags)
-  counts = Counts { things, bags, stretches: between(edit rng, (2, 6)) }
+  counts = Counts { things, bags, legs: between(edit rng, (2, 6)) }
   loop {
     if attempt(edit rng, fresh, counts) is some(errand) { return errand }
   }
@@ -36,8 +36,8 @@ pub fn make(fresh: Fresh) -> Errand {
 fn between(edit rng: Rng, range: (Int, Int)) -> Int { range.0 + rng.below(range.1 - range.0 + 1) }
 
 fn attempt(edit rng: Rng, fresh: Fresh, counts: Counts) -> Errand? {
-  approach = try draw_approach(edit rng, counts.stretches)
-  loads = try draw_loads(edit rng, counts, approach + way_in)
+  approach = try draw_approach(edit rng, counts.legs)
+  loads = try draw_loads(edit rng, counts, approach + last_legs)
   var bought = loads.flat_map(load => load.2.map(drop => drop.0))
   if not is_good_shopping(bought, counts.bags) or not fits_the_trunk(bought) { return none }
   rng.shuffle(edit bought)
@@ -47,40 +47,33 @@ fn attempt(edit rng: Rng, fresh: Fresh, counts: Counts) -> Errand? {
   if shoved.gets_home(errand.route()) { none } else { errand }
 }
 
-// It starts on the path and ends on rough ground, since the way in starts with more path.
-fn draw_approach(edit rng: Rng, count: Int) -> List<(Ground, Size)>? {
-  var stretches = List<(Ground, Size)>()
+// It starts on the path and ends on rough ground, since the last legs start with more path.
+fn draw_approach(edit rng: Rng, count: Int) -> List<Leg>? {
+  var legs = List<Leg>()
   for _ in 0..count {
-    grounds = outdoors.filter(ground => can_follow(ground, stretches))
+    grounds = outdoors.filter(ground => can_follow(ground, legs))
     ground = grounds[rng.below(grounds.size)]
-    stretches.push(
-      (ground, if ground == :cat { 1 } else { between(edit rng, (2, 24 / count + 2)) })
-    )
+    steps = if ground == :cat { 1 } else { between(edit rng, (2, 24 / count + 2)) }
+    legs.push(Leg(ground, steps))
   }
 
   // The limits hold whether the cat is counted as one step or as two.
-  steps = stretches.sum(stretch => stretch.1)
-  if stretches[count - 1].0.is_rough() and steps >= 10 and beats(stretches) <= 26 {
-    stretches
-  } else {
-    none
-  }
+  steps = legs.sum(leg => leg.steps)
+  if legs[count - 1].ground.is_rough() and steps >= 10 and beats(legs) <= 26 { legs } else { none }
 }
 
 // There's only one cat.
-fn can_follow(ground: Ground, stretches: [(Ground, Size)]) -> Bool {
-  (latest, _) = stretches.last() else return ground == :path
-  ground != latest and not (ground == :cat and stretches.any(stretch => stretch.0 == :cat))
+fn can_follow(ground: Ground, legs: [Leg]) -> Bool {
+  latest = legs.last() else return ground == :path
+  ground != latest.ground and not (ground == :cat and legs.any(leg => leg.ground == :cat))
 }
 
-fn beats(stretches: [(Ground, Size)]) -> Int {
-  stretches.sum(((ground, steps)) => ground.beats * steps)
-}
+fn beats(legs: [Leg]) -> Int { legs.sum(leg => leg.ground.beats * leg.steps) }
 
 // Each bag has a hook to itself, and takes its share of the things that are still to come.
-fn draw_loads(edit rng: Rng, counts: Counts, stretches: [(Ground, Size)]) -> List<Load>? {
+fn draw_loads(edit rng: Rng, counts: Counts, legs: [Leg]) -> List<Load>? {
   hooks = rng.sample(spots, counts.bags)
-  limits = hooks.map(spot => safe_grams(spot, hooks, stretches))
+  limits = hooks.map(spot => safe_grams(spot, hooks, legs))
   if limits.sum() * 9 / 10 < least_grams_per_bag * counts.bags { return none }
   var loads = List<Load>(), to_come = counts.things
   for index, spot in hooks {
@@ -94,14 +87,14 @@ fn draw_loads(edit rng: Rng, counts: Counts, stretches: [(Ground, Size)]) -> Lis
 
 // About the most that a bag can weigh and stay on this hook. After the door, one finger has what
 // both did.
-fn safe_grams(spot: Spot, hooks: [Spot], stretches: [(Ground, Size)]) -> Int {
-  swing = stretches.map(stretch => stretch.0.swing).max() else 100
+fn safe_grams(spot: Spot, hooks: [Spot], legs: [Leg]) -> Int {
+  swing = legs.map(leg => leg.ground.swing).max() else 100
   match spot.hook {
     :shoulder => shoulder_hold * 100 / swing
     :elbow => elbow_hold * 100 / swing
     :finger => {
       fingers = hooks.count(other => other.hook == :finger)
-      fresh_grip * stamina / (stamina * fingers + beats(stretches))
+      fresh_grip * stamina / (stamina * fingers + beats(legs))
     }
   }
 }

@@ -18,16 +18,16 @@ fn expect_good_shopping(errand: Errand, size: Haul) {
 }
 
 fn expect_good_route(errand: Errand) {
-  (stretches, ending) = (errand.legs[..errand.legs.size - 4], errand.legs[errand.legs.size - 4..])
+  (approach, ending) = (errand.legs[..errand.legs.size - 4], errand.legs[errand.legs.size - 4..])
   expect ending.map(leg => (leg.ground, Int(leg.steps)))
     == [(:path, 3), (:door, 1), (:lock, 1), (:hall, 7)]
-  expect 2 <= stretches.size <= 6 and stretches.any(leg => leg.ground != :path)
-  expect stretches.all(leg => leg.ground is :path | :stairs | :cobbles | :cat)
-  steps = stretches.sum(leg => leg.steps)
-  expect 10 <= steps and steps + stretches.count(leg => leg.ground == :cat) <= 26
+  expect 2 <= approach.size <= 6 and approach.any(leg => leg.ground != :path)
+  expect approach.all(leg => leg.ground is :path | :stairs | :cobbles | :cat)
+  steps = approach.sum(leg => leg.steps)
+  expect 10 <= steps and steps + approach.count(leg => leg.ground == :cat) <= 26
 
-  // The route's signs would otherwise read "1 steps", or show one stretch as two.
-  for index, leg in stretches {
+  // The route's signs would otherwise read "1 steps", or show one leg as two.
+  for index, leg in approach {
     expect (leg.steps == 1) == (leg.ground == :cat) and leg.ground != errand.legs[index + 1].ground
   }
 }

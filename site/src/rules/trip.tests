@@ -55,7 +55,7 @@ test "an item ends by whichever comes first, the crush or the fall" {
   expect fates(heavier, List.filled(20, Ground.path)) == [:dropped, :dropped, :dropped, :dropped]
 }
 
-test "an overloaded thing gives way at the fourth smooth beat, or at the first jolt" {
+test "an overloaded thing gives route at the fourth smooth beat, or at the first jolt" {
   start = on_fingers([bag_of([(:peach, 0), (:cheese, 0)])], [])
   (route, fate): (List<Ground>, Fate) = each(
     ([:path, :hall, :path], :delivered),
@@ -113,9 +113,9 @@ test "a walk depends on where things lie, and not on the order that they were pu
     kinds = if rng.chance(0.5) { Kind.all.map(kind => kind) } else { [Kind.can, :pickles, :peach] }
     bag = bag_of(drawn_drops(edit rng, kinds, false))
     if bag.contents.is_empty() { continue }
-    way = Classic.all[rng.below(6)].errand().route()
-    trip = Trip(on_fingers([bag], []), way)
-    twin = Trip(on_fingers([reordered(bag, edit rng)], []), way)
+    route = Classic.all[rng.below(6)].errand().route()
+    trip = Trip(on_fingers([bag], []), route)
+    twin = Trip(on_fingers([reordered(bag, edit rng)], []), route)
     for index, frame in trip.frames {
       expect grid_of(frame.bags[0]) == grid_of(twin.frames[index].bags[0])
     }
