@@ -88,10 +88,10 @@ fn gauge_x(spot: Spot) -> F64 { 52.0 + 104.0 * F64(rank(spot)) }
 
 // A hook's gauge. While a bag is held, the whole strip below it is a place to hang that.
 view Hook(spot: Spot, laden: Body) {
-  live load = weight(laden.on(spot))
+  live grams = weight(laden.on(spot))
   live hold = laden.hold(spot)
 
-  <div class="hook" class.over={@load > @hold} style.left="{across(gauge_x(spot))}%">
+  <div class="hook" class.over={@grams > @hold} style.left="{across(gauge_x(spot))}%">
     if hand.held is some(:bag(_)) {
       <button
         id="hook-{spot.side.name}-{spot.hook.name}"
@@ -103,8 +103,8 @@ view Hook(spot: Spot, laden: Body) {
     }
     <p class="gauge">
       <span><span class="sr-only">"{spot.side.name} "</span>"{spot.hook.name} "</span>
-      <b>"{kilos(@load)} "</b>
-      <span class="bar"><i style.width="{min(100, @load * 100 / @hold)}%"></i></span>
+      <b>"{kilos(@grams)} "</b>
+      <span class="bar"><i style.width="{min(100, @grams * 100 / @hold)}%"></i></span>
       <span>"of {kilos(@hold)}"</span>
     </p>
   </div>

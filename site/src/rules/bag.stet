@@ -65,6 +65,13 @@ pub fn Bag.loads(self) -> List<Int> {
   List.filled_by(pile.size, index => stacking.load_on(pile, index))
 }
 
+// A kind of thing, and the leftmost column that it's dropped into.
+pub type Drop = (Kind, Int)
+
+pub fn Bag.drops(self) -> List<Drop> {
+  @contents.map(packed => (packed.item.kind, Int(packed.column)))
+}
+
 pub fn Bag.items(self) -> List<Item> { @contents.map(packed => packed.item) }
 pub fn Bag.grams(self) -> Int { @contents.sum(packed => packed.item.kind.grams) }
 pub fn Bag.count(self, item: Item) -> Int { @contents.count(packed => packed.item == item) }

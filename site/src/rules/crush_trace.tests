@@ -4,7 +4,7 @@ import random
 import ./classics { Classic }
 import ./grid { grid_of, share }
 import ./groceries { Kind }
-import ./helpers { drawn_loads, packing_of }
+import ./helpers { drawn_bagfuls, packing_of }
 import ./inquest { first_disaster }
 
 fn grams_on(bag: Bag, item: Item) -> Int { bag.loads()[bag.items().find(item) else panic("gone")] }
@@ -75,7 +75,7 @@ const rolling_stock: List<Kind> = [
 fn check_drawn_trip(edit rng: random.Rng) -> Cause? {
   kinds = if rng.chance(0.5) { rolling_stock } else { Kind.all.map(kind => kind) }
   is_careful = rng.chance(0.7)
-  packing = packing_of(drawn_loads(edit rng, kinds, is_careful))
+  packing = packing_of(drawn_bagfuls(edit rng, kinds, is_careful))
   trip = packing.walk(Classic.all[rng.below(6)].errand().route()) else panic("not ready")
   found = try first_disaster(trip)
   step = found.events[0].step

@@ -5,7 +5,7 @@ import ./groceries { Item, Kind }
 import ./packing { Packing }
 import ./route { Ground, Leg }
 import ./shopper
-import ./way { Load, lay_out }
+import ./way { Bagful, lay_out }
 
 pub type Origin = classic(Classic) | fresh(Fresh)
 
@@ -20,15 +20,15 @@ pub type Errand {
 // Every route ends with these, after its own approach.
 pub const last_legs: List<Leg> = [Leg(:path, 3), Leg(:door, 1), Leg(:lock, 1), Leg(:hall, 7)]
 
-// Walks the loads home, and returns none if anything is lost.
+// Walks the bagfuls home, and returns none if anything is lost.
 pub fn checked(
   origin: Origin,
   bought: [Kind],
   approach: [Leg],
-  loads: [Load],
+  bagfuls: [Bagful],
 ) -> Errand? {
   legs = approach + last_legs
-  way = lay_out(List.filled_by(bought.size, id => Item { id, kind: bought[id] }), loads)
+  way = lay_out(List.filled_by(bought.size, id => Item { id, kind: bought[id] }), bagfuls)
   if way.gets_home(route.steps_of(legs)) { Errand { origin, legs, way } } else { none }
 }
 

@@ -5,10 +5,11 @@ import ./body { spots }
 import ./classics { Classic }
 import ./fresh { Fresh, Haul }
 import ./groceries { Kind }
-import ./helpers { drawn_loads, packing_of }
+import ./helpers { drawn_bagfuls, packing_of }
 import ./inquest { first_disaster }
 import ./packing { Packing }
 import ./shopper
+import ./way { Bagful }
 
 fn grams_of(packing: Packing, bags: [Color]) -> Int {
   packing.bags
@@ -162,10 +163,8 @@ const staples: List<Kind> = [:milk, :potatoes]
 // Nothing here can be crushed, so the first disaster is a fall.
 fn check_drawn_trip(edit rng: random.Rng) -> List<Twist> {
   kinds = if rng.chance(0.3) { staples } else { Kind.all.filter(kind => kind.bears is none) }
-  packing = packing_of(
-    drawn_loads(edit rng, kinds, false)
-      .map(load => (load.0, load.1, load.2[..min(load.2.size, 3)].map(drop => drop)))
-  )
+  packing = packing_of(drawn_bagfuls(edit rng, kinds, false)
+    .map(bagful => Bagful { ..bagful, drops: bagful.drops[..min(bagful.drops.size, 3)] }))
 
   // No errand is rough after its door, but a later one might be.
   var route = Classic.all[rng.below(6)].errand().route()

@@ -54,7 +54,7 @@ pub spec fn is_torn_from(before: Arm, ground: Ground, after: Arm, bag: Color) ->
     and burden(before.finger) * ground.swing / 100 > after.grip
 }
 
-// No bag falls straight from a shoulder or an elbow, from a finger that could hold its load, or
+// No bag falls straight from a shoulder or an elbow, from a finger that could hold its bags, or
 // while it's being passed over at the door.
 pub proof fn nothing_falls_that_could_be_held(trip: Trip, step: Int, bag: Color) {
   require 0 <= step < trip.route.size

@@ -1,16 +1,16 @@
 import random
 
-import ./bag { Bag, Color }
+import ./bag { Bag, Color, Drop }
 import ./bagger
-import ./body { Spot, spots }
+import ./body { spots }
 import ./errands { Errand }
 import ./groceries { Item, Kind }
 import ./packing { Packing }
-import ./way { Load }
+import ./way { Bagful }
 
 // Drops each kind into its column. The ids count up from 0 in a red bag, 10 in a blue one, and so
 // on.
-pub fn bag_of(drops: [(Kind, Int)], color: Color = :red) -> Bag {
+pub fn bag_of(drops: [Drop], color: Color = :red) -> Bag {
   var bag = Bag { color }
   for index, (kind, column) in drops {
     expect bag.add(Item { id: Int(color) * 10 + index, kind }, column)
@@ -20,12 +20,12 @@ pub fn bag_of(drops: [(Kind, Int)], color: Color = :red) -> Bag {
 }
 
 // The bags are red, blue, green and so on, and are hung in that order.
-pub fn packing_of(loads: [Load]) -> Packing {
-  bags = List.filled_by(loads.size, index => bag_of(loads[index].2, color: Color.all[index]))
+pub fn packing_of(bagfuls: [Bagful]) -> Packing {
+  bags = List.filled_by(bagfuls.size, index => bag_of(bagfuls[index].drops, color: Color.all[index]))
   var packing = Packing(bags.flat_map(bag => bag.items()), bags.map(bag => bag.color))
   for index, bag in bags {
     for packed in bag.contents { expect packing.pack(packed.item, bag.color, packed.column) }
-    packing.hang(bag.color, Spot { side: loads[index].0, hook: loads[index].1 })
+    packing.hang(bag.color, bagfuls[index].spot)
   }
 
   packing
@@ -40,8 +40,8 @@ pub fn shoved(errand: Errand) -> Packing {
 
 // A bag of things that are drawn from these kinds. A careful packer overloads nothing, so only a
 // roll can do harm.
-pub fn drawn_drops(edit rng: random.Rng, kinds: [Kind], is_careful: Bool) -> List<(Kind, Int)> {
-  var drops = List<(Kind, Int)>(), bag = Bag { color: :red }
+pub fn drawn_drops(edit rng: random.Rng, kinds: [Kind], is_careful: Bool) -> List<Drop> {
+  var drops = List<Drop>(), bag = Bag { color: :red }
   for id in 0..1 + rng.below(12) {
     (kind, column) = (kinds[rng.below(kinds.size)], rng.below(3))
     var fuller = copy bag
@@ -65,15 +65,15 @@ fn is_overloaded(bag: Bag) -> Bool {
 }
 
 // Up to six such bags, on any hooks.
-pub fn drawn_loads(edit rng: random.Rng, kinds: [Kind], is_careful: Bool) -> List<Load> {
-  var loads = List<Load>()
+pub fn drawn_bagfuls(edit rng: random.Rng, kinds: [Kind], is_careful: Bool) -> List<Bagful> {
+  var bagfuls = List<Bagful>()
   for _ in 0..1 + rng.below(6) {
     spot = spots[rng.below(spots.size)]
     drops = drawn_drops(edit rng, kinds, is_careful)
-    if not drops.is_empty() { loads.push((spot.side, spot.hook, drops)) }
+    if not drops.is_empty() { bagfuls.push(Bagful { spot, drops }) }
   }
 
-  loads
+  bagfuls
 }
 
 // The errand's way uses every bag and delivers everything. No bag leaves its kind of hook, so the

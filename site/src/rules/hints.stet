@@ -1,6 +1,6 @@
 // Leads any packing to an errand's way home, one bag at a time. A bag matches if it's packed as the
 // way home has it, and is in place if it also hangs on the way's hook.
-import ./bag { Bag, Color, columns }
+import ./bag { Bag, Color, Drop, columns }
 import ./body { Spot }
 import ./groceries { Item, Kind }
 import ./harms
@@ -9,13 +9,8 @@ import ./packing { Packing }
 // The bag that a hint put in place, where that now hangs, and the bags that had to be untied.
 pub data Hint { bag: Color, spot: Spot, untied: List<Color> }
 
-// Each thing's kind and leftmost column, in the order that they were dropped in.
-fn drops(bag: Bag) -> List<(Kind, Int)> {
-  bag.contents.map(packed => (packed.item.kind, Int(packed.column)))
-}
-
 // What each column has, from the floor up. This is all that a player can see of a bag.
-fn stacks(dropped: [(Kind, Int)]) -> List<List<(Kind, Int)>> {
+fn stacks(dropped: [Drop]) -> List<List<Drop>> {
   List.filled_by(
     columns,
     column => dropped.filter(((kind, left)) => left <= column < left + kind.width),
@@ -23,7 +18,7 @@ fn stacks(dropped: [(Kind, Int)]) -> List<List<(Kind, Int)>> {
 }
 
 fn matches(bag: Bag, way: Packing) -> Bool {
-  way.bag(bag.color) is some(model) and stacks(drops(bag)) == stacks(drops(model))
+  way.bag(bag.color) is some(model) and stacks(bag.drops()) == stacks(model.drops())
 }
 
 fn is_in_place(bag: Bag, packing: Packing, way: Packing) -> Bool {
@@ -166,7 +161,7 @@ spec fn is_filled(
   before: Packing,
   after: Packing,
   color: Color,
-  gained: [(Kind, Int)],
+  gained: [Drop],
   lenders: [Color],
 ) -> Bool {
   after.hangings == before.hangings
@@ -176,7 +171,7 @@ spec fn is_filled(
       now = after.bags[index]
       now.color == bag.color
         and if bag.color == color {
-          drops(now) == drops(bag) + gained
+          now.drops() == bag.drops() + gained
         } else {
           lenders.has(bag.color) or now == bag
         }
@@ -186,9 +181,9 @@ spec fn is_filled(
 // Drops what the model has into the bag of its color.
 fn fill(edit packing: Packing, model: Bag, lenders: [Color]) {
   proved require not lenders.has(model.color)
-  claim is_filled(old packing, packing, model.color, drops(model), lenders)
+  claim is_filled(old packing, packing, model.color, model.drops(), lenders)
 
-  for (kind, column) in drops(model) { fetch(edit packing, kind, model.color, column, lenders) }
+  for (kind, column) in model.drops() { fetch(edit packing, kind, model.color, column, lenders) }
 }
 
 fn fetch(edit packing: Packing, kind: Kind, color: Color, column: Int, lenders: [Color]) {

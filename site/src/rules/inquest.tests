@@ -1,20 +1,22 @@
-import ./bag { Color }
+import ./bag { Color, Drop }
 import ./bagger
 import ./body { Spot }
 import ./classics { Classic }
-import ./groceries { Kind }
 import ./helpers { packing_of }
 import ./route { Ground }
-import ./way { Load }
+import ./way { Bagful }
 
-fn story(loads: [Load], route: [Ground]) -> List<Text> {
-  trip = packing_of(loads).walk(route) else panic("not ready")
+fn story(bagfuls: [Bagful], route: [Ground]) -> List<Text> {
+  trip = packing_of(bagfuls).walk(route) else panic("not ready")
   found = first_disaster(trip) else return []
   found.events.map(clue => "{clue.step}: {clue.text}") + [found.choice.text]
 }
 
 test "a crush is traced to what was packed on top, and not to what was beside it" {
-  expect story([(:left, :elbow, [(:peach, 0), (:can, 0), (:can, 0), (:soda, 1)])], [Ground.path; 5])
+  expect story(
+    [Bagful(:left, :elbow, [(:peach, 0), (:can, 0), (:can, 0), (:soda, 1)])],
+    [Ground.path; 5],
+  )
     == [
       "3: The peach gave way under 1.6 kg from the can ×2.",
       "You packed the can ×2 on top of the peach in the red bag.",
@@ -22,7 +24,10 @@ test "a crush is traced to what was packed on top, and not to what was beside it
 }
 
 test "a crush is traced through a roll" {
-  expect story([(:left, :elbow, [(:cheese, 0), (:can, 0), (:peach, 1)])], [:path, :stairs, :stairs])
+  expect story(
+    [Bagful(:left, :elbow, [(:cheese, 0), (:can, 0), (:peach, 1)])],
+    [:path, :stairs, :stairs],
+  )
     == [
       "2: The peach gave way under 0.8 kg from the can.",
       "1: The bag swung, and the can rolled over the peach.",
@@ -31,8 +36,8 @@ test "a crush is traced through a roll" {
 }
 
 test "a jar that only rolls along the bananas isn't blamed for the can that rolls onto them" {
-  drops: List<(Kind, Int)> = [(:bananas, 1), (:pickles, 1), (:cheese, 0), (:can, 0)]
-  expect story([(:left, :elbow, drops)], [:stairs, :stairs]) == [
+  drops: List<Drop> = [(:bananas, 1), (:pickles, 1), (:cheese, 0), (:can, 0)]
+  expect story([Bagful(:left, :elbow, drops)], [:stairs, :stairs]) == [
     "1: The bananas gave way under 1.4 kg from the pickles and the can.",
     "0: The bag swung, and the can rolled over the bananas.",
     "You left the can room to roll over the bananas in the red bag.",
@@ -40,13 +45,13 @@ test "a jar that only rolls along the bananas isn't blamed for the can that roll
 }
 
 test "the eggs on a finger are lost to a bag that was hung on the shoulder" {
-  loads: List<Load> = [
-    (:left, :shoulder, [(:potatoes, 0), (:cheese, 2)]),
-    (:left, :elbow, [(:potatoes, 0), (:milk, 2)]),
-    (:left, :finger, [(:eggs, 0), (:soda, 2)]),
-    (:left, :finger, [(:eggs, 0), (:milk, 2)]),
+  bagfuls = [
+    Bagful(:left, :shoulder, [(:potatoes, 0), (:cheese, 2)]),
+    Bagful(:left, :elbow, [(:potatoes, 0), (:milk, 2)]),
+    Bagful(:left, :finger, [(:eggs, 0), (:soda, 2)]),
+    Bagful(:left, :finger, [(:eggs, 0), (:milk, 2)]),
   ]
-  expect story(loads, [:stairs, :path, :path]) == [
+  expect story(bagfuls, [:stairs, :path, :path]) == [
     "2: The yellow bag fell from the left finger on the path. The pull was 6.7 kg, and its grip was down to 5.71 kg.",
     "1: The blue bag slid off the left elbow on the path. The pull was 5.25 kg, and it holds 4 kg.",
     "0: The red bag slid off the left shoulder on the stairs. The pull was 2.82 kg, and it holds 2.5 kg.",
@@ -56,7 +61,7 @@ test "the eggs on a finger are lost to a bag that was hung on the shoulder" {
 
 test "a fall is traced through the door" {
   expect story(
-    [(:left, :finger, [(:potatoes, 0), (:milk, 2)]), (:right, :finger, [(:melon, 0)])],
+    [Bagful(:left, :finger, [(:potatoes, 0), (:milk, 2)]), Bagful(:right, :finger, [(:melon, 0)])],
     [:door, :lock],
   )
     == [
@@ -67,12 +72,12 @@ test "a fall is traced through the door" {
 }
 
 test "a slip after the door is told before the door is" {
-  loads: List<Load> = [
-    (:left, :finger, [(:potatoes, 0)]),
-    (:right, :finger, [(:potatoes, 0), (:cheese, 2)]),
-    (:right, :elbow, [(:melon, 0)]),
+  bagfuls = [
+    Bagful(:left, :finger, [(:potatoes, 0)]),
+    Bagful(:right, :finger, [(:potatoes, 0), (:cheese, 2)]),
+    Bagful(:right, :elbow, [(:melon, 0)]),
   ]
-  expect story(loads, [:door, :stairs, :path]) == [
+  expect story(bagfuls, [:door, :stairs, :path]) == [
     "2: The red bag fell from the right finger on the path. The pull was 7.65 kg, and its grip was down to 5.76 kg.",
     "1: The green bag slid off the right elbow on the stairs. The pull was 4.25 kg, and it holds 4 kg.",
     "0: The left hand had less on it, so it took the door and passed the red bag to the right.",
@@ -81,15 +86,15 @@ test "a slip after the door is told before the door is" {
 }
 
 test "of two equal hands, neither is said to have had less" {
-  load: List<(Kind, Int)> = [(:melon, 0)]
-  expect story([(:left, :finger, load), (:right, :finger, load)], [:door, :lock])[1]
+  melon: List<Drop> = [(:melon, 0)]
+  expect story([Bagful(:left, :finger, melon), Bagful(:right, :finger, melon)], [:door, :lock])[1]
     == "0: The right hand had no more on it than the left, so it took the door and passed the blue bag to the left."
 }
 
 test "of a crush and a fall in the same step, the crush is traced" {
-  falling: Load = (:left, :finger, [(:melon, 0), (:soda, 2), (:cabbage, 2)])
+  falling = Bagful(:left, :finger, [(:melon, 0), (:soda, 2), (:cabbage, 2)])
   expect story([falling], [:stairs])[0].starts_with("0: The red bag fell")
-  expect story([falling, (:right, :elbow, [(:peach, 0), (:can, 0)])], [:stairs]) == [
+  expect story([falling, Bagful(:right, :elbow, [(:peach, 0), (:can, 0)])], [:stairs]) == [
     "0: The peach gave way under 0.8 kg from the can.",
     "You packed the can on top of the peach in the blue bag.",
   ]

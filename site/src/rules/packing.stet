@@ -303,8 +303,7 @@ pub fn Packing.walk(self, route: [Ground]) -> Trip? {
   trip
 }
 
-// Whether two packings differ in nothing but their knots.
-pub fn Packing.is_same_load(self, other: Packing) -> Bool {
+pub fn Packing.is_same_but_for_knots(self, other: Packing) -> Bool {
   @shopping == other.shopping and @bags == other.bags and @hangings == other.hangings
 }
 

@@ -7,14 +7,14 @@
 import random { Rng }
 
 import ./arm { elbow_hold, fresh_grip, shoulder_hold, stamina }
-import ./bag { Bag, columns, rows }
+import ./bag { Bag, Drop, columns, rows }
 import ./bagger
 import ./body { Spot, spots }
 import ./errands { Errand, last_legs }
 import ./fresh { Fresh }
 import ./groceries { Item, Kind }
 import ./route { Ground, Leg }
-import ./way { Load }
+import ./way { Bagful }
 
 const least_grams_per_bag = 2000
 const outdoors: List<Ground> = [:path, :path, :stairs, :stairs, :cobbles, :cobbles, :cat]
@@ -37,11 +37,11 @@ fn between(edit rng: Rng, range: (Int, Int)) -> Int { range.0 + rng.below(range.
 
 fn attempt(edit rng: Rng, fresh: Fresh, counts: Counts) -> Errand? {
   approach = try draw_approach(edit rng, counts.legs)
-  loads = try draw_loads(edit rng, counts, approach + last_legs)
-  var bought = loads.flat_map(load => load.2.map(drop => drop.0))
+  bagfuls = try draw_bagfuls(edit rng, counts, approach + last_legs)
+  var bought = bagfuls.flat_map(bagful => bagful.kinds())
   if not is_good_shopping(bought, counts.bags) or not fits_the_trunk(bought) { return none }
   rng.shuffle(edit bought)
-  errand = try errands.checked(:fresh(fresh), bought, approach, loads)
+  errand = try errands.checked(:fresh(fresh), bought, approach, bagfuls)
   var shoved = errand.unpacked()
   bagger.finish(edit shoved)
   if shoved.gets_home(errand.route()) { none } else { errand }
@@ -71,18 +71,18 @@ fn can_follow(ground: Ground, legs: [Leg]) -> Bool {
 fn beats(legs: [Leg]) -> Int { legs.sum(leg => leg.ground.beats * leg.steps) }
 
 // Each bag has a hook to itself, and takes its share of the things that are still to come.
-fn draw_loads(edit rng: Rng, counts: Counts, legs: [Leg]) -> List<Load>? {
+fn draw_bagfuls(edit rng: Rng, counts: Counts, legs: [Leg]) -> List<Bagful>? {
   hooks = rng.sample(spots, counts.bags)
   limits = hooks.map(spot => safe_grams(spot, hooks, legs))
   if limits.sum() * 9 / 10 < least_grams_per_bag * counts.bags { return none }
-  var loads = List<Load>(), to_come = counts.things
+  var bagfuls = List<Bagful>(), to_come = counts.things
   for index, spot in hooks {
     drops = try draw_drops(edit rng, to_come / (counts.bags - index), limits[index])
-    loads.push((spot.side, spot.hook, drops))
+    bagfuls.push(Bagful { spot, drops })
     to_come -= drops.size
   }
 
-  if to_come == 0 { loads } else { none }
+  if to_come == 0 { bagfuls } else { none }
 }
 
 // About the most that a bag can weigh and stay on this hook. After the door, one finger has what
@@ -101,14 +101,12 @@ fn safe_grams(spot: Spot, hooks: [Spot], legs: [Leg]) -> Int {
 
 // A bag of this many things that's fairly full and fairly heavy. With a watermelon, it can't have
 // much else.
-fn draw_drops(edit rng: Rng, things: Int, limit: Int) -> List<(Kind, Int)>? {
+fn draw_drops(edit rng: Rng, things: Int, limit: Int) -> List<Drop>? {
   for _ in 0..20 {
     bag = draw_bag(edit rng, things, limit)
     kinds = bag.contents.map(packed => packed.item.kind)
     is_full = kinds.size == things and cells(kinds) >= 5 and bag.grams() >= limit * 2 / 3
-    if is_full or kinds.has(:melon) {
-      return bag.contents.map(packed => (packed.item.kind, Int(packed.column)))
-    }
+    if is_full or kinds.has(:melon) { return bag.drops() }
   }
 
   none

@@ -1,12 +1,13 @@
 import random
 
 import ./arm { Arm, Handle }
-import ./bag { Bag }
+import ./bag { Bag, Drop }
 import ./body { Body }
 import ./classics { Classic }
 import ./grid { grid_of }
 import ./groceries { Kind }
 import ./helpers { bag_of, drawn_drops, packing_of }
+import ./way { Bagful }
 
 fn on_fingers(left: [Bag], right: [Bag]) -> Walker {
   Walker(left + right, Body { left: holding(left), right: holding(right) })
@@ -34,8 +35,8 @@ test "two hands carry what one can't, until the door" {
 
 test "freeing a hand tires no finger, and the lock tires one like four steps" {
   packing = packing_of([
-    (:right, :elbow, [(:cheese, 0), (:can, 0), (:can, 2), (:bread, 0)]),
-    (:left, :finger, [(:potatoes, 1), (:milk, 2), (:eggs, 0), (:peach, 0), (:peach, 1)]),
+    Bagful(:right, :elbow, [(:cheese, 0), (:can, 0), (:can, 2), (:bread, 0)]),
+    Bagful(:left, :finger, [(:potatoes, 1), (:milk, 2), (:eggs, 0), (:peach, 0), (:peach, 1)]),
   ])
   expect packing.bags.map(bag => bag.grams()) == [2250, 3900]
   trip =
@@ -85,9 +86,9 @@ test "the bags swing right for two steps and left for two, and only on rough gro
 }
 
 test "it makes no difference whether the jar went in before the cabbage in the next column" {
-  base: List<(Kind, Int)> = [(:potatoes, 0), (:peach, 2), (:can, 0)]
+  base: List<Drop> = [(:potatoes, 0), (:peach, 2), (:can, 0)]
   endings = [base + [(:cabbage, 0), (:pickles, 1)], base + [(:pickles, 1), (:cabbage, 0)]].map(
-    drops => packing_of([(:left, :elbow, drops)])
+    drops => packing_of([Bagful(:left, :elbow, drops)])
       .walk(Classic.walk_up.errand().route())
       ?.items(:crushed)
   )

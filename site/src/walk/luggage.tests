@@ -1,11 +1,12 @@
 import ../rules/helpers { packing_of }
 import ../rules/route { Ground }
+import ../rules/way { Bagful }
 
 test "of three bags that fall in one step, the outer is drawn falling first" {
   packing = packing_of([
-    (:left, :finger, [(:melon, 0), (:potatoes, 0), (:soda, 2)]),
-    (:left, :finger, [(:peach, 0)]),
-    (:left, :finger, [(:peach, 0)]),
+    Bagful(:left, :finger, [(:melon, 0), (:potatoes, 0), (:soda, 2)]),
+    Bagful(:left, :finger, [(:peach, 0)]),
+    Bagful(:left, :finger, [(:peach, 0)]),
   ])
   reel = Film(packing.walk([each(Ground.path, Ground.lock)]) else panic("not ready"))
   [inner, middle, outer] =

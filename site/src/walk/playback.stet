@@ -25,7 +25,7 @@ var blamed: (Packing, Clue)? = none
 pub live clue: Clue? = if @mode is :tracing(index) { @showing?.clues.get(index) } else { none }
 
 pub live lesson: Clue? = if @blamed is some((packed, choice))
-    and packed.is_same_load(game.packing) {
+    and packed.is_same_but_for_knots(game.packing) {
   choice
 } else {
   none
