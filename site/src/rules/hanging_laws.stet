@@ -1,7 +1,7 @@
 // How the player's hangings become handles on the walker's arms. Only claims use these.
 import ./bag { Bag, Color }
 import ./body { Body, Side, Spot }
-import ./packing { Hanging }
+import ./hangings { Hanging }
 
 // Those of these bags that were hung on a hook, from the first that was hung to the last.
 pub spec fn hung_on(hangings: [Hanging], spot: Spot, bags: [Bag]) -> [Color] {

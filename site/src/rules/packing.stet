@@ -1,17 +1,15 @@
 // The player's choices: what goes in which bag, where each bag hangs, and which are tied shut.
-import ./arm { Arm, Handle }
 import ./bag { Bag, Color, Packed }
-import ./body { Body, Side, Spot }
+import ./body { Spot }
 import ./carry_laws
 import ./groceries { Item }
-import ./hanging_laws { has_color, hung_on, is_hung_as_chosen, times_on }
+import ./hanging_laws { is_hung_as_chosen }
+import ./hangings { Hanging, wearing }
 import ./harms
 import ./route { Ground }
 import ./stacking { Block }
 import ./trip { Trip }
 import ./walker { Walker }
-
-pub data Hanging { bag: Color, spot: Spot }
 
 // `hangings` is in the order that the bags were hung, so on any one hook the later is the outer.
 // The knots are kept apart from the bags, so that a walk never sees them.
@@ -222,48 +220,9 @@ pub fn Packing.is_ready(self) -> Bool {
   @shopping.all(item => @is_packed(item)) and @unhung().is_empty()
 }
 
-// The walker, holding those of these bags that have been hung.
-fn Packing.wearing(self, bags: [Bag]) -> Body {
-  claim every color: Color {
-    carry_laws.times_hung(result, color)
-      == if has_color(bags, color) { @hangings.count(hanging => hanging.bag == color) } else { 0 }
-  } by {
-    hanging_laws.each_hanging_is_on_one_hook(@hangings, color)
-  }
-
-  claim every handle in carry_laws.worn(result) { carry_laws.is_handle_of_one(handle, bags) }
-  claim is_hung_as_chosen(result, @hangings, bags)
-
-  Body { left: @arm(:left, bags), right: @arm(:right, bags) }
-}
-
-fn Packing.arm(self, side: Side, bags: [Bag]) -> Arm {
-  Arm {
-    shoulder: @handles(Spot { side, hook: :shoulder }, bags),
-    elbow: @handles(Spot { side, hook: :elbow }, bags),
-    finger: @handles(Spot { side, hook: :finger }, bags),
-  }
-}
-
-fn Packing.handles(self, spot: Spot, bags: [Bag]) -> List<Handle> {
-  claim result.map(handle => handle.bag) == hung_on(@hangings, spot, bags)
-  claim every handle in result { carry_laws.is_handle_of_one(handle, bags) }
-  claim every color: Color {
-    result.count(handle => handle.bag == color)
-      == if has_color(bags, color) { times_on(@hangings, spot, color) } else { 0 }
-  }
-
-  var handles = List<Handle>()
-  for hanging in @hangings {
-    if hanging.spot == spot and bags.first_where(bag => bag.color == hanging.bag) is some(bag) {
-      handles.push(Handle { bag: bag.color, grams: bag.grams() })
-    }
-  }
-
-  handles
-}
-
-pub fn Packing.walker(self) -> Walker { Walker(@bags, @wearing(@bags)) }
+// The walker at the car, while the packing goes on. An empty bag is on its hook, since the player
+// may hang a bag before filling it, and has to see it there. `walk` leaves such a bag in the car.
+pub fn Packing.walker(self) -> Walker { Walker(@bags, wearing(@hangings, @bags)) }
 
 // Sets off, unless something would be left behind.
 pub fn Packing.walk(self, route: [Ground]) -> Trip? {
@@ -297,7 +256,7 @@ pub fn Packing.walk(self, route: [Ground]) -> Trip? {
   claim if result is some(trip) { harms.crushes_only_by_load(trip) }
 
   if not @is_ready() { return none }
-  body = @wearing(@bags.filter(bag => not bag.contents.is_empty()))
+  body = wearing(@hangings, @bags.filter(bag => not bag.contents.is_empty()))
   trip = Trip(Walker(@bags, body), route)
   proof harms.nothing_is_crushed_unloaded(trip)
   trip

@@ -1,3 +1,5 @@
+import ./arm { Handle }
+
 const peach = Item { id: 0, kind: :peach }
 const milk = Item { id: 1, kind: :milk }
 const soda = Item { id: 2, kind: :soda }
