@@ -21,12 +21,7 @@ pub type Errand {
 pub const last_legs: List<Leg> = [Leg(:path, 3), Leg(:door, 1), Leg(:lock, 1), Leg(:hall, 7)]
 
 // Walks the bagfuls home, and returns none if anything is lost.
-pub fn checked(
-  origin: Origin,
-  bought: [Kind],
-  approach: [Leg],
-  bagfuls: [Bagful],
-) -> Errand? {
+pub fn checked(origin: Origin, bought: [Kind], approach: [Leg], bagfuls: [Bagful]) -> Errand? {
   legs = approach + last_legs
   way = lay_out(List.filled_by(bought.size, id => Item { id, kind: bought[id] }), bagfuls)
   if way.gets_home(route.steps_of(legs)) { Errand { origin, legs, way } } else { none }

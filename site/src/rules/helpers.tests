@@ -21,7 +21,8 @@ pub fn bag_of(drops: [Drop], color: Color = :red) -> Bag {
 
 // The bags are red, blue, green and so on, and are hung in that order.
 pub fn packing_of(bagfuls: [Bagful]) -> Packing {
-  bags = List.filled_by(bagfuls.size, index => bag_of(bagfuls[index].drops, color: Color.all[index]))
+  bags =
+    List.filled_by(bagfuls.size, index => bag_of(bagfuls[index].drops, color: Color.all[index]))
   var packing = Packing(bags.flat_map(bag => bag.items()), bags.map(bag => bag.color))
   for index, bag in bags {
     for packed in bag.contents { expect packing.pack(packed.item, bag.color, packed.column) }
