@@ -63,11 +63,6 @@ pub fn Arm.tire(edit self, beats: Int) { @grip = max(0, @grip - weight(@finger) 
 // How many of a hook's handles stay on it, counting from the innermost.
 fn count_kept(handles: [Handle], hold: Int, swing: Int) -> Int {
   claim carry_laws.is_most_held(result, handles, hold, swing)
-  claim 0 <= result <= handles.size
-  claim result == 0 or pull(handles[..result], swing) <= hold
-
-  // No handle slips that the hook could have held.
-  claim every more in result + 1..=handles.size { pull(handles[..more], swing) > hold }
 
   var kept = handles.size
   while kept > 0 and pull(handles[..kept], swing) > hold { kept -= 1 }
@@ -78,11 +73,10 @@ fn count_kept(handles: [Handle], hold: Int, swing: Int) -> Int {
 // Each hook passes what it can't hold to the next one out. Returns the handles that left the
 // fingertip, in the order that they fell.
 pub fn Arm.shed(edit self, swing: Int) -> List<Handle> {
-  // Outer handles always slide off before inner ones, and the rest keep their order.
-  claim old @handles() == @handles() + result.reversed()
-  claim carry_laws.threaded(old self) == carry_laws.threaded(self) + result.reversed()
-  claim carry_laws.slides_outer_first(old self, self)
   claim carry_laws.sheds(old self, swing, self) and @grip == old @grip
+
+  // What's returned is just what the arm lost, outermost first.
+  claim carry_laws.threaded(old self) == carry_laws.threaded(self) + result.reversed()
 
   off_finger = @finger.split_off(count_kept(@finger, @grip, swing))
   off_elbow = @elbow.split_off(count_kept(@elbow, elbow_hold, swing))

@@ -39,15 +39,11 @@ pub fn Body.spot_of(self, bag: Color) -> Spot? {
 
 // Carries the bags for one step, which tires the fingers and shakes off what can't be held.
 pub fn Body.carry(edit self, ground: Ground) {
-  // Each arm only ever loses its outermost handles.
-  claim every side: Side {
-    (old self).arm(side).handles().starts_with(@arm(side).handles())
-  }
-
-  claim every bag: Color { (old self).carries(bag) or not @carries(bag) }
-  claim carry_laws.gains_no_handle(old self, self)
   claim carry_laws.carries_over(old @left, ground, @left)
   claim carry_laws.carries_over(old @right, ground, @right)
+
+  // The law covers this, but the proof that a Walker stays laden needs it said.
+  claim carry_laws.gains_no_handle(old self, self)
 
   @left.tire(ground.beats)
   @right.tire(ground.beats)
@@ -62,15 +58,10 @@ pub fn Body.less_burdened_hand(self) -> Side {
 
 // Frees a hand for a door, by hooking its bags onto the other one. Returns the free hand.
 pub fn Body.free_a_hand(edit self) -> Side {
-  claim weight((old self).arm(result).finger) <= weight((old self).arm(result.other()).finger)
-  claim @arm(result).finger.is_empty()
-
-  // The bags go on the outside of the other finger, in the order that they had.
-  claim @arm(result.other()).finger
-    == (old self).arm(result.other()).finger + (old self).arm(result).finger
-  claim every bag: Color { @carries(bag) == (old self).carries(bag) }
-  claim carry_laws.gains_no_handle(old self, self)
   claim result == carry_laws.door_hand(old self) and carry_laws.hands_over(old self, result, self)
+
+  // The law covers this, but the proof that a Walker stays laden needs it said.
+  claim carry_laws.gains_no_handle(old self, self)
 
   side = @less_burdened_hand()
   passed = @arm(side).finger.take()

@@ -3,7 +3,7 @@ import ./bag { Bag, Color, Packed }
 import ./body { Spot }
 import ./carry_laws
 import ./groceries { Item }
-import ./hanging_laws { is_hung_as_chosen }
+import ./hanging_laws { has_color, is_hung_as_chosen }
 import ./hangings { Hanging, wearing }
 import ./harms
 import ./route { Ground }
@@ -95,24 +95,11 @@ pub fn Packing.landing(self, item: Item, color: Color, column: Int) -> Block? {
 pub fn Packing.pack(edit self, item: Item, color: Color, column: Int) -> Bool {
   claim result or identical(self, old self)
   claim @hangings == old @hangings and @shopping == old @shopping
-  claim if result {
-    any bag in @bags {
-      bag.color == color
-        and bag.contents.last() is some(last)
-        and last.item == item
-        and last.column == column
-    }
-  }
 
-  // Everything else stays in its bag and its column, in the order that it had.
-  claim @bags.size == (old @bags).size and every index, bag in old @bags {
-    @bags[index].contents.filter(packed => packed.item != item)
-      == bag.contents.filter(packed => packed.item != item)
-  }
-
-  // The item ends up on top in that bag, and in no other.
+  // The item ends up on top in that bag, and in no other. Everything else stays in its bag and its
+  // column, in the order that it had.
   claim if result {
-    every index, bag in old @bags {
+    has_color(@bags, color) and @bags.size == (old @bags).size and every index, bag in old @bags {
       rest = bag.contents.filter(packed => packed.item != item)
       @bags[index].color == bag.color
         and @bags[index].contents

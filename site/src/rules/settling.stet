@@ -9,20 +9,14 @@ import ./stacking
 // Adds strain to everything that has more resting on it than it can bear.
 pub fn squeeze(edit bag: Bag, strain: Size) {
   claim bag.color == old bag.color and bag.items() == old bag.items()
-  claim carry_laws.grams_in(bag) == carry_laws.grams_in(old bag)
-  claim every item: Item { bag.count(item) == (old bag).count(item) }
-  claim every index, before in old bag.contents {
-    is_overloaded = before.item.kind.is_hurt_by(stacking.load_on(old bag.pile(), index))
-    bag.contents[index].strain == before.strain + (if is_overloaded { strain } else { 0 })
-  }
-
   claim every index, before in old bag.contents {
     added = if crush_laws.is_overloaded(old bag, index) { strain } else { 0 }
     bag.contents[index].strain == before.strain + added
       and bag.contents[index].column == before.column
   }
 
-  // However heavy the bag is, a thing with nothing lying on it comes to no harm.
+  // However heavy the bag is, a thing with nothing lying on it comes to no harm. This doesn't go by
+  // the law's `load`, so that a slip there can't hide it.
   claim every index, block in old bag.pile() {
     bag.contents[index] == (old bag.contents)[index]
       or (old bag.pile()).any(upper => upper.rests_on(block))

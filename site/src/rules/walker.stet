@@ -1,5 +1,5 @@
 // The walker and the shopping at one moment, and what a step does to them.
-import ./arm { Handle, weight }
+import ./arm { Handle }
 import ./bag { Bag, Color, Packed, breaking_strain }
 import ./body { Body, Side }
 import ./carry_laws
@@ -47,51 +47,26 @@ pub fn items_with(endings: [Ending], fate: Fate) -> List<Item> {
 pub spec fn Walker.count(self, item: Item) -> Int { @bags.sum(bag => bag.count(item)) }
 
 pub fn Walker.step(edit self, ground: Ground, lean: Side) {
-  claim every item: Item { @count(item) == (old self).count(item) }
-
-  // At a door, the hand that had less on it ends up free.
-  claim if ground == :door {
-    @door_hand is some(free)
-      and @body.arm(free).finger.is_empty()
-      and weight((old @body).arm(free).finger) <= weight((old @body).arm(free.other()).finger)
-  }
-
-  // Anywhere else, an arm can lose only its outermost handles.
-  claim if ground != :door {
-    every side: Side {
-      (old @body).arm(side).handles().starts_with(@body.arm(side).handles())
-    }
-  }
-
   claim carry_laws.moves_handles(old self, ground, self)
   claim crush_laws.strains_bags(old self, ground, self)
-
-  // A bag that has been dropped stays dropped, and nothing more happens to what's in it.
-  claim every index, bag in old @bags {
-    (old @body).carries(bag.color) or (@bags.get(index) == bag and not @body.carries(bag.color))
-  }
 
   jostle_carried(edit @bags, @body, ground, lean)
   if ground == :door { @door_hand = @body.free_a_hand() } else { @body.carry(ground) }
 }
 
 fn jostle_carried(edit bags: List<Bag>, body: Body, ground: Ground, lean: Side) {
-  claim every item: Item {
-    bags.sum(bag => bag.count(item)) == (old bags).sum(bag => bag.count(item))
-  }
-
-  claim every index, bag in old bags { body.carries(bag.color) or bags.get(index) == bag }
   claim bags.size == old bags.size
-  claim every index, bag in old bags {
-    bags[index].color == bag.color and carry_laws.grams_in(bags[index]) == carry_laws.grams_in(bag)
-  }
-
   claim every index, bag in old bags {
     if carry_laws.times_hung(body, bag.color) > 0 {
       crush_laws.is_jostled(bag, ground, bags[index])
     } else {
       bags[index] == bag
     }
+  }
+
+  // The law covers this, but the proof that a Walker stays laden needs it said.
+  claim every index, bag in old bags {
+    bags[index].color == bag.color and carry_laws.grams_in(bags[index]) == carry_laws.grams_in(bag)
   }
 
   for index in 0..bags.size {
@@ -101,9 +76,10 @@ fn jostle_carried(edit bags: List<Bag>, body: Body, ground: Ground, lean: Side) 
 
 // On smooth ground an overloaded thing gives way slowly, but one jolt is enough.
 fn jostle(edit bag: Bag, ground: Ground, lean: Side) {
-  claim every item: Item { bag.count(item) == (old bag).count(item) }
-  claim carry_laws.grams_in(bag) == carry_laws.grams_in(old bag)
   claim crush_laws.is_jostled(old bag, ground, bag)
+
+  // The law covers this, but the proof that a Walker stays laden needs it said.
+  claim carry_laws.grams_in(bag) == carry_laws.grams_in(old bag)
 
   if ground.is_rough() {
     settling.squeeze(edit bag, breaking_strain)
