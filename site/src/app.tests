@@ -1,8 +1,19 @@
 import test_tabs { css, open_tab }
 
-import ./playing { open_by_touch }
+import ./playing { open_by_touch, walk_perfectly }
 
 with test_tabs
+
+// walk_perfectly takes its numbered steps.
+test "the example in README.md ends with the receipts that it gives" {
+  set_time_limit(120s)
+  tab = open_tab("/")
+  walk_perfectly(tab)
+  expect tab.is_visible("9 of 9. All in one trip!")
+  for label in ["Repack", "Unpack", "Shove it all in", "Go!", "Skip"] { tab.click(label) }
+
+  expect tab.is_visible("2 of 9. Technically one trip.") and tab.is_visible("What went wrong?")
+}
 
 test "each errand shows its shopping and its route" {
   tab = open_tab("/")

@@ -15,6 +15,7 @@ fn expect_good_shopping(errand: Errand, size: Haul) {
   expect kinds.sum(kind => kind.grams) >= 2000 * bags
   expect kinds.count(kind => kind.bears is not none) >= kinds.size.ceil_div(3)
   expect kinds.any(kind => kind is :can | :pickles | :cabbage)
+  expect kinds.all(kind => kinds.count(other => other == kind) <= 5)
 }
 
 fn expect_good_route(errand: Errand) {
@@ -23,6 +24,7 @@ fn expect_good_route(errand: Errand) {
     == [(:path, 3), (:door, 1), (:lock, 1), (:hall, 7)]
   expect 2 <= approach.size <= 6 and approach.any(leg => leg.ground != :path)
   expect approach.all(leg => leg.ground is :path | :stairs | :cobbles | :cat)
+  expect approach[0].ground == :path and approach.count(leg => leg.ground == :cat) <= 1
   steps = approach.sum(leg => leg.steps)
   expect 10 <= steps and steps + approach.count(leg => leg.ground == :cat) <= 26
 
